@@ -1,0 +1,24 @@
+// A reel names a film. The same reel always gives the same film.
+import ./family { Relative }
+
+pub table Length | title: Str | frame_count: Int {
+  short          | "Short"    | 3
+  medium         | "Medium"   | 4
+  long           | "Long"     | 5
+}
+
+pub const last_number = 999
+
+pub type Number = Int where 1 <= it <= last_number
+
+pub data Reel { length: Length, number: Number }
+
+pub fn Reel.seed(self) -> Int { @length.frame_count * 1000 + @number }
+
+pub fn Reel.seam_count(self) -> Int { @length.frame_count - 1 }
+
+pub fn Reel.family_size(self) -> Int { 2 * @length.frame_count }
+
+pub fn Reel.family(self) -> List<Relative> {
+  List.filled_by(@family_size(), who => Relative.all[who])
+}

@@ -1,0 +1,143 @@
+// Proposes a film. It draws a set of seams first, and then stands people on either side of them.
+// Nothing here is trusted, since film.stet checks each proposal before it's offered.
+import random { Rng }
+import ./bodies { body_of }
+import ./family { Relative }
+import ./geometry { Bounds, Point, mix, point }
+import ./postures { Pose, Posture }
+import ./reels { Reel }
+import ./seams { Offset, Seam, Seams, knot_count, strip_width }
+import ./shapes { Shape, bounds_of, whole }
+
+// People's feet stay between these two rows of the lawn.
+pub const far_ground = 222.0
+pub const near_ground = 426.0
+
+// The proposed seams pass at least this far from everyone, so that a steady hand isn't needed.
+const elbow_room = 7.0
+
+const extras_in_a_strip = 2
+const tries_for_a_spot = 60
+
+// Where someone's feet are, and which way they face.
+pub data Mark { spot: Point, is_facing_left: Bool }
+
+// One relative in one frame.
+pub data Appearance { who: Relative, frame: Int, mark: Mark, pose: Pose }
+
+pub data Proposal { appearances: List<Appearance>, seams: Seams }
+
+// People look smaller toward the fence.
+pub fn Mark.scale(self) -> F64 {
+  mix(0.84, 1.12, (@spot.y - far_ground) / (near_ground - far_ground))
+}
+
+fn Mark.place(self, on_body: Point) -> Point {
+  across = if @is_facing_left { -on_body.x } else { on_body.x }
+  @spot.moved(across * @scale(), on_body.y * @scale())
+}
+
+pub fn Mark.shapes(self, who: Relative, posture: Posture) -> List<Shape> {
+  body_of(who, posture).map(shape => shape.transformed(corner => @place(corner)))
+}
+
+pub fn Appearance.shapes(self) -> List<Shape> { @mark.shapes(@who, @pose.posture()) }
+
+// A relative who has been given a spot, and the room that they take up there.
+data Standing { appearance: Appearance, room: Bounds }
+
+data Stage { seams: Seams, standing: List<Standing> = [] }
+
+// Each frame gets one keeper in each of its strips, whom the seams leave visible. Then it gets
+// extras, whom they hide. It's none if a keeper found no room.
+pub fn propose(edit rng: Rng, reel: Reel) -> Proposal? {
+  var seams = List<Seam>()
+  for _ in 0..reel.seam_count() { seams.push(winding_seam(edit rng)) }
+  var stage = Stage { seams: Seams { list: seams } }
+
+  var family = reel.family()
+  rng.shuffle(edit family)
+  for i, who in family {
+    frame = i / 2
+    if not stage.stand(edit rng, who, frame, frame + i % 2, is_kept: true) { return none }
+  }
+
+  for _ in 0..extras_in_a_strip {
+    for seam in 0..seams.size {
+      stage.add_extra(edit rng, family, seam, seam + 1)
+      stage.add_extra(edit rng, family, seam + 1, seam + 1)
+    }
+  }
+
+  appearances = stage.standing.map(it => it.appearance).sorted_by(it => whole(it.mark.spot.y))
+  Proposal { appearances, seams: stage.seams }
+}
+
+// A seam that swings from one side of its strip to the other, every two or three knots.
+fn winding_seam(edit rng: Rng) -> Seam {
+  var offsets = List<Offset>(), is_left = rng.chance(0.5)
+  while offsets.size < knot_count {
+    reach = rng.between(35, 100)
+    offset = if is_left { reach } else { strip_width - reach }
+    for _ in 0..rng.between(2, 3) { offsets.push(offset) }
+    is_left = not is_left
+  }
+
+  offsets.truncate(knot_count)
+  offsets
+}
+
+// The extra is whoever has appeared least, of those who aren't in this frame yet.
+fn Stage.add_extra(edit self, edit rng: Rng, family: [Relative], frame: Int, strip: Int) {
+  var absent = family.filter(
+    who => not @standing.any(it => it.appearance.who == who and it.appearance.frame == frame)
+  )
+  rng.shuffle(edit absent)
+  who = absent.min_by(candidate => @standing.count(it => it.appearance.who == candidate))
+    else return
+  _ = @stand(edit rng, who, frame, strip, is_kept: false)
+}
+
+// Looks for a free spot in a strip, and returns false if it found none.
+fn Stage.stand(
+  edit self,
+  edit rng: Rng,
+  who: Relative,
+  frame: Int,
+  strip: Int,
+  is_kept: Bool = true,
+) -> Bool {
+  pose = Pose.all[rng.below(Pose.all.size)]
+  body = bounds_of(body_of(who, pose.posture()))
+  for _ in 0..tries_for_a_spot {
+    x = (F64(strip) + mix(0.1, 0.9, rng.float())) * F64(strip_width)
+    mark = Mark {
+      spot: point(x, mix(far_ground, near_ground, rng.float())),
+      is_facing_left: rng.chance(0.5),
+    }
+
+    corners = [point(body.left, body.top), point(body.right, body.bottom)]
+    room = Bounds.around(corners.map(corner => mark.place(corner))).grown(elbow_room)
+    if @is_free(frame, room) and @is_clear_of_seams(frame, room, is_kept) {
+      @standing.push(Standing { appearance: Appearance { who, frame, mark, pose }, room })
+      return true
+    }
+  }
+
+  false
+}
+
+fn Stage.is_free(self, frame: Int, room: Bounds) -> Bool {
+  not @standing.any(it => it.appearance.frame == frame and it.room.overlaps(room))
+}
+
+fn Stage.is_clear_of_seams(self, frame: Int, room: Bounds, is_kept: Bool) -> Bool {
+  (left, right) = (whole(room.left), whole(room.right))
+  for row in whole(room.top)..whole(room.bottom) {
+    (from, to) = @seams.band(frame, row)
+    is_clear = if is_kept { from <= left and right <= to } else { right <= from or to <= left }
+    if not is_clear { return false }
+  }
+
+  true
+}

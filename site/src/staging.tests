@@ -1,0 +1,12 @@
+import random
+import ./reels { Length }
+
+test "nobody is in one frame twice, and everybody is in some frame" (seed: u16, length: Length) {
+  var rng = random.new(seed)
+  reel = Reel { length, number: 1 }
+  proposal = propose(edit rng, reel) else return
+  for who in reel.family() {
+    frames = proposal.appearances.filter(it => it.who == who).map(it => it.frame)
+    expect frames.size >= 1 and Set.of(frames).size == frames.size
+  }
+}
