@@ -1,0 +1,96 @@
+// The maker, which only offers a film once it has checked that the picture can be finished.
+import random { Rng }
+import ./camera { Placement, shaky_aim }
+import ./census { Figure, has_everyone_once, is_finished }
+import ./reels { Reel }
+import ./seams { Seams }
+import ./shapes { silhouette_of }
+import ./staging { Appearance, Proposal, propose }
+import ./straight { has_straight_solution }
+
+const most_attempts = 2000
+
+// `figures` has the cells that each of the `appearances` covers, in the same order.
+pub type Film {
+  pub readonly reel: Reel,
+  pub readonly cameras: List<Placement>,
+  pub readonly appearances: List<Appearance>,
+  pub readonly figures: List<Figure>,
+  pub readonly solution: Seams,
+}
+  claim @solution.count() == @reel.seam_count()
+  claim has_everyone_once(@figures, @reel.family_size(), @solution)
+  // The player is never handed a picture that's finished already.
+  claim not has_everyone_once(@figures, @reel.family_size(), Seams.straight(@reel.seam_count()))
+  // Nobody who is counted as visible is really hidden behind someone else.
+  claim every a in 0..@figures.size {
+    every b in 0..a { are_apart(@figures[a], @figures[b]) }
+  }
+
+pub fn make_film(reel: Reel) -> Film {
+  claim result.reel == reel
+
+  var rng = random.new(reel.seed())
+  var cameras = List<Placement>()
+  for frame in 0..reel.length.frame_count { cameras.push(shaky_aim(edit rng, frame)) }
+  for _ in 0..most_attempts {
+    proposal = propose(edit rng, reel) else continue
+    film = checked(reel, cameras, proposal) else continue
+    if is_worth_playing(film) { return film }
+  }
+
+  panic("no proposal for this reel passed the checks")
+}
+
+fn checked(reel: Reel, cameras: [Placement], proposal: Proposal) -> Film? {
+  var figures = List<Figure>()
+  for it in proposal.appearances {
+    figures.push(Figure {
+      who: Int(it.who),
+      frame: it.frame,
+      silhouette: try silhouette_of(it.shapes()),
+    })
+  }
+
+  if proposal.seams.count() != reel.seam_count() { return none }
+  if not is_finished(figures, reel.family_size(), proposal.seams) { return none }
+  if is_finished(figures, reel.family_size(), Seams.straight(reel.seam_count())) { return none }
+  if not are_all_apart(figures) { return none }
+  Film { reel, cameras, appearances: proposal.appearances, figures, solution: proposal.seams }
+}
+
+fn are_all_apart(figures: [Figure]) -> Bool {
+  claim result == (every a in 0..figures.size {
+    every b in 0..a { are_apart(figures[a], figures[b]) }
+  })
+
+  for a in 0..figures.size {
+    for b in 0..a {
+      if not are_apart(figures[a], figures[b]) { return false }
+    }
+  }
+
+  true
+}
+
+fn are_apart(a: Figure, b: Figure) -> Bool {
+  a.frame != b.frame
+    or a.silhouette.all(
+      one => b.silhouette.all(
+        other => one.row != other.row or one.to <= other.from or other.to <= one.from
+      )
+    )
+}
+
+// Everyone is caught more than once, and the seams have to bend.
+fn is_worth_playing(film: Film) -> Bool {
+  reel = film.reel
+  reel.family().all(who => film.appearances.count(it => it.who == who) >= 2)
+    and not has_straight_solution(film.figures, reel.family_size(), reel.seam_count())
+}
+
+pub fn Film.is_finished_by(self, seams: Seams) -> Bool {
+  claim result == has_everyone_once(@figures, @reel.family_size(), seams)
+
+  is_finished(@figures, @reel.family_size(), seams)
+}

@@ -1,0 +1,40 @@
+import ./census { Span }
+import ./geometry { point }
+import ./reels { Length, Number }
+import ./staging { Mark }
+
+test "a reel gives a film that its solution finishes" {
+  for length in Length.all {
+    for number in 1..=5 {
+      film = make_film(Reel { length, number })
+      expect film.cameras.size == length.frame_count
+      expect film.is_finished_by(film.solution)
+    }
+  }
+}
+
+test "the same reel gives the same film, and the next reel another" {
+  reel = Reel { length: :short, number: 7 }
+  expect make_film(reel).appearances == make_film(reel).appearances
+  expect make_film(reel).appearances != make_film(Reel { ..reel, number: 8 }).appearances
+}
+
+test "the maker turns down a proposal that lacks someone, or hides one person behind another" {
+  film = make_film(Reel { length: :short, number: 7 })
+  good = Proposal { appearances: film.appearances, seams: film.solution }
+  expect checked(film.reel, film.cameras, good) is not none
+
+  without_dog = Proposal { ..good, appearances: good.appearances.filter(it => it.who != :dog) }
+  expect checked(film.reel, film.cameras, without_dog) is none
+
+  // This one is outside the picture, so only the overlap is wrong.
+  mark = Mark { spot: point(-200.0, 300.0), is_facing_left: false }
+  aside = Appearance { who: :dad, frame: 0, mark, pose: :standing }
+  expect checked(film.reel, film.cameras, Proposal {
+    ..good,
+    appearances: good.appearances + [aside],
+  }) is not none
+
+  crowded = good.appearances + [aside, Appearance { ..aside, who: :poppy }]
+  expect checked(film.reel, film.cameras, Proposal { ..good, appearances: crowded }) is none
+}
