@@ -1,4 +1,3 @@
-import ./census { Span }
 import ./geometry { point }
 import ./reels { Length, Number }
 import ./staging { Mark }

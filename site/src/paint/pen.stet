@@ -1,0 +1,80 @@
+// Small helpers for a canvas's pen.
+import browser
+import math { tau }
+import ../geometry { Bounds, Point }
+import ../shapes { Shape, whole }
+
+// A drawing that's kept for later has this many pixels to a unit.
+pub const sharpness = 2.0
+
+// A drawing that's kept on a canvas of its own, and the part of the picture that it shows.
+pub data Layer { canvas: HTMLCanvasElement, bounds: Bounds }
+
+pub fn pen_of(canvas: HTMLCanvasElement) -> CanvasRenderingContext2D {
+  canvas.get_context("2d") else panic("this browser can't draw on a canvas")
+}
+
+// The pen that `draw` gets works in the picture's units.
+pub fn new_layer(bounds: Bounds, draw: fn(CanvasRenderingContext2D)) -> Layer {
+  canvas = document.create_element("canvas")
+  canvas.width = whole(bounds.width() * sharpness)
+  canvas.height = whole(bounds.height() * sharpness)
+  pen = pen_of(canvas)
+  pen.scale(sharpness, sharpness)
+  pen.translate(-bounds.left, -bounds.top)
+  draw(pen)
+  Layer { canvas, bounds }
+}
+
+pub fn Layer.paint(self, pen: CanvasRenderingContext2D) {
+  pen.draw_image(@canvas, @bounds.left, @bounds.top, @bounds.width(), @bounds.height())
+}
+
+// Undoes whatever `draw` does to the pen's clip, transform and styles.
+pub fn apart(pen: CanvasRenderingContext2D, draw: fn()) {
+  pen.save()
+  draw()
+  pen.restore()
+}
+
+pub fn trace_line(pen: CanvasRenderingContext2D, points: [Point]) {
+  pen.begin_path()
+  for p in points { pen.line_to(p.x, p.y) }
+}
+
+pub fn trace_outline(pen: CanvasRenderingContext2D, corners: [Point]) {
+  trace_line(pen, corners)
+  pen.close_path()
+}
+
+pub fn fill_shapes(pen: CanvasRenderingContext2D, shapes: [Shape]) {
+  for shape in shapes {
+    pen.fill_style = shape.color
+    trace_line(pen, shape.corners)
+    pen.fill()
+  }
+}
+
+pub fn fill_bounds(pen: CanvasRenderingContext2D, bounds: Bounds) {
+  pen.fill_rect(bounds.left, bounds.top, bounds.width(), bounds.height())
+}
+
+pub fn clip_to(pen: CanvasRenderingContext2D, bounds: Bounds) {
+  pen.begin_path()
+  pen.rect(bounds.left, bounds.top, bounds.width(), bounds.height())
+  pen.clip()
+}
+
+pub fn fill_disc(pen: CanvasRenderingContext2D, color: Str, center: Point, radius: F64) {
+  pen.fill_style = color
+  pen.begin_path()
+  pen.arc(center.x, center.y, radius, 0, tau)
+  pen.fill()
+}
+
+pub fn stroke(pen: CanvasRenderingContext2D, color: Str, width: F64) {
+  pen.stroke_style = color
+  pen.line_width = width
+  pen.line_join = :round
+  pen.stroke()
+}
