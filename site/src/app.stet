@@ -1,22 +1,27 @@
-import browser
-import ./film { make_film }
-import ./paint/pen { pen_of }
-import ./paint/prints { print_film }
-import ./reels { Reel }
-
-fn paint(canvas: HTMLCanvasElement) {
-  pen = pen_of(canvas)
-  for frame, still in print_film(make_film(Reel { length: :long, number: 1 })).stills {
-    pen.draw_image(still.canvas, frame % 3 * 640, frame / 3 * 520, 640, 520)
-  }
-}
+import icons { Icon }
+import ./page/projector
+import ./page/sheet { Sheet }
 
 view Page() {
-  <canvas
-    width="1920"
-    height="1040"
-    role="img"
-    aria-label="The frames"
-    on.mount={paint(element)}
-  ></canvas>
+  <div class="room dark watching">
+    <header><h1>"Everyone in One Picture"</h1></header>
+    <main>
+      <Sheet/>
+      <section class="bench">
+        <h2>"Nobody would keep still."</h2>
+        <p>
+          "This shaky film is the only record of the picnic, and everyone spent it running about. Line up a few frames on the bedsheet, and cut them into the portrait that nobody took."
+        </p>
+        <div class="actions">
+          <button on.click={projector.toggle()}>
+            if projector.is_running {
+              <Icon name={icons.pause}/>"Pause"
+            } else {
+              <Icon name={icons.play}/>"Play"
+            }
+          </button>
+        </div>
+      </section>
+    </main>
+  </div>
 }

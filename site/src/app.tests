@@ -1,8 +1,21 @@
-import test_tabs { css, open_tab }
+import test_tabs { BrowserTab, TestColor, css, open_tab, wait }
 
-test "the frames have sky above and grass below" with test_tabs {
+with test_tabs
+
+fn colors_across(tab: BrowserTab) -> List<TestColor> {
+  List.filled_by(8, i => tab.color_at(css("#picture"), 200.0 + 50.0 * F64(i), 280.0))
+}
+
+test "the film plays until it's paused" {
   tab = open_tab("/")
-  sky = tab.color_at(css("canvas"), 320.0, 4.0)
-  grass = tab.color_at(css("canvas"), 320.0, 515.0)
-  expect sky.b > sky.r and grass.g > grass.b
+  wait(200ms)
+  start = colors_across(tab)
+  wait(1s)
+  tab.click("Pause")
+  paused = colors_across(tab)
+  wait(1s)
+  expect paused != start and colors_across(tab) == paused
+  tab.click("Play")
+  wait(1s)
+  expect colors_across(tab) != paused
 }
