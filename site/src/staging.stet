@@ -87,11 +87,13 @@ fn winding_seam(edit rng: Rng) -> Seam {
   offsets
 }
 
-// The extra is whoever has appeared least, of those who aren't in this frame yet.
+// The extra is whoever has appeared least, of those who aren't in this frame yet. Someone is
+// always left out, since no frame may be a group portrait already.
 fn Stage.add_extra(edit self, edit rng: Rng, family: [Relative], frame: Int, strip: Int) {
   var absent = family.filter(
     who => not @standing.any(it => it.appearance.who == who and it.appearance.frame == frame)
   )
+  if absent.size <= 1 { return }
   rng.shuffle(edit absent)
   who = absent.min_by(candidate => @standing.count(it => it.appearance.who == candidate))
     else return

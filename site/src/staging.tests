@@ -10,3 +10,11 @@ test "nobody is in one frame twice, and everybody is in some frame" (seed: u16, 
     expect frames.size >= 1 and Set.of(frames).size == frames.size
   }
 }
+
+test "no frame has the whole family" (seed: u16) {
+  var rng = random.new(seed)
+  proposal = propose(edit rng, Reel { length: :short, number: 1 }) else return
+  for frame in 0..3 {
+    expect proposal.appearances.count(it => it.frame == frame) < 6
+  }
+}
