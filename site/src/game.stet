@@ -1,0 +1,72 @@
+// One film, and how far the player has got with it.
+import ./camera { Placement }
+import ./census { Tally, has_everyone_once, tally }
+import ./family { Relative }
+import ./film { Film }
+import ./garden { picture_bounds }
+import ./layout { Fit, Layout, fit_of }
+import ./seams { Knot, Seams }
+
+pub type Stage = watching | aligning | cutting | finished
+
+pub type Game {
+  pub readonly film: Frozen<Film>,
+  pub readonly layout: Layout,
+  pub readonly seams: Seams,
+  is_watching: Bool = true,
+}
+  claim @layout.pins.size == @film.cameras.size
+  claim @seams.count() == @film.reel.seam_count()
+
+pub fn Game.new(take film: Film) -> Game {
+  Game {
+    layout: Layout(film.cameras.size),
+    seams: Seams.straight(film.reel.seam_count()),
+    film: Frozen.of(film),
+  }
+}
+
+pub fn Game.stage(self) -> Stage {
+  claim (result == :finished)
+    == (not @is_watching
+      and @layout.is_complete()
+      and has_everyone_once(@film.figures, @film.reel.family_size(), @seams))
+
+  if @is_watching { return :watching }
+  if not @layout.is_complete() { return :aligning }
+  if @film.is_finished_by(@seams) { :finished } else { :cutting }
+}
+
+pub fn Game.set_watching(edit self, is_watching: Bool) { @is_watching = is_watching }
+
+pub fn Game.lay_out(edit self, frame: Int, placement: Placement) {
+  @layout.lay_out(frame, placement)
+}
+
+pub fn Game.move_loose(edit self, to: Placement) { @layout.move(to, picture_bounds(@film.reel)) }
+
+pub fn Game.try_to_pin(edit self) -> Bool { @layout.try_to_pin(@film.cameras) }
+
+pub fn Game.loose_fit(self) -> Fit? {
+  loose = try @layout.loose
+  fit_of(loose.placement, @film.cameras[loose.frame])
+}
+
+pub fn Game.bend(edit self, seam: Int, knot: Knot, column: Int) {
+  require 0 <= seam < @seams.count()
+
+  @seams.bend(seam, knot, column)
+}
+
+// Seams that were made for a film of another length are ignored.
+pub fn Game.set_seams(edit self, take seams: Seams) {
+  if seams.count() == @seams.count() { @seams = seams }
+}
+
+pub fn Game.tally(self, who: Relative) -> Tally { tally(@film.figures, Int(who), @seams) }
+
+// However the player has bent the seams, the picture can still be finished.
+pub proof fn is_never_stuck(game: Game) {
+  require game.stage() == :cutting
+  claim Game { ..game, seams: game.film.solution }.stage() == :finished
+}
