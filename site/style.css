@@ -41,11 +41,13 @@ h1 {
 main {
   display: grid;
   grid-template: minmax(16rem, 1fr) auto / minmax(0, 1fr);
+  outline: none;
 }
 
 #sheet {
   position: relative;
   overflow: clip;
+  touch-action: none;
   user-select: none;
 }
 
@@ -56,6 +58,20 @@ main {
   height: 100%;
 }
 
+/* The bench has the words and the controls for each stage. */
+
+.bench {
+  display: grid;
+  grid-template-columns: minmax(0, 1fr) auto;
+  align-items: center;
+  gap: 0.75rem 1.5rem;
+  width: min(100%, 72rem);
+  margin-inline: auto;
+  padding: 0.25rem 1.5rem 1.1rem;
+}
+
+.bench h2 { font: 500 1.4rem/1.25 var(--font-heading) }
+.bench h2 small { margin-left: 0.5rem; font: 600 0.85rem var(--font-sans); color: var(--lamp); white-space: nowrap }
 .bench h2, .bench p { margin: 0 }
 .bench p { color: var(--faded) }
 
@@ -68,23 +84,59 @@ main {
 
 /* Watching the film */
 
-.watching .bench {
-  display: grid;
+.stage-watching #sheet { touch-action: auto }
+
+.stage-watching .bench {
+  grid-template-columns: minmax(0, 1fr);
   align-content: center;
   gap: 1.4rem;
   padding: 1rem 1.5rem 2rem;
 }
 
-.watching h2 {
+.stage-watching .bench h2 {
   font-size: clamp(1.9rem, 4vw, 3.2rem);
   font-weight: 500;
   line-height: 1.05;
 }
 
-.watching .bench > p { font-size: 1.05rem }
+.stage-watching .bench > p { font-size: 1.05rem }
 
 @media (min-width: 52rem) {
-  .watching main { grid-template: 1fr / minmax(24rem, 2fr) 3.4fr }
-  .watching .bench { grid-area: 1 / 1; justify-self: end; max-width: 32rem; padding-left: 3rem }
-  .watching #sheet { mask-image: linear-gradient(to right, transparent, black 1.4rem) }
+  .stage-watching main { grid-template: 1fr / minmax(24rem, 2fr) 3.4fr }
+  .stage-watching .bench { grid-area: 1 / 1; justify-self: end; max-width: 32rem; padding-left: 3rem }
+  .stage-watching #sheet { mask-image: linear-gradient(to right, transparent, black 1.4rem) }
 }
+
+/* Lining up */
+
+.turn { display: flex; align-items: center; gap: 0.75rem }
+.turn input { width: 13rem }
+
+.strip {
+  --sprockets: repeating-linear-gradient(to right, transparent 0 9px, #8f8399 9px 17px, transparent 17px 20px);
+  grid-column: 1 / -1;
+  justify-self: center;
+  display: flex;
+  gap: 8px;
+  padding: 15px 10px;
+  border-radius: 4px;
+  background: var(--sprockets) 0 5px / 100% 5px no-repeat, var(--sprockets) 0 calc(100% - 5px) / 100% 5px no-repeat, #0c0a10;
+}
+
+.strip button {
+  position: relative;
+  flex: 0 1 7.4rem;
+  width: 7.4rem;
+  min-width: 0;
+  padding: 0;
+  border-radius: 5px;
+  cursor: grab;
+  touch-action: none;
+}
+
+.strip canvas { display: block; width: 100%; height: auto; border-radius: 5px }
+.strip button:hover:enabled { filter: brightness(1.1) }
+.strip [aria-pressed="true"] { box-shadow: 0 0 0 3px var(--lamp) }
+.strip button:disabled { opacity: 1; cursor: default }
+.strip button:disabled canvas { opacity: 0.28 }
+.strip svg { position: absolute; inset: 0; width: 1.5rem; height: 1.5rem; margin: auto; color: var(--linen) }

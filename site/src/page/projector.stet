@@ -14,7 +14,7 @@ pub var is_running = not Window.matches_media("(prefers-reduced-motion: reduce)"
 pub fn toggle() { @is_running = not @is_running }
 
 task run_film {
-  run while @is_running
+  run while @is_running and session.stage == :watching
 
   var shown_at = await Window.next_frame()
   loop {
@@ -25,6 +25,6 @@ task run_film {
 
     // A hidden tab gets no frames, so a long gap isn't made up for.
     @time += min(seconds, 0.25) / seconds_a_frame
-    if @time > end_of(session.film) { @time = -lead_time }
+    if @time > end_of(session.game.film) { @time = -lead_time }
   }
 }

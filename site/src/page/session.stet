@@ -1,5 +1,42 @@
-// The film that's being played.
+// The game that's being played, and the moves that the page can make in it.
+import ../camera { Placement }
 import ../film { make_film }
+import ../game { Game }
+import ../geometry { Point, degree }
+import ../layout { Fit }
 import ../reels { Reel }
+import ./effects
 
-pub var film = Frozen.of(make_film(Reel { length: :short, number: 1 }))
+pub var game = Game(make_film(Reel { length: :short, number: 1 }))
+
+// How well the loose frame fitted when it was last let go, if it has been moved at all.
+pub var last_fit: Fit? = none
+
+pub live reel = @game.film.reel
+pub live stage = @game.stage()
+pub live loose = @game.layout.loose
+
+pub fn set_watching(is_watching: Bool) { @game.set_watching(is_watching) }
+
+// A frame always lands askew, so that it has to be turned as well as slid.
+pub fn lay_out(frame: Int, center: Point) {
+  if @loose?.frame == frame { return }
+  skew = if (frame + @reel.number) % 2 == 0 { 9.0 } else { -9.0 }
+  @game.lay_out(frame, Placement { center, angle: @game.film.cameras[frame].angle + skew * degree })
+  @last_fit = none
+}
+
+pub fn move_loose(to: Placement) { @game.move_loose(to) }
+
+// Lets go of the loose frame, which pins it if it lines up.
+pub fn drop_loose() {
+  frame = @loose?.frame else return
+  @last_fit = @game.loose_fit()
+  if @game.try_to_pin() { effects.flash(frame) }
+}
+
+pub fn nudge_loose(across: F64, down: F64, turn: F64) {
+  from = @loose?.placement else return
+  move_loose(Placement { center: from.center.moved(across, down), angle: from.angle + turn })
+  drop_loose()
+}

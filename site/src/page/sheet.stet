@@ -1,42 +1,25 @@
 // The canvas with the bedsheet on it.
 import browser
-import ../paint/cloth { paint_cloth }
-import ../paint/pen { pen_of }
-import ../paint/prints { Prints, print_film }
-import ../paint/projection { paint_projection }
-import ../shapes { whole }
-import ./projector
+import ../game { Stage }
+import ../geometry { degree }
+import ./hands { Grip }
+import ./painter
 import ./session
 import ./viewport
 
-var prints: Prints? = none
-
-task develop {
-  restart on session.film.reel
-
-  @prints = print_film(session.film)
+table description(stage: Stage) -> Str {
+  :watching => "A home movie of a picnic, playing on a bedsheet"
+  :aligning => "Frames of the film, lying on the bedsheet"
+  :cutting  => "The frames joined into a panorama, with a seam between each and the next"
+  :finished => "The finished portrait, with everyone in it once"
 }
 
-task repaint {
-  restart on @prints, viewport.placement, projector.time
-
-  await next_draw()
-  ready = @prints else return
-  pen = cleared_pen(document.element("canvas#picture"))
-  paint_cloth(pen, viewport.cloth, is_lit: false)
-  paint_projection(pen, session.film, ready, projector.time)
-}
-
-// Sizing a canvas wipes it. The pen then works in the picture's units.
-fn cleared_pen(canvas: HTMLCanvasElement) -> CanvasRenderingContext2D {
-  density = min(window.device_pixel_ratio, 2.5)
-  canvas.width = whole(viewport.width * density)
-  canvas.height = whole(viewport.height * density)
-  pen = pen_of(canvas)
-  pen.scale(density, density)
-  pen.translate(viewport.placement.x, viewport.placement.y)
-  pen.scale(viewport.placement.scale, viewport.placement.scale)
-  pen
+fn cursor_for(grip: Grip?) -> Literal {
+  match grip {
+    none => "default"
+    some(:turning(_, _)) => "grab"
+    some(_) => "move"
+  }
 }
 
 fn follow_size(element: HTMLElement) {
@@ -44,12 +27,30 @@ fn follow_size(element: HTMLElement) {
     .observe(element)
 }
 
+fn turn_by_wheel(event: PointerEvent) {
+  if session.stage != :aligning or session.loose is none or hands.grip is not none { return }
+  event.prevent_default()
+  session.nudge_loose(0.0, 0.0, (event.dy / 60.0).clamp(-1.5, 1.5) * degree)
+}
+
 pub view Sheet() {
-  <div id="sheet" on.mount={follow_size(element)}>
-    <canvas
-      id="picture"
-      role="img"
-      aria-label="A home movie of a picnic, playing on a bedsheet"
-    ></canvas>
+  task repaint {
+    restart on painter.scene
+
+    await next_draw()
+    painter.paint_sheet(document.element("canvas#picture"))
+  }
+
+  <div
+    id="sheet"
+    style.cursor={cursor_for(hands.grip else hands.hovered)}
+    on.mount={follow_size(element)}
+    on.pointerdown={hands.press(event)}
+    on.pointermove={hands.move(event)}
+    on.pointerup={hands.lift(event)}
+    on.pointercancel={hands.cancel()}
+    on.wheel={turn_by_wheel(event)}
+  >
+    <canvas id="picture" role="img" aria-label={description(session.stage)}></canvas>
   </div>
 }

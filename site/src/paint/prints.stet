@@ -18,12 +18,12 @@ pub const frame_bounds = Bounds {
 
 // There's a cutout for each of the film's appearances, and a still for each of its frames. A still
 // is drawn about its own center, as the camera saw it.
-pub data Prints { garden: Layer, cutouts: List<Layer>, stills: List<Layer> }
+pub data Prints { reel: Reel, garden: Layer, cutouts: List<Layer>, stills: List<Layer> }
 
 pub fn print_film(film: Film) -> Prints {
   garden = garden_layer(film.reel)
   stills = List.filled_by(film.cameras.size, frame => still(film, garden, frame))
-  Prints { garden, cutouts: film.appearances.map(it => cutout(it)), stills }
+  Prints { reel: film.reel, garden, cutouts: film.appearances.map(it => cutout(it)), stills }
 }
 
 fn garden_layer(reel: Reel) -> Layer {

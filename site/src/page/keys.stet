@@ -1,0 +1,47 @@
+// The keyboard's shortcuts.
+import widgets/shortcuts { Command }
+import ../game { Stage }
+import ../geometry { degree }
+import ./hands
+import ./session
+
+// A step is smaller than the tolerance for pinning, so that it can't skip over a frame's place.
+const step = 14.0
+
+pub type Action = slide(across: F64, down: F64) | turn(degrees: F64) | cancel_drag
+
+var listener = shortcuts.Listener()
+
+// While something is being dragged, the only key that works is the one that puts it back.
+pub live commands = if hands.grip is none {
+  commands_for(session.stage)
+} else {
+  [command(:cancel_drag, "Put it back", "escape")]
+}
+
+fn command(id: Action, label: Str, keys: shortcuts.Keys) -> Command<Action> {
+  Command { id, label, keys }
+}
+
+fn commands_for(stage: Stage) -> List<Command<Action>> {
+  match stage {
+    :aligning => [
+      command(:slide(-step, 0.0), "Slide the frame left", "left"),
+      command(:slide(step, 0.0), "Slide it right", "right"),
+      command(:slide(0.0, -step), "Slide it up", "up"),
+      command(:slide(0.0, step), "Slide it down", "down"),
+      command(:turn(-1.5), "Turn it counterclockwise", "q"),
+      command(:turn(1.5), "Turn it clockwise", "e"),
+    ]
+    else => []
+  }
+}
+
+pub fn press(event: KeyEvent) {
+  chosen = @listener.press(event, @commands) else return
+  match chosen {
+    :slide(across, down) => session.nudge_loose(across, down, 0.0)
+    :turn(degrees) => session.nudge_loose(0.0, 0.0, degrees * degree)
+    :cancel_drag => hands.cancel()
+  }
+}

@@ -1,0 +1,69 @@
+// Paints the sheet again whenever something on it changes.
+import browser
+import ../paint/cloth { paint_cloth }
+import ../paint/frames { paint_flash, paint_loose, paint_pinned, paint_pins }
+import ../paint/pen { pen_of }
+import ../paint/prints { Prints }
+import ../paint/projection { paint_projection }
+import ../shapes { whole }
+import ./darkroom
+import ./effects
+import ./projector
+import ./session
+import ./viewport
+
+// This has all that the painting depends on, so that a task can follow it.
+pub live scene = (
+  (darkroom.prints, viewport.width, viewport.height, viewport.placement),
+  (session.stage, session.game.layout, projector.time, effects.flash_strength),
+)
+
+pub fn paint_sheet(canvas: HTMLCanvasElement) {
+  prints = darkroom.prints else return
+  pen = cleared_pen(canvas)
+  paint_cloth(pen, viewport.cloth, is_lit: session.stage != :watching)
+  match session.stage {
+    :watching => paint_projection(pen, session.game.film, prints, projector.time)
+    else => paint_layout(pen, prints)
+  }
+
+  if effects.flash_strength > 0.0
+      and session.game.film.cameras.get(effects.flashed_frame) is some(camera) {
+    paint_flash(pen, camera, effects.flash_strength)
+  }
+}
+
+// Sizing a canvas wipes it. The pen then works in the picture's units.
+fn cleared_pen(canvas: HTMLCanvasElement) -> CanvasRenderingContext2D {
+  density = min(window.device_pixel_ratio, 2.5)
+  canvas.width = whole(viewport.width * density)
+  canvas.height = whole(viewport.height * density)
+  pen = pen_of(canvas)
+  pen.image_smoothing_quality = :high
+  pen.scale(density, density)
+  pen.translate(viewport.placement.x, viewport.placement.y)
+  pen.scale(viewport.placement.scale, viewport.placement.scale)
+  pen
+}
+
+fn paint_layout(pen: CanvasRenderingContext2D, prints: Prints) {
+  game = session.game
+  for frame, camera in game.film.cameras {
+    if game.layout.pins[frame] { paint_pinned(pen, prints.stills[frame], frame, camera) }
+  }
+
+  for frame, camera in game.film.cameras {
+    if game.layout.pins[frame] { paint_pins(pen, camera) }
+  }
+
+  loose = game.layout.loose else return
+  is_lined_up = game.loose_fit() == :lined_up
+  paint_loose(
+    pen,
+    prints.stills[loose.frame],
+    loose.frame,
+    loose.placement,
+    is_lined_up,
+    viewport.pixel,
+  )
+}

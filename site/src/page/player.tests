@@ -1,0 +1,65 @@
+// Steps that a player takes, which the page tests share.
+import test_tabs { BrowserTab, TestColor, css, open_tab, role, wait }
+import ../film { Film, make_film }
+import ../geometry { Point, point }
+import ../reels { Reel }
+import ./aligning { tray_order }
+
+pub const first_reel = Reel { length: :short, number: 1 }
+
+pub data Player { tab: BrowserTab, film: Film }
+
+pub fn start_aligning() -> Player {
+  tab = open_tab("/")
+  tab.set_frame_rate(10)
+  tab.click("Take the frames")
+  wait(200ms)
+  Player { tab, film: make_film(first_reel) }
+}
+
+pub fn Player.middle(self) -> Point { point(140.0 * F64(@film.cameras.size + 1), 220.0) }
+
+// Where a point of the picture is on the canvas, when all of the sheet is in view. The sheet and
+// its pegs take up 120 units on each side of the picture.
+pub fn Player.on_screen(self, spot: Point) -> Point {
+  box = @tab.bounding_box(css("#sheet"))
+  scale = min(box.width / (2.0 * @middle().x + 240.0), box.height / 680.0)
+  away = spot.minus(@middle())
+  point(box.width / 2.0 + away.x * scale, box.height / 2.0 + away.y * scale)
+}
+
+pub fn Player.point_at(self, spot: Point) {
+  at = @on_screen(spot)
+  @tab.point_at(css("#sheet"), at.x, at.y)
+}
+
+pub fn Player.drag(self, from: Point, to: Point) {
+  @point_at(from)
+  @tab.pointer_down()
+  @point_at(to)
+  @tab.pointer_up()
+}
+
+pub fn Player.color_at(self, spot: Point) -> TestColor {
+  at = @on_screen(spot)
+  @tab.color_at(css("#picture"), at.x, at.y)
+}
+
+pub fn Player.thumbnail(self, frame: Int) -> Text {
+  slot = tray_order(@film.reel).find(frame) else panic("no such frame")
+  "Frame {["A", "B", "C", "D", "E"][slot]}"
+}
+
+pub fn Player.status(self) -> Text { @tab.texts(css(".bench [role=status]")).join("|") }
+
+pub fn Player.progress(self) -> Text { @tab.texts(css(".bench h2 small")).join("|") }
+
+pub fn Player.slide_into_place(self, frame: Int) {
+  @tab.click(@thumbnail(frame))
+  @drag(@middle(), @film.cameras[frame].center)
+}
+
+pub fn Player.pin(self, frame: Int) {
+  @slide_into_place(frame)
+  @tab.type("Turn", "{(@film.cameras[frame].angle * 57.3).to_fixed(0).replace("-0", "0")}")
+}
