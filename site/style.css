@@ -140,3 +140,19 @@ main {
 .strip button:disabled { opacity: 1; cursor: default }
 .strip button:disabled canvas { opacity: 0.28 }
 .strip svg { position: absolute; inset: 0; width: 1.5rem; height: 1.5rem; margin: auto; color: var(--linen) }
+
+/* Cutting */
+
+.knot {
+  position: absolute;
+  width: 13px;
+  height: 13px;
+  border: 2px solid #2a2033;
+  border-radius: 50%;
+  background: #fffaf0;
+  translate: -50% -50%;
+  transition: scale 0.1s;
+}
+
+.knot:hover, .knot.held, .knot:focus-visible { background: #ffc95e; scale: 1.35 }
+.knot:focus-visible { outline: 2px solid white; outline-offset: 0 }

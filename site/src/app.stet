@@ -1,4 +1,5 @@
 import ./page/aligning { Aligning }
+import ./page/cutting { Cutting }
 import ./page/keys
 import ./page/session
 import ./page/sheet { Sheet }
@@ -11,7 +12,8 @@ view Page() {
       <Sheet/>
       match session.stage {
         :watching => <Watching/>
-        else => <Aligning/>
+        :aligning => <Aligning/>
+        :cutting | :finished => <Cutting/>
       }
     </main>
   </div>

@@ -3,30 +3,39 @@ import math { pi, tau }
 import ../camera { Placement }
 import ../geometry { Point }
 import ../paint/frames { turn_handles }
+import ../pull { Pull, pull_at }
 import ./session
 import ./viewport
 
 // How near a press has to be to what it takes hold of, in the page's pixels.
-const reach = 24.0
+const reach = 22.0
 
-// Each grip has where the frame was when it began, so that an interrupted drag can be put back.
+// A grip on a frame has where it was at first, so that an interrupted drag can be put back.
 pub type Grip =
   | sliding(from: Placement, pressed: Point)
   | turning(from: Placement, pressed: Point)
   | carrying(from: Placement)
+  | pulling(Pull)
 
 data Hold { pointer: Int, grip: Grip }
 
 var hold: Hold? = none
-
-// What a press would take hold of, at the place where the pointer is.
-pub var hovered: Grip? = none
+var resting_at: Point? = none
 
 pub live grip = @hold?.grip
 
+// What the pointer is holding, or else what a press would take hold of.
+pub live within_reach = @grip else if @resting_at is some(spot) { grip_at(spot) } else { none }
+
 fn grip_at(spot: Point) -> Grip? {
-  if session.stage != :aligning { return none }
-  from = try session.loose?.placement
+  match session.stage {
+    :aligning => grip_on_frame(try session.loose?.placement, spot)
+    :cutting => :pulling(try pull_at(session.game.seams, spot, reach * viewport.pixel))
+    :watching | :finished => none
+  }
+}
+
+fn grip_on_frame(from: Placement, spot: Point) -> Grip? {
   if turn_handles(from).any(handle => handle.distance_to(spot) <= reach * viewport.pixel) {
     return :turning(from, spot)
   }
@@ -36,9 +45,9 @@ fn grip_at(spot: Point) -> Grip? {
 
 pub fn press(event: PointerEvent) {
   if event.button != 0 or @hold is not none { return }
-  if grip_at(viewport.point_under(event)) is some(found) {
-    @hold = Hold { pointer: event.id, grip: found }
-  }
+  found = grip_at(viewport.point_under(event)) else return
+  if found is :pulling(_) { session.begin_pull() }
+  @hold = Hold { pointer: event.id, grip: found }
 }
 
 // A press in the tray lays the frame out, and the same drag can then carry it to its place.
@@ -53,14 +62,14 @@ pub fn press_in_tray(frame: Int, event: PointerEvent) {
 
 pub fn move(event: PointerEvent) {
   spot = viewport.point_under(event)
-  match @hold {
-    none => @hovered = grip_at(spot)
-    some(held) => if held.pointer == event.id { drag(held.grip, spot) }
-  }
+  @resting_at = spot
+  if @hold is some(held) and held.pointer == event.id { drag(held, spot) }
 }
 
-fn drag(held: Grip, spot: Point) {
-  match held {
+pub fn leave() { @resting_at = none }
+
+fn drag(held: Hold, spot: Point) {
+  match held.grip {
     :sliding(from, pressed) =>
       session.move_loose(Placement { ..from, center: from.center.plus(spot.minus(pressed)) })
     :turning(from, pressed) => {
@@ -70,6 +79,11 @@ fn drag(held: Grip, spot: Point) {
     :carrying(from) => if viewport.is_on_screen(spot) {
       session.move_loose(Placement { ..from, center: spot })
     }
+    :pulling(so_far) => {
+      var pull = so_far
+      session.pull_to(edit pull, spot)
+      @hold = Hold { ..held, grip: :pulling(pull) }
+    }
   }
 }
 
@@ -78,10 +92,14 @@ fn shortest(angle: F64) -> F64 { angle - tau * ((angle + pi) / tau).floor() }
 pub fn lift(event: PointerEvent) {
   held = @hold else return
   if held.pointer != event.id { return }
+  match held.grip {
+    :sliding(_, _) | :turning(_, _) => session.drop_loose()
+    // A frame that was only clicked in the tray hasn't been tried anywhere yet.
+    :carrying(from) => if session.loose?.placement != from { session.drop_loose() }
+    :pulling(_) => session.end_pull()
+  }
+
   @hold = none
-  @hovered = none
-  is_only_a_click = held.grip is :carrying(from) and session.loose?.placement == from
-  if not is_only_a_click { session.drop_loose() }
 }
 
 // Puts back whatever is being dragged.
@@ -89,5 +107,6 @@ pub fn cancel() {
   held = @hold.take() else return
   match held.grip {
     :sliding(from, _) | :turning(from, _) | :carrying(from) => session.move_loose(from)
+    :pulling(_) => session.cancel_pull()
   }
 }

@@ -2,20 +2,30 @@
 import browser
 import ../paint/cloth { paint_cloth }
 import ../paint/frames { paint_flash, paint_loose, paint_pinned, paint_pins }
+import ../paint/panorama { paint_offcuts, paint_panorama, paint_seam }
 import ../paint/pen { pen_of }
 import ../paint/prints { Prints }
 import ../paint/projection { paint_projection }
 import ../shapes { whole }
 import ./darkroom
 import ./effects
+import ./hands
+import ./knots
 import ./projector
 import ./session
 import ./viewport
+
+live active_seam = if hands.within_reach is some(:pulling(pull)) {
+  some(pull.seam)
+} else {
+  knots.focused_seam
+}
 
 // This has all that the painting depends on, so that a task can follow it.
 pub live scene = (
   (darkroom.prints, viewport.width, viewport.height, viewport.placement),
   (session.stage, session.game.layout, projector.time, effects.flash_strength),
+  (session.game.seams, @active_seam),
 )
 
 pub fn paint_sheet(canvas: HTMLCanvasElement) {
@@ -24,7 +34,8 @@ pub fn paint_sheet(canvas: HTMLCanvasElement) {
   paint_cloth(pen, viewport.cloth, is_lit: session.stage != :watching)
   match session.stage {
     :watching => paint_projection(pen, session.game.film, prints, projector.time)
-    else => paint_layout(pen, prints)
+    :aligning => paint_layout(pen, prints)
+    :cutting | :finished => paint_cutting(pen, prints)
   }
 
   if effects.flash_strength > 0.0
@@ -66,4 +77,13 @@ fn paint_layout(pen: CanvasRenderingContext2D, prints: Prints) {
     is_lined_up,
     viewport.pixel,
   )
+}
+
+fn paint_cutting(pen: CanvasRenderingContext2D, prints: Prints) {
+  game = session.game
+  paint_offcuts(pen, game.film, prints)
+  paint_panorama(pen, game.film, prints, game.seams)
+  for seam in 0..game.seams.count() {
+    paint_seam(pen, game.seams, seam, @active_seam == seam, viewport.pixel)
+  }
 }

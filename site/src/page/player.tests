@@ -63,3 +63,25 @@ pub fn Player.pin(self, frame: Int) {
   @slide_into_place(frame)
   @tab.type("Turn", "{(@film.cameras[frame].angle * 57.3).to_fixed(0).replace("-0", "0")}")
 }
+
+pub fn start_cutting() -> Player {
+  player = start_aligning()
+  player.pin(0)
+  player.pin(2)
+  wait(600ms)
+  player
+}
+
+pub fn Player.knot(self, seam: Int, knot: Int) -> Int {
+  offset = @tab.attribute(css("#knot-{seam}-{knot}"), "aria-valuenow") else panic("no such knot")
+  offset.to_int() else panic("a knot's value isn't a number")
+}
+
+pub fn Player.knot_point(self, seam: Int, knot: Int) -> Point {
+  point(F64(280 * (seam + 1) + @knot(seam, knot)), F64(55 * knot))
+}
+
+pub fn Player.pull(self, seam: Int, knot: Int, offset: Int) {
+  from = @knot_point(seam, knot)
+  @drag(from, point(F64(280 * (seam + 1) + offset), from.y))
+}

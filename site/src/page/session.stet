@@ -1,10 +1,12 @@
 // The game that's being played, and the moves that the page can make in it.
 import ../camera { Placement }
 import ../film { make_film }
-import ../game { Game }
+import ../game { Game, Stage }
 import ../geometry { Point, degree }
 import ../layout { Fit }
 import ../reels { Reel }
+import ../pull { Pull }
+import ../seams { Knot, Seams }
 import ./effects
 
 pub var game = Game(make_film(Reel { length: :short, number: 1 }))
@@ -12,9 +14,14 @@ pub var game = Game(make_film(Reel { length: :short, number: 1 }))
 // How well the loose frame fitted when it was last let go, if it has been moved at all.
 pub var last_fit: Fit? = none
 
+// The seams as they were when the pull that's under way began.
+var before_pull: Seams? = none
+
 pub live reel = @game.film.reel
-pub live stage = @game.stage()
 pub live loose = @game.layout.loose
+
+// A seam that only passes through the right place in the middle of a pull doesn't end the game.
+pub live stage = if @before_pull is none { @game.stage() } else { Stage.cutting }
 
 pub fn set_watching(is_watching: Bool) { @game.set_watching(is_watching) }
 
@@ -39,4 +46,24 @@ pub fn nudge_loose(across: F64, down: F64, turn: F64) {
   from = @loose?.placement else return
   move_loose(Placement { center: from.center.moved(across, down), angle: from.angle + turn })
   drop_loose()
+}
+
+pub fn begin_pull() { @before_pull = @game.seams }
+
+pub fn pull_to(edit pull: Pull, spot: Point) {
+  var seams = @game.seams
+  pull.follow(edit seams, spot)
+  @game.set_seams(seams)
+}
+
+pub fn end_pull() { @before_pull = none }
+
+pub fn cancel_pull() {
+  if @before_pull.take() is some(before) { @game.set_seams(before) }
+}
+
+pub fn nudge_knot(seam: Int, knot: Knot, distance: Int) {
+  begin_pull()
+  @game.bend(seam, knot, @game.seams.knot_column(seam, knot) + distance)
+  end_pull()
 }

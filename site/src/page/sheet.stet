@@ -3,6 +3,7 @@ import browser
 import ../game { Stage }
 import ../geometry { degree }
 import ./hands { Grip }
+import ./knots { Knots }
 import ./painter
 import ./session
 import ./viewport
@@ -18,6 +19,7 @@ fn cursor_for(grip: Grip?) -> Literal {
   match grip {
     none => "default"
     some(:turning(_, _)) => "grab"
+    some(:pulling(_)) => "ew-resize"
     some(_) => "move"
   }
 }
@@ -43,14 +45,16 @@ pub view Sheet() {
 
   <div
     id="sheet"
-    style.cursor={cursor_for(hands.grip else hands.hovered)}
+    style.cursor={cursor_for(hands.within_reach)}
     on.mount={follow_size(element)}
     on.pointerdown={hands.press(event)}
     on.pointermove={hands.move(event)}
     on.pointerup={hands.lift(event)}
     on.pointercancel={hands.cancel()}
+    on.pointerleave={hands.leave()}
     on.wheel={turn_by_wheel(event)}
   >
     <canvas id="picture" role="img" aria-label={description(session.stage)}></canvas>
+    if session.stage == :cutting { <Knots/> }
   </div>
 }

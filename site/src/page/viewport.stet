@@ -36,6 +36,10 @@ pub fn point_under(event: PointerEvent) -> Point {
   point_at(@placement, event.client_x - sheet.x, event.client_y - sheet.y)
 }
 
+pub fn on_screen(spot: Point) -> Point {
+  point(@placement.x + spot.x * @placement.scale, @placement.y + spot.y * @placement.scale)
+}
+
 pub fn is_on_screen(spot: Point) -> Bool {
   away = spot.minus(@center)
   away.x.abs() <= @width / 2.0 * @pixel and away.y.abs() <= @height / 2.0 * @pixel

@@ -1,0 +1,44 @@
+import test_tabs { css, wait }
+import ../geometry { point }
+import ./player { start_cutting }
+
+with test_tabs
+
+test "a knot follows a drag, as far as the frames overlap" {
+  player = start_cutting()
+  player.pull(1, 3, 60)
+  expect [2, 3, 4].map(knot => player.knot(1, knot)) == [140, 60, 140] and player.knot(0, 3) == 140
+  player.pull(1, 3, 400)
+  expect player.knot(1, 3) == 280
+}
+
+test "the keyboard reaches every knot" {
+  player = start_cutting()
+  player.tab.press_in(css("#knot-0-4"), "right")
+  player.tab.press("down")
+  player.tab.press("shift+left")
+  player.tab.press("tab")
+  player.tab.press("up")
+  player.tab.press("left")
+  expect (player.knot(0, 4), player.knot(0, 5), player.knot(1, 3)) == (144, 116, 136)
+}
+
+test "Escape or an interrupted touch puts the whole of a sweep back" {
+  player = start_cutting()
+  player.point_at(point(420.0, 110.0))
+  player.tab.pointer_down()
+  player.point_at(point(500.0, 110.0))
+  player.point_at(point(500.0, 220.0))
+  expect [2, 3, 4].map(knot => player.knot(0, knot)) == [220, 220, 220]
+  player.tab.press("escape")
+  player.point_at(point(520.0, 220.0))
+  player.tab.pointer_up()
+  expect [2, 3, 4].map(knot => player.knot(0, knot)) == [140, 140, 140]
+
+  (from, to) = (player.on_screen(point(420.0, 110.0)), player.on_screen(point(500.0, 110.0)))
+  player.tab.finger_down(css("#sheet"), from.x, from.y)
+  player.tab.finger_move(css("#sheet"), to.x, to.y)
+  expect player.knot(0, 2) == 220
+  player.tab.cancel_touch()
+  expect player.knot(0, 2) == 140
+}

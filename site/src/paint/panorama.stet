@@ -1,0 +1,76 @@
+// The frames joined along their seams.
+import browser
+import ../film { Film }
+import ../garden { picture_bounds }
+import ../geometry { Point, point }
+import ../pull { knot_point }
+import ../seams { Seams, knot_count, picture_height, strip_start, strip_width }
+import ../shapes { slab }
+import ./frames { paint_still }
+import ./pen { apart, clip_to, fill_shapes, stroke, trace_line, trace_outline }
+import ./prints { Prints }
+
+// Each frame is painted from the left edge of its band, and the next one then covers the rest of
+// it. Clipping both edges would leave a hairline between them.
+pub fn paint_panorama(
+  pen: CanvasRenderingContext2D,
+  film: Film,
+  prints: Prints,
+  seams: Seams,
+  cast: F64 = 1.0,
+) {
+  for frame, camera in film.cameras {
+    apart(pen, () => {
+      clip_to(pen, picture_bounds(film.reel))
+      trace_outline(pen, from_band_onward(seams, frame))
+      pen.clip()
+      paint_still(pen, prints.stills[frame], frame, camera, cast: cast)
+    })
+  }
+}
+
+// The edge steps from cell to cell, just as the count does.
+fn from_band_onward(seams: Seams, frame: Int) -> List<Point> {
+  right = F64(seams.picture_width())
+  var corners: List<Point> = [point(right, F64(picture_height)), point(right, 0.0)]
+  for row in 0..picture_height {
+    left = F64(seams.band(frame, row).0)
+    corners.extend([point(left, F64(row)), point(left, F64(row + 1))])
+  }
+
+  corners
+}
+
+// The parts of the frames that stick out of the picture are only faint.
+pub fn paint_offcuts(pen: CanvasRenderingContext2D, film: Film, prints: Prints) {
+  apart(pen, () => {
+    pen.global_alpha = 0.2
+    for frame, camera in film.cameras { paint_still(pen, prints.stills[frame], frame, camera) }
+  })
+}
+
+pub fn trace_seam(pen: CanvasRenderingContext2D, seams: Seams, seam: Int) {
+  trace_line(pen, List.filled_by(knot_count, knot => knot_point(seams, seam, knot)))
+}
+
+pub fn paint_seam(
+  pen: CanvasRenderingContext2D,
+  seams: Seams,
+  seam: Int,
+  is_active: Bool,
+  pixel: F64,
+) {
+  if is_active { paint_limits(pen, seam, pixel) }
+  trace_seam(pen, seams, seam)
+  stroke(pen, "#2a2033a0", 3.5 * pixel)
+  stroke(pen, if is_active { "#ffc95e" } else { "#fffaf0" }, 1.6 * pixel)
+}
+
+// Marks the two sides of the strip, past which a seam can't be pulled.
+fn paint_limits(pen: CanvasRenderingContext2D, seam: Int, pixel: F64) {
+  for column in [strip_start(seam), strip_start(seam) + strip_width] {
+    fill_shapes(pen, [
+      slab("#2a203340", F64(column) - pixel / 2.0, 0.0, pixel, F64(picture_height)),
+    ])
+  }
+}

@@ -1,0 +1,23 @@
+const halfway = Seams.straight(2)
+
+test "a press takes hold of the seam that's within reach" {
+  expect pull_at(halfway, point(690.0, 120.0), 20.0)
+    == Pull { seam: 1, knot: 2, slack: 10.0, level: 120.0 }
+  expect pull_at(halfway, point(420.0, 450.0), 20.0)?.knot == 8
+  expect pull_at(halfway, point(445.0, 120.0), 20.0) is none
+  expect pull_at(halfway, point(420.0, -25.0), 20.0) is none
+}
+
+test "an unsteady sideways drag moves only the one knot" {
+  var seams = halfway, pull = Pull { seam: 0, knot: 2, slack: 10.0, level: 120.0 }
+  pull.follow(edit seams, point(480.0, 170.0))
+  expect seams.list[0] == [140, 140, 210, 140, 140, 140, 140, 140, 140]
+  expect seams.list[1] == halfway.list[1]
+}
+
+test "a sweep takes along every knot that it passes" {
+  var seams = halfway, pull = Pull { seam: 0, knot: 6, slack: 0.0, level: 330.0 }
+  pull.follow(edit seams, point(300.0, 330.0))
+  pull.follow(edit seams, point(310.0, 160.0))
+  expect seams.list[0] == [140, 140, 140, 30, 30, 30, 20, 140, 140]
+}
