@@ -156,3 +156,43 @@ main {
 
 .knot:hover, .knot.held, .knot:focus-visible { background: #ffc95e; scale: 1.35 }
 .knot:focus-visible { outline: 2px solid white; outline-offset: 0 }
+
+.roll {
+  grid-column: 1 / -1;
+  display: flex;
+  flex-wrap: wrap;
+  justify-content: center;
+  gap: 0.4rem;
+  margin: 0;
+  padding: 0;
+  list-style: none;
+}
+
+.roll li { flex: 0 0 6.5rem; margin: 0 }
+
+.roll button {
+  display: grid;
+  justify-items: center;
+  gap: 0.1rem;
+  width: 100%;
+  padding: 0.55rem 0 0.5rem;
+  border-radius: 10px;
+  background: #ffffff0f;
+  white-space: nowrap;
+}
+
+.roll canvas {
+  width: 3.3rem;
+  height: 3.3rem;
+  margin-bottom: 0.25rem;
+  border-radius: 50%;
+  background: #a9cbb0;
+  box-shadow: 0 0 0 3px var(--tone);
+}
+
+.roll small { font-size: 0.78rem; color: var(--tone) }
+.is-once { --tone: #6fdc96 }
+.is-repeated { --tone: #ffc95e }
+.is-cut { --tone: #ff8f85 }
+.is-missing { --tone: #b9b0c4 }
+.is-missing canvas { filter: grayscale(1); opacity: 0.45 }

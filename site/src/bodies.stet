@@ -128,14 +128,14 @@ fn dog_body(posture: Posture) -> List<Shape> {
   level = -build.leg - 8.0 - posture.lift
   (rump, chest) = (point(-build.torso * 0.4, level), point(build.torso * 0.25, level - 1.0))
   tail = point(0.0, -15.0).turned((posture.front_arm.upper / 4.0 - 50.0) * degree)
-  dog_leg("#ddd0ba", rump.moved(3.0, 5.0), posture.front_leg)
-    + dog_leg("#ddd0ba", chest.moved(-3.0, 6.0), posture.back_leg)
-    + dog_leg("#fbf3e4", rump.moved(-3.0, 5.0), posture.back_leg)
-    + dog_leg("#fbf3e4", chest.moved(4.0, 6.0), posture.front_leg)
+  dog_leg("#a8652c", rump.moved(3.0, 5.0), posture.front_leg)
+    + dog_leg("#a8652c", chest.moved(-3.0, 6.0), posture.back_leg)
+    + dog_leg("#cf8538", rump.moved(-3.0, 5.0), posture.back_leg)
+    + dog_leg("#cf8538", chest.moved(4.0, 6.0), posture.front_leg)
     + [
       stick("#8a4b22", rump.moved(-6.0, -4.0), rump.moved(-6.0, -4.0).plus(tail), 2.6),
-      stick("#fbf3e4", rump, chest, build.girth),
-      oval("#d9954a", rump.moved(7.0, -4.0), 10.0, 6.2),
+      stick("#cf8538", rump, chest, build.girth),
+      oval("#5c3820", rump.moved(7.0, -4.0), 10.0, 6.2),
       stick("#d8453c", chest.moved(-1.0, -9.0), chest.moved(9.0, -2.0), 2.4),
     ]
     + head_at(:dog, chest.moved(8.0, -14.0))

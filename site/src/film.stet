@@ -1,7 +1,7 @@
 // The maker, which only offers a film once it has checked that the picture can be finished.
 import random { Rng }
 import ./camera { Placement, shaky_aim }
-import ./census { Figure, has_everyone_once, is_finished }
+import ./census { Figure, has_everyone_once, is_finished, tally }
 import ./reels { Reel }
 import ./seams { Seams }
 import ./shapes { silhouette_of }
@@ -35,23 +35,28 @@ pub fn make_film(reel: Reel) -> Film {
   for frame in 0..reel.length.frame_count { cameras.push(shaky_aim(edit rng, frame)) }
   for _ in 0..most_attempts {
     proposal = propose(edit rng, reel) else continue
-    film = checked(reel, cameras, proposal) else continue
-    if is_worth_playing(film) { return film }
+    if not catches_everyone_twice(reel, proposal) { continue }
+    figures = figures_of(proposal) else continue
+    if not is_worth_playing(reel, figures) { continue }
+    if checked(reel, cameras, proposal) is some(film) { return film }
   }
 
   panic("no proposal for this reel passed the checks")
 }
 
-fn checked(reel: Reel, cameras: [Placement], proposal: Proposal) -> Film? {
+fn figures_of(proposal: Proposal) -> List<Figure>? {
   var figures = List<Figure>()
   for it in proposal.appearances {
-    figures.push(Figure {
-      who: Int(it.who),
-      frame: it.frame,
-      silhouette: try silhouette_of(it.shapes()),
-    })
+    silhouette = try silhouette_of(it.shapes())
+    figures.push(Figure { who: Int(it.who), frame: it.frame, silhouette })
   }
 
+  figures
+}
+
+// This is the only place where a Film is made.
+fn checked(reel: Reel, cameras: [Placement], proposal: Proposal) -> Film? {
+  figures = try figures_of(proposal)
   if proposal.seams.count() != reel.seam_count() { return none }
   if not is_finished(figures, reel.family_size(), proposal.seams) { return none }
   if is_finished(figures, reel.family_size(), Seams.straight(reel.seam_count())) { return none }
@@ -82,11 +87,17 @@ fn are_apart(a: Figure, b: Figure) -> Bool {
     )
 }
 
-// Everyone is caught more than once, and the seams have to bend.
-fn is_worth_playing(film: Film) -> Bool {
-  reel = film.reel
-  reel.family().all(who => film.appearances.count(it => it.who == who) >= 2)
-    and not has_straight_solution(film.figures, reel.family_size(), reel.seam_count())
+fn catches_everyone_twice(reel: Reel, proposal: Proposal) -> Bool {
+  reel.family().all(who => proposal.appearances.count(it => it.who == who) >= 2)
+}
+
+// The picture starts in a muddle, with somebody doubled, and the seams have to bend to mend it.
+fn is_worth_playing(reel: Reel, figures: [Figure]) -> Bool {
+  start = Seams.straight(reel.seam_count())
+  tallies = reel.family().map(who => tally(figures, Int(who), start))
+  tallies.count(it => it.is_right()) <= reel.family_size() / 2
+    and tallies.any(it => it.whole > 1)
+    and not has_straight_solution(figures, reel.family_size(), reel.seam_count())
 }
 
 pub fn Film.is_finished_by(self, seams: Seams) -> Bool {

@@ -1,5 +1,7 @@
+import ./census { Tally }
+import ./family { Relative }
 import ./geometry { point }
-import ./reels { Length, Number }
+import ./reels { Length, first_reel }
 import ./staging { Mark }
 
 test "a reel gives a film that its solution finishes" {
@@ -36,4 +38,10 @@ test "the maker turns down a proposal that lacks someone, or hides one person be
 
   crowded = good.appearances + [aside, Appearance { ..aside, who: :poppy }]
   expect checked(film.reel, film.cameras, Proposal { ..good, appearances: crowded }) is none
+}
+
+test "the first film starts with two grandmothers and half a dog" {
+  figures = make_film(first_reel).figures
+  expect tally(figures, Int(Relative.grandma), Seams.straight(2)) == Tally { whole: 2, cut: 0 }
+  expect tally(figures, Int(Relative.dog), Seams.straight(2)) == Tally { whole: 0, cut: 1 }
 }

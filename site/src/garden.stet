@@ -190,10 +190,10 @@ fn picnic(edit rng: Rng, picture: Bounds) -> List<Shape> {
   }
 
   rng.shuffle(edit spots)
-  blanket(spots[0], "#d8453c")
+  blanket(spots[0], "#eb9a8c")
     + lunch(spots[0])
     + paddling_pool(spots[1])
-    + blanket(spots[2], "#4d7fc0")
+    + blanket(spots[2], "#a3c2e0")
     + ball(spots[2].moved(96.0, -24.0))
 }
 

@@ -105,11 +105,11 @@ fn spectacles(rim: Literal, lens: Literal = "") -> List<Shape> {
 fn dog_head() -> List<Shape> {
   [
     stick("#e86a7a", point(8.0, 6.0), point(8.5, 10.0), 2.0),
-    disc("#fbf3e4", point(0.0, 0.0), 10.0),
+    disc("#cf8538", point(0.0, 0.0), 10.0),
     stick("#fbf3e4", point(3.0, 3.0), point(11.0, 3.0), 4.8),
-    disc("#d9954a", point(2.6, -2.6), 4.2),
+    disc("#fbf3e4", point(2.8, -2.6), 3.0),
     disc(ink, point(3.2, -2.4), 1.5),
     oval(ink, point(14.4, 0.8), 2.4, 2.0),
-    stick("#8a4b22", point(-5.0, -6.0), point(-8.0, 4.0), 4.2),
+    stick("#5c3820", point(-5.0, -6.0), point(-8.0, 4.0), 4.2),
   ]
 }

@@ -22,3 +22,6 @@ pub fn Reel.family_size(self) -> Int { 2 * @length.frame_count }
 pub fn Reel.family(self) -> List<Relative> {
   List.filled_by(@family_size(), who => Relative.all[who])
 }
+
+// Everyone's first film starts with two grandmothers and half a dog.
+pub const first_reel = Reel { length: :short, number: 112 }

@@ -16,8 +16,15 @@ pub const near_ground = 426.0
 // The proposed seams pass at least this far from everyone, so that a steady hand isn't needed.
 const elbow_room = 7.0
 
+// Nobody is caught twice within this distance, or two halves of them could pass for a whole.
+const least_wander = 130.0
+
 const extras_in_a_strip = 2
-const tries_for_a_spot = 60
+const tries_for_a_spot = 80
+
+// This share of people try to stand where the straight seams that a picture starts with get them
+// wrong.
+const awkward_share = 0.85
 
 // Where someone's feet are, and which way they face.
 pub data Mark { spot: Point, is_facing_left: Bool }
@@ -111,7 +118,8 @@ fn Stage.stand(
 ) -> Bool {
   pose = Pose.all[rng.below(Pose.all.size)]
   body = bounds_of(body_of(who, pose.posture()))
-  for _ in 0..tries_for_a_spot {
+  is_awkward = rng.chance(awkward_share)
+  for attempt in 0..tries_for_a_spot {
     x = (F64(strip) + mix(0.1, 0.9, rng.float())) * F64(strip_width)
     mark = Mark {
       spot: point(x, mix(far_ground, near_ground, rng.float())),
@@ -120,7 +128,11 @@ fn Stage.stand(
 
     corners = [point(body.left, body.top), point(body.right, body.bottom)]
     room = Bounds.around(corners.map(corner => mark.place(corner))).grown(elbow_room)
-    if @is_free(frame, room) and @is_clear_of_seams(frame, room, is_kept) {
+    is_easy = is_clear_of(Seams.straight(@seams.count()), frame, room, is_kept)
+    if is_easy and is_awkward and attempt < tries_for_a_spot / 2 { continue }
+    if @is_free(frame, room)
+        and @is_new_ground(who, mark.spot)
+        and is_clear_of(@seams, frame, room, is_kept) {
       @standing.push(Standing { appearance: Appearance { who, frame, mark, pose }, room })
       return true
     }
@@ -133,10 +145,17 @@ fn Stage.is_free(self, frame: Int, room: Bounds) -> Bool {
   not @standing.any(it => it.appearance.frame == frame and it.room.overlaps(room))
 }
 
-fn Stage.is_clear_of_seams(self, frame: Int, room: Bounds, is_kept: Bool) -> Bool {
+fn Stage.is_new_ground(self, who: Relative, spot: Point) -> Bool {
+  @standing.all(
+    it => it.appearance.who != who or it.appearance.mark.spot.distance_to(spot) >= least_wander
+  )
+}
+
+// Whether the seams leave all of this room visible for a keeper, or none of it for an extra.
+fn is_clear_of(seams: Seams, frame: Int, room: Bounds, is_kept: Bool) -> Bool {
   (left, right) = (whole(room.left), whole(room.right))
   for row in whole(room.top)..whole(room.bottom) {
-    (from, to) = @seams.band(frame, row)
+    (from, to) = seams.band(frame, row)
     is_clear = if is_kept { from <= left and right <= to } else { right <= from or to <= left }
     if not is_clear { return false }
   }

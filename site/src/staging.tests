@@ -18,3 +18,13 @@ test "no frame has the whole family" (seed: u16) {
     expect proposal.appearances.count(it => it.frame == frame) < 6
   }
 }
+
+test "nobody stands in the same place twice" (seed: u16) {
+  var rng = random.new(seed)
+  proposal = propose(edit rng, Reel { length: :short, number: 1 }) else return
+  for a in proposal.appearances {
+    for b in proposal.appearances.filter(it => it.who == a.who and it.frame != a.frame) {
+      expect a.mark.spot.distance_to(b.mark.spot) > 100.0
+    }
+  }
+}

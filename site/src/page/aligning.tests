@@ -13,9 +13,9 @@ test "a frame is pinned once it has been both slid and turned by a corner" {
   player.slide_into_place(0)
   expect player.status().starts_with("That's the place") and player.progress() == "1 of 3 pinned"
 
-  // This frame lands 9 degrees counterclockwise of its angle.
+  // This frame lands 9 degrees clockwise of its angle.
   handle = point(-291.0, 236.0)
-  player.drag(camera.place(handle.turned(-9.0 * degree)), camera.place(handle))
+  player.drag(camera.place(handle.turned(9.0 * degree)), camera.place(handle))
   expect player.progress() == "2 of 3 pinned" and player.tab.is_disabled(player.thumbnail(0))
   wait(1s)
   expect player.color_at(point(20.0, 400.0)).r < 180
@@ -25,8 +25,8 @@ test "a frame at the right angle in the wrong place stays loose" {
   player = start_aligning()
   camera = player.film.cameras[0]
   player.tab.click(player.thumbnail(0))
-  player.tab.scroll_by(css("#sheet"), 0.0, 100.0)
-  for _ in 0..5 { player.tab.press("e") }
+  player.tab.scroll_by(css("#sheet"), 0.0, -100.0)
+  for _ in 0..5 { player.tab.press("q") }
   player.drag(player.middle(), camera.center.moved(30.0, 0.0))
   expect player.status().starts_with("The angle is right") and player.progress() == "1 of 3 pinned"
   player.tab.press("left")
@@ -55,7 +55,7 @@ test "Escape or an interrupted touch puts a dragged frame back, and doesn't pin 
   player = start_aligning()
   place = player.film.cameras[0].center
   player.tab.click(player.thumbnail(0))
-  for _ in 0..6 { player.tab.press("e") }
+  for _ in 0..6 { player.tab.press("q") }
   player.point_at(player.middle())
   player.tab.pointer_down()
   player.point_at(place)

@@ -1,13 +1,52 @@
-// The bench while the seams are being cut.
+// The bench while the seams are being cut, with the roll call of the family.
+import browser
+import ../census { Tally }
+import ../family { Relative }
+import ../heads { head_of }
+import ../paint/pen { fill_shapes, pen_of }
+import ../roll_call { caption_of, complaint_about, verdict_of }
+import ../seams { Seams }
 import ./session
+
+live tallies = session.reel.family().map(who => (who, session.game.tally(who)))
+live right_count = @tallies.count(((_, tally)) => tally.is_right())
+live complaints = @tallies.filter_map(((who, tally)) => complaint_about(who, tally))
+live is_untouched = session.game.seams == Seams.straight(session.reel.seam_count())
+
+live advice = if @is_untouched {
+  "Each side of a seam shows a different moment. Drag the knots until everyone is in the picture once, and whole."
+} else if @complaints.is_empty() {
+  "That's everyone. Let go!"
+} else {
+  @complaints[..min(2, @complaints.size)].join(" ")
+}
 
 pub view Cutting() {
   <section class="bench">
     <hgroup>
-      <h2>"Cut the seams"</h2>
-      <p role="status">
-        "Drag the knots to choose which moment shows where, until everyone is in the picture once, and whole."
-      </p>
+      <h2>"Cut the seams " <small>"{@right_count} of {@tallies.size} just once"</small></h2>
+      <p role="status">{@advice}</p>
     </hgroup>
+    <ul class="roll" aria-label="Roll call">
+      for (who, tally) in @tallies key who {
+        <li><NameTag who={who} tally={tally}/></li>
+      }
+    </ul>
   </section>
+}
+
+fn paint_face(canvas: HTMLCanvasElement, who: Relative) {
+  pen = pen_of(canvas)
+  pen.translate(if who == :dog { 48 } else { 56 }, 66)
+  pen.scale(3, 3)
+  fill_shapes(pen, head_of(who))
+}
+
+view NameTag(who: Relative, tally: Tally) {
+  <button class="plain is-{verdict_of(tally).name}">
+    <canvas width="112" height="112" on.mount={paint_face(element, who)}></canvas>
+    <b>{who.title}</b>
+    " "
+    <small>{caption_of(tally)}</small>
+  </button>
 }

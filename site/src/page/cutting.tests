@@ -42,3 +42,31 @@ test "Escape or an interrupted touch puts the whole of a sweep back" {
   player.tab.cancel_touch()
   expect player.knot(0, 2) == 140
 }
+
+// These were read off a picture of the first film. One Grandma stands at column 670, between knots
+// 2 and 4 of the second seam, and the only visible Grandpa is at column 490, by the same knots.
+test "the roll call counts just the people who can be seen" {
+  player = start_cutting()
+  cardigan = point(671.0, 190.0)
+  expect player.progress() == "1 of 6 just once"
+  expect player.roll_call() == [
+    "Grandma Twice",
+    "Grandpa Once",
+    "Mom Cut",
+    "Dad Once and a bit",
+    "Poppy Once and a bit",
+    "Biscuit Cut",
+  ]
+  expect player.color_at(cardigan).b > player.color_at(cardigan).g + 40
+
+  for knot in 2..=4 { player.pull(1, knot, 20) }
+  player.point_at(point(50.0, 50.0))
+  expect player.roll_call()[..2] == ["Grandma Once", "Grandpa Once"]
+    and player.progress() == "2 of 6 just once"
+  expect player.color_at(cardigan).b <= player.color_at(cardigan).g
+  expect player.status() == "A seam goes through Mom. There's a spare piece of Dad."
+
+  for knot in 2..=4 { player.pull(0, knot, 270) }
+  expect player.roll_call()[1] == "Grandpa Missing"
+  expect player.status().starts_with("Grandpa isn't in the picture.")
+}

@@ -50,7 +50,7 @@ fn cleared_pen(canvas: HTMLCanvasElement) -> CanvasRenderingContext2D {
   canvas.width = whole(viewport.width * density)
   canvas.height = whole(viewport.height * density)
   pen = pen_of(canvas)
-  pen.image_smoothing_quality = :high
+  pen.image_smoothing_quality = :medium
   pen.scale(density, density)
   pen.translate(viewport.placement.x, viewport.placement.y)
   pen.scale(viewport.placement.scale, viewport.placement.scale)

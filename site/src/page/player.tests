@@ -2,10 +2,8 @@
 import test_tabs { BrowserTab, TestColor, css, open_tab, role, wait }
 import ../film { Film, make_film }
 import ../geometry { Point, point }
-import ../reels { Reel }
+import ../reels { first_reel }
 import ./aligning { tray_order }
-
-pub const first_reel = Reel { length: :short, number: 1 }
 
 pub data Player { tab: BrowserTab, film: Film }
 
@@ -85,3 +83,5 @@ pub fn Player.pull(self, seam: Int, knot: Int, offset: Int) {
   from = @knot_point(seam, knot)
   @drag(from, point(F64(280 * (seam + 1) + offset), from.y))
 }
+
+pub fn Player.roll_call(self) -> List<Text> { @tab.texts(css(".roll li")) }

@@ -4,12 +4,12 @@ import ../film { make_film }
 import ../game { Game, Stage }
 import ../geometry { Point, degree }
 import ../layout { Fit }
-import ../reels { Reel }
+import ../reels { first_reel }
 import ../pull { Pull }
 import ../seams { Knot, Seams }
 import ./effects
 
-pub var game = Game(make_film(Reel { length: :short, number: 1 }))
+pub var game = Game(make_film(first_reel))
 
 // How well the loose frame fitted when it was last let go, if it has been moved at all.
 pub var last_fit: Fit? = none

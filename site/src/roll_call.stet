@@ -1,0 +1,36 @@
+// Puts the count into words.
+import ./census { Tally }
+import ./family { Relative }
+
+pub type Verdict = once | missing | cut | repeated
+
+pub fn verdict_of(tally: Tally) -> Verdict {
+  claim (result == :once) == tally.is_right()
+
+  if tally.is_right() { return :once }
+  if tally.whole > 1 { return :repeated }
+  if tally.cut > 0 { :cut } else { :missing }
+}
+
+// The few words under a relative's name.
+pub fn caption_of(tally: Tally) -> Text {
+  times = match tally.whole {
+    0 => return if tally.cut == 0 { "Missing" } else { "Cut" }
+    1 => "Once"
+    2 => "Twice"
+    else => "{tally.whole} times"
+  }
+
+  if tally.cut == 0 { times } else { "{times} and a bit" }
+}
+
+// A sentence about what's wrong, or none if nothing is.
+pub fn complaint_about(who: Relative, tally: Tally) -> Text? {
+  match verdict_of(tally) {
+    :once => none
+    :missing => "{who.title} isn't in the picture."
+    :cut if tally.whole == 1 => "There's a spare piece of {who.title}."
+    :cut => "A seam goes through {who.title}."
+    :repeated => "There are {tally.whole} of {who.title}."
+  }
+}
