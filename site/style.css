@@ -196,3 +196,5 @@ main {
 .is-cut { --tone: #ff8f85 }
 .is-missing { --tone: #b9b0c4 }
 .is-missing canvas { filter: grayscale(1); opacity: 0.45 }
+.roll button:hover, .roll [aria-pressed="true"] { background: #ffffff26 }
+.roll [aria-pressed="true"] { box-shadow: inset 0 0 0 2px var(--linen) }

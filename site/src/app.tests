@@ -8,6 +8,7 @@ fn colors_across(tab: BrowserTab) -> List<TestColor> {
 
 test "the film plays until it's paused" {
   tab = open_tab("/")
+  tab.set_frame_rate(5)
   wait(200ms)
   start = colors_across(tab)
   wait(1s)

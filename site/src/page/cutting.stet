@@ -7,18 +7,25 @@ import ../paint/pen { fill_shapes, pen_of }
 import ../roll_call { caption_of, complaint_about, verdict_of }
 import ../seams { Seams }
 import ./session
+import ./spotlight
 
 live tallies = session.reel.family().map(who => (who, session.game.tally(who)))
 live right_count = @tallies.count(((_, tally)) => tally.is_right())
 live complaints = @tallies.filter_map(((who, tally)) => complaint_about(who, tally))
 live is_untouched = session.game.seams == Seams.straight(session.reel.seam_count())
 
-live advice = if @is_untouched {
+live advice = if spotlight.who is some(who) {
+  whereabouts(who, session.game.film.appearances.count(it => it.who == who))
+} else if @is_untouched {
   "Each side of a seam shows a different moment. Drag the knots until everyone is in the picture once, and whole."
 } else if @complaints.is_empty() {
   "That's everyone. Let go!"
 } else {
   @complaints[..min(2, @complaints.size)].join(" ")
+}
+
+fn whereabouts(who: Relative, frames: Int) -> Text {
+  "{who.title} is in {frames} frames, and just one of them may show. A dashed ring is one that's hidden."
 }
 
 pub view Cutting() {
@@ -43,7 +50,13 @@ fn paint_face(canvas: HTMLCanvasElement, who: Relative) {
 }
 
 view NameTag(who: Relative, tally: Tally) {
-  <button class="plain is-{verdict_of(tally).name}">
+  <button
+    class="plain is-{verdict_of(tally).name}"
+    aria-pressed={spotlight.chosen == who}
+    on.pointerenter={if not event.touch { spotlight.point_at(who) }}
+    on.pointerleave={spotlight.point_at(none)}
+    on.click={spotlight.toggle(who)}
+  >
     <canvas width="112" height="112" on.mount={paint_face(element, who)}></canvas>
     <b>{who.title}</b>
     " "

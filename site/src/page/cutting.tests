@@ -1,4 +1,4 @@
-import test_tabs { css, wait }
+import test_tabs { TestColor, css }
 import ../geometry { point }
 import ./player { start_cutting }
 
@@ -69,4 +69,37 @@ test "the roll call counts just the people who can be seen" {
   for knot in 2..=4 { player.pull(0, knot, 270) }
   expect player.roll_call()[1] == "Grandpa Missing"
   expect player.status().starts_with("Grandpa isn't in the picture.")
+}
+
+// The hidden Mom's yellow dress is at this point, over the grass in the first seam's strip.
+const hidden_dress = point(327.0, 200.0)
+
+test "a hidden relative shows faintly while the pointer is on their seam, and isn't counted" {
+  player = start_cutting()
+  grass = player.color_at(hidden_dress)
+  player.point_at(point(700.0, 30.0))
+  expect player.color_at(hidden_dress) == grass
+  player.point_at(point(420.0, 30.0))
+  expect player.color_at(hidden_dress).r > grass.r + 20 and player.roll_call()[2] == "Mom Cut"
+}
+
+test "pressing a name picks that relative out, until a seam is moved" {
+  player = start_cutting()
+  sky = player.color_at(point(130.0, 20.0))
+  player.tab.click("Mom Cut")
+  expect player.status().starts_with("Mom is in 2 frames")
+  expect player.color_at(point(130.0, 20.0)).b < sky.b - 60
+    and player.color_at(hidden_dress).r > 170
+  player.pull(1, 0, 100)
+  expect player.color_at(point(130.0, 20.0)) == sky
+    and player.tab.count(css("[aria-pressed=true]")) == 0
+}
+
+test "a label marks each of the two grandmothers, and the piece of the dog" {
+  player = start_cutting()
+  amber = TestColor { r: 255, g: 201, b: 94, a: 255 }
+  expect player.color_at(point(671.5 - 13.0, 126.0)) == amber
+  expect player.color_at(point(1049.5 - 13.0, 170.0)) == amber
+  expect player.color_at(point(711.5 + 15.0, 253.0)) == TestColor { r: 255, g: 143, b: 133, a: 255 }
+  expect player.color_at(point(493.0 - 13.0, 115.0)) != amber  // There's only one Grandpa.
 }

@@ -2,6 +2,7 @@
 import browser
 import ../paint/cloth { paint_cloth }
 import ../paint/frames { paint_flash, paint_loose, paint_pinned, paint_pins }
+import ../paint/notes { paint_ghosts, paint_labels, paint_spotlight, sightings_of }
 import ../paint/panorama { paint_offcuts, paint_panorama, paint_seam }
 import ../paint/pen { pen_of }
 import ../paint/prints { Prints }
@@ -13,6 +14,7 @@ import ./hands
 import ./knots
 import ./projector
 import ./session
+import ./spotlight
 import ./viewport
 
 live active_seam = if hands.within_reach is some(:pulling(pull)) {
@@ -25,7 +27,7 @@ live active_seam = if hands.within_reach is some(:pulling(pull)) {
 pub live scene = (
   (darkroom.prints, viewport.width, viewport.height, viewport.placement),
   (session.stage, session.game.layout, projector.time, effects.flash_strength),
-  (session.game.seams, @active_seam),
+  (session.game.seams, @active_seam, spotlight.who),
 )
 
 pub fn paint_sheet(canvas: HTMLCanvasElement) {
@@ -83,7 +85,12 @@ fn paint_cutting(pen: CanvasRenderingContext2D, prints: Prints) {
   game = session.game
   paint_offcuts(pen, game.film, prints)
   paint_panorama(pen, game.film, prints, game.seams)
+  sightings = sightings_of(game, prints)
+  if @active_seam is some(seam) { paint_ghosts(pen, sightings, seam) }
+  if spotlight.who is some(who) { paint_spotlight(pen, game, sightings, who, viewport.pixel) }
   for seam in 0..game.seams.count() {
     paint_seam(pen, game.seams, seam, @active_seam == seam, viewport.pixel)
   }
+
+  paint_labels(pen, sightings, viewport.pixel)
 }

@@ -2,12 +2,11 @@
 import browser
 import ../film { Film }
 import ../garden { picture_bounds }
-import ../geometry { Point, point }
+import ../geometry { Bounds, Point, point }
 import ../pull { knot_point }
 import ../seams { Seams, knot_count, picture_height, strip_start, strip_width }
-import ../shapes { slab }
 import ./frames { paint_still }
-import ./pen { apart, clip_to, fill_shapes, stroke, trace_line, trace_outline }
+import ./pen { apart, clip_to, stroke, trace_line, trace_outline }
 import ./prints { Prints }
 
 // Each frame is painted from the left edge of its band, and the next one then covers the rest of
@@ -66,11 +65,15 @@ pub fn paint_seam(
   stroke(pen, if is_active { "#ffc95e" } else { "#fffaf0" }, 1.6 * pixel)
 }
 
-// Marks the two sides of the strip, past which a seam can't be pulled.
+// The part of the picture in which a seam can move.
+pub fn strip_bounds(seam: Int) -> Bounds {
+  left = F64(strip_start(seam))
+  Bounds { left, top: 0.0, right: left + F64(strip_width), bottom: F64(picture_height) }
+}
+
 fn paint_limits(pen: CanvasRenderingContext2D, seam: Int, pixel: F64) {
-  for column in [strip_start(seam), strip_start(seam) + strip_width] {
-    fill_shapes(pen, [
-      slab("#2a203340", F64(column) - pixel / 2.0, 0.0, pixel, F64(picture_height)),
-    ])
-  }
+  strip = strip_bounds(seam)
+  pen.begin_path()
+  pen.rect(strip.left, strip.top, strip.width(), strip.height())
+  stroke(pen, "#2a203350", pixel)
 }

@@ -1,0 +1,99 @@
+// Marks over the panorama that help with the cutting. None of them is part of the picture.
+import browser
+import math { tau }
+import ../census { Showing }
+import ../family { Relative }
+import ../game { Game }
+import ../garden { picture_bounds }
+import ../geometry { Bounds }
+import ../staging { Appearance }
+import ./panorama { strip_bounds }
+import ./pen { Layer, apart, fill_bounds, stroke }
+import ./prints { Prints }
+
+// One of a relative's appearances, and how much of it the seams leave visible.
+pub data Sighting { appearance: Appearance, cutout: Layer, showing: Showing }
+
+pub fn sightings_of(game: Game, prints: Prints) -> List<Sighting> {
+  List.filled_by(game.film.figures.size, i => Sighting {
+    appearance: game.film.appearances[i],
+    cutout: prints.cutouts[i],
+    showing: game.film.figures[i].showing(game.seams),
+  })
+}
+
+// Shows faintly whoever a seam could bring into view.
+pub fn paint_ghosts(pen: CanvasRenderingContext2D, sightings: [Sighting], seam: Int) {
+  apart(pen, () => {
+    pen.global_alpha = 0.45
+    for it in sightings {
+      is_on_this_seam =
+        seam <= it.appearance.frame <= seam + 1 and it.cutout.bounds.overlaps(strip_bounds(seam))
+      if is_on_this_seam and it.showing != :whole { it.cutout.paint(pen) }
+    }
+  })
+}
+
+// Dims the picture, and rings every appearance of one relative. A hidden one's ring is dashed.
+pub fn paint_spotlight(
+  pen: CanvasRenderingContext2D,
+  game: Game,
+  sightings: [Sighting],
+  who: Relative,
+  pixel: F64,
+) {
+  pen.fill_style = "#1c182680"
+  fill_bounds(pen, picture_bounds(game.film.reel))
+  for it in sightings {
+    if it.appearance.who != who { continue }
+    apart(pen, () => {
+      room = it.cutout.bounds.grown(13.0)
+      pen.begin_path()
+      pen.ellipse(
+        room.center().x,
+        room.center().y,
+        room.width() / 2.0 + 4.0,
+        room.height() / 2.0,
+        0,
+        0,
+        tau,
+      )
+      pen.fill_style = "#fff3d040"
+      pen.fill()
+      if it.showing == :hidden { pen.set_line_dash([6.0 * pixel, 6.0 * pixel]) }
+      stroke(pen, "#fff3d0", 2.0 * pixel)
+      if it.showing == :hidden { pen.global_alpha = 0.55 }
+      it.cutout.paint(pen)
+    })
+  }
+}
+
+// Labels everyone who is cut or repeated, so that even a sliver can be found.
+pub fn paint_labels(pen: CanvasRenderingContext2D, sightings: [Sighting], pixel: F64) {
+  for it in sightings {
+    copies = sightings.count(
+      other => other.appearance.who == it.appearance.who and other.showing == :whole
+    )
+    match it.showing {
+      :cut => paint_label(pen, it.cutout.bounds, "cut", "#ff8f85", pixel)
+      :whole if copies > 1 => paint_label(pen, it.cutout.bounds, "×{copies}", "#ffc95e", pixel)
+      else => {}
+    }
+  }
+}
+
+fn paint_label(pen: CanvasRenderingContext2D, figure: Bounds, words: Str, color: Str, pixel: F64) {
+  apart(pen, () => {
+    pen.translate(figure.center().x, figure.top)
+    pen.scale(pixel, pixel)
+    pen.begin_path()
+    pen.round_rect(-15, -20, 30, 17, 8.5)
+    pen.fill_style = color
+    pen.fill()
+    stroke(pen, "#2a2033", 1.2)
+    pen.fill_style = "#2a2033"
+    pen.font = "bold 12px system-ui, sans-serif"
+    pen.text_align = :center
+    pen.fill_text(words, 0, -7.2)
+  })
+}
