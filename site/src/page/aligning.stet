@@ -10,6 +10,7 @@ import ../reels { Reel }
 import ../shapes { whole }
 import ./darkroom
 import ./hands
+import ./hints { HintButton }
 import ./session
 import ./viewport
 
@@ -46,7 +47,7 @@ pub view Aligning() {
       </h2>
       <p role="status">{advice(session.loose is not none, session.last_fit)}</p>
     </hgroup>
-    <div class="actions"><TurnSlider/></div>
+    <div class="actions"><TurnSlider/><HintButton/></div>
     <div class="strip" role="group" aria-label="Frames">
       for slot, frame in tray_order(session.reel) key frame {
         <Thumbnail frame={frame} letter={letters[slot]} is_pinned={@pins[frame]}/>

@@ -72,3 +72,16 @@ test "Escape or an interrupted touch puts a dragged frame back, and doesn't pin 
   player.drag(player.middle(), place)
   expect player.progress() == "2 of 3 pinned"
 }
+
+test "a hint outlines the place of the loose frame, and only that frame's" {
+  player = start_aligning()
+  edge = player.film.cameras[0].corners()
+  (from, to) = (edge[0].toward(edge[3], 0.5), edge[0].toward(edge[3], 0.53))
+  expect player.tab.is_disabled("Hint")
+  player.tab.click(player.thumbnail(0))
+  expect not player.sees_hint(from, to)
+  player.tab.click("Hint")
+  expect player.sees_hint(from, to) and player.tab.is_disabled("Hint")
+  player.tab.click(player.thumbnail(2))
+  expect not player.sees_hint(from, to) and player.tab.is_enabled("Hint")
+}

@@ -1,22 +1,24 @@
 // The bench while the seams are being cut, with the roll call of the family.
 import browser
+import icons { Icon }
 import ../census { Tally }
 import ../family { Relative }
 import ../heads { head_of }
 import ../paint/pen { fill_shapes, pen_of }
 import ../roll_call { caption_of, complaint_about, verdict_of }
-import ../seams { Seams }
+import ./hints { HintButton }
 import ./session
 import ./spotlight
 
 live tallies = session.reel.family().map(who => (who, session.game.tally(who)))
 live right_count = @tallies.count(((_, tally)) => tally.is_right())
 live complaints = @tallies.filter_map(((who, tally)) => complaint_about(who, tally))
-live is_untouched = session.game.seams == Seams.straight(session.reel.seam_count())
 
 live advice = if spotlight.who is some(who) {
   whereabouts(who, session.game.film.appearances.count(it => it.who == who))
-} else if @is_untouched {
+} else if hints.seams_shown > 0 and not @complaints.is_empty() {
+  "The blue dashes are a seam that works. {@complaints[0]}"
+} else if session.is_straight {
   "Each side of a seam shows a different moment. Drag the knots until everyone is in the picture once, and whole."
 } else if @complaints.is_empty() {
   "That's everyone. Let go!"
@@ -34,6 +36,30 @@ pub view Cutting() {
       <h2>"Cut the seams " <small>"{@right_count} of {@tallies.size} just once"</small></h2>
       <p role="status">{@advice}</p>
     </hgroup>
+    <div class="actions">
+      <button
+        class="ghost icon"
+        aria-label="Undo"
+        title="Undo"
+        disabled={not session.can_undo}
+        on.click={session.step_back()}
+      >
+        <Icon name={icons.undo_2}/>
+      </button>
+      <button
+        class="ghost icon"
+        aria-label="Redo"
+        title="Redo"
+        disabled={not session.can_redo}
+        on.click={session.step_forward()}
+      >
+        <Icon name={icons.redo_2}/>
+      </button>
+      <button class="ghost" disabled={session.is_straight} on.click={session.straighten()}>
+        <Icon name={icons.columns_3}/>"Straighten"
+      </button>
+      <HintButton/>
+    </div>
     <ul class="roll" aria-label="Roll call">
       for (who, tally) in @tallies key who {
         <li><NameTag who={who} tally={tally}/></li>

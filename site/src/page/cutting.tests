@@ -103,3 +103,37 @@ test "a label marks each of the two grandmothers, and the piece of the dog" {
   expect player.color_at(point(711.5 + 15.0, 253.0)) == TestColor { r: 255, g: 143, b: 133, a: 255 }
   expect player.color_at(point(493.0 - 13.0, 115.0)) != amber  // There's only one Grandpa.
 }
+
+test "a pull is one step to undo, and so is straightening" {
+  player = start_cutting()
+  player.pull(0, 1, 140)
+  expect player.tab.is_disabled("Undo") and player.tab.is_disabled("Straighten")
+  player.pull(0, 1, 40)
+  player.pull(1, 7, 200)
+  player.tab.click("Straighten")
+  expect (player.knot(0, 1), player.knot(1, 7)) == (140, 140)
+  player.tab.click("Undo")
+  expect (player.knot(0, 1), player.knot(1, 7)) == (40, 200)
+  player.tab.press("ctrl+z")
+  expect (player.knot(0, 1), player.knot(1, 7)) == (40, 140)
+
+  // Undo waits while a knot is held.
+  player.point_at(player.knot_point(0, 1))
+  player.tab.pointer_down()
+  player.tab.press("ctrl+z")
+  player.tab.pointer_up()
+  expect player.knot(0, 1) == 40
+  player.tab.click("Redo")
+  expect player.knot(1, 7) == 200
+}
+
+test "each hint draws one more of the maker's seams, and moves nothing" {
+  player = start_cutting()
+  tops = [0, 1].map(seam => point(F64(player.film.solution.knot_column(seam, 0)), 10.0))
+  expect tops.map(top => player.sees_hint(top, top.moved(0.0, 16.0))) == [false, false]
+  player.tab.click("Hint")
+  expect tops.map(top => player.sees_hint(top, top.moved(0.0, 16.0))) == [true, false]
+  player.tab.press("h")
+  expect tops.map(top => player.sees_hint(top, top.moved(0.0, 16.0))) == [true, true]
+  expect player.tab.is_disabled("Hint") and player.tab.is_disabled("Undo")
+}

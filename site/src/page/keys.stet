@@ -3,12 +3,19 @@ import widgets/shortcuts { Command }
 import ../game { Stage }
 import ../geometry { degree }
 import ./hands
+import ./hints
 import ./session
 
 // A step is smaller than the tolerance for pinning, so that it can't skip over a frame's place.
 const step = 14.0
 
-pub type Action = slide(across: F64, down: F64) | turn(degrees: F64) | cancel_drag
+pub type Action =
+  | slide(across: F64, down: F64)
+  | turn(degrees: F64)
+  | cancel_drag
+  | undo
+  | redo
+  | hint
 
 var listener = shortcuts.Listener()
 
@@ -32,8 +39,14 @@ fn commands_for(stage: Stage) -> List<Command<Action>> {
       command(:slide(0.0, step), "Slide it down", "down"),
       command(:turn(-1.5), "Turn it counterclockwise", "q"),
       command(:turn(1.5), "Turn it clockwise", "e"),
+      command(:hint, "Hint", "h"),
     ]
-    else => []
+    :cutting | :finished => [
+      command(:undo, "Undo", "mod+z"),
+      command(:redo, "Redo", "mod+shift+z"),
+      command(:hint, "Hint", "h"),
+    ]
+    :watching => []
   }
 }
 
@@ -43,5 +56,8 @@ pub fn press(event: KeyEvent) {
     :slide(across, down) => session.nudge_loose(across, down, 0.0)
     :turn(degrees) => session.nudge_loose(0.0, 0.0, degrees * degree)
     :cancel_drag => hands.cancel()
+    :undo => session.step_back()
+    :redo => session.step_forward()
+    :hint => hints.give()
   }
 }

@@ -3,14 +3,15 @@ import browser
 import ../paint/cloth { paint_cloth }
 import ../paint/frames { paint_flash, paint_loose, paint_pinned, paint_pins }
 import ../paint/notes { paint_ghosts, paint_labels, paint_spotlight, sightings_of }
-import ../paint/panorama { paint_offcuts, paint_panorama, paint_seam }
-import ../paint/pen { pen_of }
+import ../paint/panorama { paint_offcuts, paint_panorama, paint_seam, trace_seam }
+import ../paint/pen { pen_of, stroke_as_hint, trace_outline }
 import ../paint/prints { Prints }
 import ../paint/projection { paint_projection }
 import ../shapes { whole }
 import ./darkroom
 import ./effects
 import ./hands
+import ./hints
 import ./knots
 import ./projector
 import ./session
@@ -27,7 +28,7 @@ live active_seam = if hands.within_reach is some(:pulling(pull)) {
 pub live scene = (
   (darkroom.prints, viewport.width, viewport.height, viewport.placement),
   (session.stage, session.game.layout, projector.time, effects.flash_strength),
-  (session.game.seams, @active_seam, spotlight.who),
+  (session.game.seams, @active_seam, spotlight.who, hints.is_place_shown, hints.seams_shown),
 )
 
 pub fn paint_sheet(canvas: HTMLCanvasElement) {
@@ -70,6 +71,11 @@ fn paint_layout(pen: CanvasRenderingContext2D, prints: Prints) {
   }
 
   loose = game.layout.loose else return
+  if hints.is_place_shown {
+    trace_outline(pen, game.film.cameras[loose.frame].corners())
+    stroke_as_hint(pen, viewport.pixel)
+  }
+
   is_lined_up = game.loose_fit() == :lined_up
   paint_loose(
     pen,
@@ -89,6 +95,11 @@ fn paint_cutting(pen: CanvasRenderingContext2D, prints: Prints) {
   if @active_seam is some(seam) { paint_ghosts(pen, sightings, seam) }
   if spotlight.who is some(who) { paint_spotlight(pen, game, sightings, who, viewport.pixel) }
   for seam in 0..game.seams.count() {
+    if seam < hints.seams_shown {
+      trace_seam(pen, game.film.solution, seam)
+      stroke_as_hint(pen, viewport.pixel)
+    }
+
     paint_seam(pen, game.seams, seam, @active_seam == seam, viewport.pixel)
   }
 

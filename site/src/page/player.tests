@@ -85,3 +85,8 @@ pub fn Player.pull(self, seam: Int, knot: Int, offset: Int) {
 }
 
 pub fn Player.roll_call(self) -> List<Text> { @tab.texts(css(".roll li")) }
+
+// Whether there's any of a hint's blue along a line.
+pub fn Player.sees_hint(self, from: Point, to: Point) -> Bool {
+  List.filled_by(5, i => @color_at(from.toward(to, F64(i) / 4.0))).any(it => it.b > it.g + 60)
+}

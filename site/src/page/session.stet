@@ -1,4 +1,5 @@
 // The game that's being played, and the moves that the page can make in it.
+import extra/undo
 import ../camera { Placement }
 import ../film { make_film }
 import ../game { Game, Stage }
@@ -17,8 +18,13 @@ pub var last_fit: Fit? = none
 // The seams as they were when the pull that's under way began.
 var before_pull: Seams? = none
 
+var history = undo.History<Seams>.new()
+
 pub live reel = @game.film.reel
 pub live loose = @game.layout.loose
+pub live can_undo = @history.can_undo()
+pub live can_redo = @history.can_redo()
+pub live is_straight = @game.seams == Seams.straight(@reel.seam_count())
 
 // A seam that only passes through the right place in the middle of a pull doesn't end the game.
 pub live stage = if @before_pull is none { @game.stage() } else { Stage.cutting }
@@ -56,7 +62,11 @@ pub fn pull_to(edit pull: Pull, spot: Point) {
   @game.set_seams(seams)
 }
 
-pub fn end_pull() { @before_pull = none }
+// A whole pull is one step to undo.
+pub fn end_pull() {
+  before = @before_pull.take() else return
+  if before != @game.seams { @history.record(before) }
+}
 
 pub fn cancel_pull() {
   if @before_pull.take() is some(before) { @game.set_seams(before) }
@@ -66,4 +76,21 @@ pub fn nudge_knot(seam: Int, knot: Knot, distance: Int) {
   begin_pull()
   @game.bend(seam, knot, @game.seams.knot_column(seam, knot) + distance)
   end_pull()
+}
+
+pub fn straighten() {
+  if @before_pull is not none { return }
+  begin_pull()
+  @game.set_seams(Seams.straight(@reel.seam_count()))
+  end_pull()
+}
+
+pub fn step_back() {
+  var seams = @game.seams
+  if @before_pull is none and @history.undo(edit seams) { @game.set_seams(seams) }
+}
+
+pub fn step_forward() {
+  var seams = @game.seams
+  if @before_pull is none and @history.redo(edit seams) { @game.set_seams(seams) }
 }

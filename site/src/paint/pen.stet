@@ -78,3 +78,12 @@ pub fn stroke(pen: CanvasRenderingContext2D, color: Str, width: F64) {
   pen.line_join = :round
   pen.stroke()
 }
+
+// A hint is a dashed line, with a pale edge so that it shows on the sheet and on the garden alike.
+pub fn stroke_as_hint(pen: CanvasRenderingContext2D, pixel: F64) {
+  apart(pen, () => {
+    stroke(pen, "#ffffffb0", 5.0 * pixel)
+    pen.set_line_dash([9.0 * pixel, 5.0 * pixel])
+    stroke(pen, "#1f5fe0", 3.0 * pixel)
+  })
+}

@@ -1,0 +1,38 @@
+// Help for a player who's stuck. It shows the way, and leaves the moves to them.
+import icons { Icon }
+import ./session
+
+// Whether the loose frame's place is outlined on the sheet.
+pub var is_place_shown = false
+
+// How many of the maker's own seams are drawn, from the left.
+pub var seams_shown = 0
+
+pub live is_on_offer = match session.stage {
+  :aligning => session.loose is not none and not @is_place_shown
+  :cutting => @seams_shown < session.reel.seam_count()
+  :watching | :finished => false
+}
+
+pub fn give() {
+  if not @is_on_offer { return }
+  if session.stage == :aligning { @is_place_shown = true } else { @seams_shown += 1 }
+}
+
+task forget_place {
+  restart on session.loose?.frame
+
+  @is_place_shown = false
+}
+
+task forget_seams {
+  restart on session.reel, session.stage
+
+  @seams_shown = 0
+}
+
+pub view HintButton() {
+  <button class="ghost" disabled={not @is_on_offer} on.click={give()}>
+    <Icon name={icons.lightbulb}/>"Hint"
+  </button>
+}
