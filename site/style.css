@@ -198,3 +198,20 @@ main {
 .is-missing canvas { filter: grayscale(1); opacity: 0.45 }
 .roll button:hover, .roll [aria-pressed="true"] { background: #ffffff26 }
 .roll [aria-pressed="true"] { box-shadow: inset 0 0 0 2px var(--linen) }
+
+/* The finished picture */
+
+.stage-finished .bench {
+  grid-template-columns: minmax(0, 1fr);
+  justify-items: center;
+  align-content: center;
+  gap: 1.1rem;
+  min-height: 12.4rem;
+  text-align: center;
+  animation: appear 1.2s;
+}
+
+.stage-finished .bench h2 { font-size: 2.2rem }
+.stage-finished .actions { justify-content: center }
+
+@keyframes appear { from { opacity: 0 } }

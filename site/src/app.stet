@@ -1,5 +1,7 @@
+import widgets/toasts
 import ./page/aligning { Aligning }
 import ./page/cutting { Cutting }
+import ./page/finished { Finished }
 import ./page/keys
 import ./page/session
 import ./page/sheet { Sheet }
@@ -13,8 +15,10 @@ view Page() {
       match session.stage {
         :watching => <Watching/>
         :aligning => <Aligning/>
-        :cutting | :finished => <Cutting/>
+        :cutting => <Cutting/>
+        :finished => <Finished/>
       }
     </main>
+    <toasts.ToastList/>
   </div>
 }

@@ -10,7 +10,7 @@ data Outfit { top: Literal, legs: Literal, skirt: Literal? = none, has_long_slee
 fn outfit_of(who: Relative) -> Outfit {
   match who {
     :grandma => Outfit { top: "#8e5bb5", legs: "#e3c3ae", skirt: "#6d3f96", has_long_sleeves: true }
-    :grandpa => Outfit { top: "#f6efdc", legs: "#7b5236", has_long_sleeves: true }
+    :grandpa => Outfit { top: "#d9b06c", legs: "#7b5236", has_long_sleeves: true }
     :mom => Outfit { top: "#fbc62f", legs: skin_of(who), skirt: "#fbc62f" }
     :dad => Outfit { top: "#8ec5f0", legs: "#2b3f6b" }
     :poppy => Outfit { top: "#e23b36", legs: "#ffffff", skirt: "#e23b36" }

@@ -1,6 +1,9 @@
 // Puts the count into words.
 import ./census { Tally }
 import ./family { Relative }
+import ./film { Film }
+import ./seams { Seams }
+import ./shapes { whole }
 
 pub type Verdict = once | missing | cut | repeated
 
@@ -33,4 +36,18 @@ pub fn complaint_about(who: Relative, tally: Tally) -> Text? {
     :cut => "A seam goes through {who.title}."
     :repeated => "There are {tally.whole} of {who.title}."
   }
+}
+
+// The caption of a finished picture.
+pub fn from_left_to_right(film: Film, seams: Seams) -> Text {
+  var visible = List<(Int, Str)>()
+  for i, it in film.appearances {
+    if film.figures[i].showing(seams) == :whole {
+      visible.push((whole(it.mark.spot.x), it.who.title))
+    }
+  }
+
+  var names = visible.sorted().map(((_, name)) => name)
+  last = names.pop() else return ""
+  "From left: {names.join(", ")} and {last}"
 }

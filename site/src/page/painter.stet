@@ -4,7 +4,8 @@ import ../paint/cloth { paint_cloth }
 import ../paint/frames { paint_flash, paint_loose, paint_pinned, paint_pins }
 import ../paint/notes { paint_ghosts, paint_labels, paint_spotlight, sightings_of }
 import ../paint/panorama { paint_offcuts, paint_panorama, paint_seam, trace_seam }
-import ../paint/pen { pen_of, stroke_as_hint, trace_outline }
+import ../paint/pen { apart, pen_of, stroke_as_hint, trace_outline }
+import ../paint/portrait { paint_portrait }
 import ../paint/prints { Prints }
 import ../paint/projection { paint_projection }
 import ../shapes { whole }
@@ -27,7 +28,7 @@ live active_seam = if hands.within_reach is some(:pulling(pull)) {
 // This has all that the painting depends on, so that a task can follow it.
 pub live scene = (
   (darkroom.prints, viewport.width, viewport.height, viewport.placement),
-  (session.stage, session.game.layout, projector.time, effects.flash_strength),
+  (session.stage, session.game.layout, projector.time, effects.flash_strength, effects.developed),
   (session.game.seams, @active_seam, spotlight.who, hints.is_place_shown, hints.seams_shown),
 )
 
@@ -38,7 +39,8 @@ pub fn paint_sheet(canvas: HTMLCanvasElement) {
   match session.stage {
     :watching => paint_projection(pen, session.game.film, prints, projector.time)
     :aligning => paint_layout(pen, prints)
-    :cutting | :finished => paint_cutting(pen, prints)
+    :cutting => paint_cutting(pen, prints)
+    :finished => paint_finished(pen, prints)
   }
 
   if effects.flash_strength > 0.0
@@ -104,4 +106,20 @@ fn paint_cutting(pen: CanvasRenderingContext2D, prints: Prints) {
   }
 
   paint_labels(pen, sightings, viewport.pixel)
+}
+
+// The offcuts and the seams fade away as the print develops.
+fn paint_finished(pen: CanvasRenderingContext2D, prints: Prints) {
+  game = session.game
+  remaining = 1.0 - effects.developed
+  apart(pen, () => {
+    pen.global_alpha = remaining
+    paint_offcuts(pen, game.film, prints)
+  })
+
+  paint_portrait(pen, game, prints, effects.developed)
+  apart(pen, () => {
+    pen.global_alpha = remaining
+    for seam in 0..game.seams.count() { paint_seam(pen, game.seams, seam, false, viewport.pixel) }
+  })
 }

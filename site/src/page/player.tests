@@ -90,3 +90,16 @@ pub fn Player.roll_call(self) -> List<Text> { @tab.texts(css(".roll li")) }
 pub fn Player.sees_hint(self, from: Point, to: Point) -> Bool {
   List.filled_by(5, i => @color_at(from.toward(to, F64(i) / 4.0))).any(it => it.b > it.g + 60)
 }
+
+pub fn Player.heading(self) -> Text { @tab.texts(css(".bench h2")).join("|") }
+
+// Pulls the knots that are level with the lawn onto the maker's seams, until the picture is
+// finished.
+pub fn Player.solve(self) {
+  for seam, offsets in @film.solution.list {
+    for knot in 2..9 {
+      if @tab.count(css(".knot")) == 0 { return }
+      @pull(seam, knot, offsets[knot])
+    }
+  }
+}

@@ -43,7 +43,7 @@ fn from_band_onward(seams: Seams, frame: Int) -> List<Point> {
 // The parts of the frames that stick out of the picture are only faint.
 pub fn paint_offcuts(pen: CanvasRenderingContext2D, film: Film, prints: Prints) {
   apart(pen, () => {
-    pen.global_alpha = 0.2
+    pen.global_alpha *= 0.2
     for frame, camera in film.cameras { paint_still(pen, prints.stills[frame], frame, camera) }
   })
 }

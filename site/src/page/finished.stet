@@ -1,0 +1,41 @@
+// The bench once the picture is finished.
+import browser
+import icons { Icon }
+import widgets/toasts
+import ../paint/pen { new_layer }
+import ../paint/portrait { mount_bounds, paint_portrait }
+import ../roll_call { from_left_to_right }
+import ./darkroom
+import ./session
+
+action save_picture() {
+  skip if running
+
+  prints = darkroom.prints else return
+  name = "picnic-{session.reel.length.name}-{session.reel.number}.png"
+  portrait =
+    new_layer(mount_bounds(session.reel), pen => paint_portrait(pen, session.game, prints, 1.0))
+  if await portrait.canvas.blob("image/png") is some(blob) {
+    Files.download(File([blob], name, type: "image/png"))
+  } else {
+    toasts.show("This browser couldn't make the picture into a file.", kind: :error)
+  }
+}
+
+pub view Finished() {
+  <section class="bench">
+    <hgroup role="status">
+      <h2>"Everyone, just once."</h2>
+      <p>"It never happened, and here's the proof."</p>
+      <p class="sr-only">{from_left_to_right(session.game.film, session.game.seams)}</p>
+    </hgroup>
+    <div class="actions">
+      <button class="primary" on.click={save_picture()}>
+        <Icon name={icons.download}/>"Save the picture"
+      </button>
+      <button class="ghost" on.click={session.straighten()}>
+        <Icon name={icons.scissors}/>"Cut it again"
+      </button>
+    </div>
+  </section>
+}

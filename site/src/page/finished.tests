@@ -1,0 +1,46 @@
+import test_tabs { css, wait }
+import ../geometry { point }
+import ./player { start_cutting }
+
+with test_tabs
+
+test "the last cut makes a print, which names everyone and can be saved" {
+  set_time_limit(120s)
+  player = start_cutting()
+  player.solve()
+  expect player.heading() == "Everyone, just once." and player.tab.count(css(".knot")) == 0
+  expect player.tab.has_text(
+    css(".bench"),
+    "From left: Poppy, Mom, Grandpa, Biscuit, Dad and Grandma",
+  )
+  wait(2s)
+  expect player.color_at(point(560.0, -12.0)).b == 247  // This is the print's border.
+
+  player.tab.click("Save the picture")
+  wait(1s)
+  [file] = player.tab.downloads() else panic("there should be one download")
+  expect file.name == "picnic-short-112.png"
+  expect (file.body.be32(16), file.body.be32(20)) == (some(2336), some(1048))
+
+  player.tab.click("Cut it again")
+  expect player.progress() == "1 of 6 just once"
+  player.tab.click("Undo")
+  expect player.heading() == "Everyone, just once."
+}
+
+test "the picture isn't finished until the knot is let go, in the right place" {
+  set_time_limit(120s)
+  player = start_cutting()
+  player.solve()
+  player.tab.press("ctrl+z")
+  expect player.progress() == "5 of 6 just once"
+
+  (from, right) = (player.knot_point(1, 7), point(805.0, 385.0))
+  player.point_at(from)
+  player.tab.pointer_down()
+  player.point_at(right)
+  expect player.progress() == "6 of 6 just once" and player.status() == "That's everyone. Let go!"
+  player.point_at(from)
+  player.tab.pointer_up()
+  expect player.progress() == "5 of 6 just once"
+}
