@@ -13,6 +13,16 @@
   background: var(--night);
 }
 
+/* The controls take the room's colors, where the palette's would be brown. */
+.room {
+  --background: var(--night);
+  --card: #2f273b;
+  --popover: #2f273b;
+  --secondary: #ffffff1c;
+  --muted: #ffffff14;
+  --accent: #ffffff26;
+}
+
 /* The room */
 
 .room {
@@ -24,11 +34,19 @@
 }
 
 .room > header {
-  display: flex;
+  display: grid;
+  grid-template-columns: 1fr auto 1fr;
   align-items: center;
-  gap: 0.5rem 2rem;
-  padding: 0.7rem 1.5rem;
+  gap: 1rem;
+  padding: 0.6rem 1.5rem;
 }
+
+.room > header .actions { justify-content: end; flex-wrap: nowrap; gap: 0.1rem; white-space: nowrap }
+
+.steps { display: flex; gap: 1.3rem; margin: 0; padding: 0; list-style: none; counter-reset: step; color: #a297aa }
+.steps li { margin: 0; counter-increment: step; white-space: nowrap }
+.steps li::before { content: counter(step); margin-right: 0.4rem; font: italic 1.1rem var(--font-heading) }
+.steps [aria-current="step"] { color: var(--lamp) }
 
 h1 {
   margin: 0;
@@ -100,6 +118,9 @@ main {
 }
 
 .stage-watching .bench > p { font-size: 1.05rem }
+.stage-watching .bench .actions button { min-height: 2.75rem; padding-inline: 1.1rem; font-size: 1rem }
+
+.lengths { display: grid; justify-items: start; gap: 0.5rem; padding-top: 1.4rem; border-top: 1px solid var(--edge) }
 
 @media (min-width: 52rem) {
   .stage-watching main { grid-template: 1fr / minmax(24rem, 2fr) 3.4fr }

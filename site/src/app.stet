@@ -2,6 +2,7 @@ import widgets/toasts
 import ./page/aligning { Aligning }
 import ./page/cutting { Cutting }
 import ./page/finished { Finished }
+import ./page/header { Header }
 import ./page/keys
 import ./page/session
 import ./page/sheet { Sheet }
@@ -9,7 +10,7 @@ import ./page/watching { Watching }
 
 view Page() {
   <div class="room dark stage-{session.stage.name}" on.keydown={keys.press(event)}>
-    <header><h1>"Everyone in One Picture"</h1></header>
+    <Header/>
     <main tabindex="-1">
       <Sheet/>
       match session.stage {

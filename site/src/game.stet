@@ -37,6 +37,9 @@ pub fn Game.stage(self) -> Stage {
   if @film.is_finished_by(@seams) { :finished } else { :cutting }
 }
 
+// Whether the player has pinned a frame of their own yet.
+pub fn Game.is_begun(self) -> Bool { @layout.pins.count(is_pinned => is_pinned) > 1 }
+
 pub fn Game.set_watching(edit self, is_watching: Bool) { @is_watching = is_watching }
 
 pub fn Game.lay_out(edit self, frame: Int, placement: Placement) {

@@ -13,6 +13,14 @@ pub type Number = Int where 1 <= it <= last_number
 
 pub data Reel { length: Length, number: Number }
 
+// A reel is written in a link as "short-112".
+pub fn Reel.code(self) -> Text { "{@length.name}-{@number}" }
+
+pub fn Reel.parse(code: Str) -> Reel? {
+  (name, some(digits)) = code.cut('-') else return none
+  Reel { length: try Length.from_name(name), number: try Number.of(try digits.to_int()) }
+}
+
 pub fn Reel.seed(self) -> Int { @length.frame_count * 1000 + @number }
 
 pub fn Reel.seam_count(self) -> Int { @length.frame_count - 1 }

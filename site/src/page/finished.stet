@@ -4,15 +4,17 @@ import icons { Icon }
 import widgets/toasts
 import ../paint/pen { new_layer }
 import ../paint/portrait { mount_bounds, paint_portrait }
+import ../reels { Length }
 import ../roll_call { from_left_to_right }
 import ./darkroom
+import ./films
 import ./session
 
 action save_picture() {
   skip if running
 
   prints = darkroom.prints else return
-  name = "picnic-{session.reel.length.name}-{session.reel.number}.png"
+  name = "picnic-{session.reel.code()}.png"
   portrait =
     new_layer(mount_bounds(session.reel), pen => paint_portrait(pen, session.game, prints, 1.0))
   if await portrait.canvas.blob("image/png") is some(blob) {
@@ -30,8 +32,19 @@ pub view Finished() {
       <p class="sr-only">{from_left_to_right(session.game.film, session.game.seams)}</p>
     </hgroup>
     <div class="actions">
-      <button class="primary" on.click={save_picture()}>
+      <button class="primary" disabled={save_picture.running} on.click={save_picture()}>
         <Icon name={icons.download}/>"Save the picture"
+      </button>
+      <button on.click={films.play_another(session.reel.length)}>
+        <Icon name={icons.film}/>"Another film"
+      </button>
+      if Length.all.get(Int(session.reel.length) + 1) is some(longer) {
+        <button on.click={films.play_another(longer)}>
+          <Icon name={icons.users}/>"A bigger family"
+        </button>
+      }
+      <button class="ghost" on.click={films.copy_link()}>
+        <Icon name={icons.link}/>"Copy link"
       </button>
       <button class="ghost" on.click={session.straighten()}>
         <Icon name={icons.scissors}/>"Cut it again"

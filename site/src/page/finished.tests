@@ -17,7 +17,9 @@ test "the last cut makes a print, which names everyone and can be saved" {
   expect player.color_at(point(560.0, -12.0)).b == 247  // This is the print's border.
 
   player.tab.click("Save the picture")
-  wait(1s)
+
+  // The browser encodes the picture in real time, which a single wait on the test's clock skips.
+  while player.tab.is_disabled("Save the picture") { wait(100ms) }
   [file] = player.tab.downloads() else panic("there should be one download")
   expect file.name == "picnic-short-112.png"
   expect (file.body.be32(16), file.body.be32(20)) == (some(2336), some(1048))
@@ -26,6 +28,11 @@ test "the last cut makes a print, which names everyone and can be saved" {
   expect player.progress() == "1 of 6 just once"
   player.tab.click("Undo")
   expect player.heading() == "Everyone, just once."
+
+  player.tab.click("Copy link")
+  expect (player.tab.copied() else "").ends_with("/?film=short-112")
+  player.tab.click("A bigger family")
+  expect player.tab.has_text(css(".label"), "8 relatives")
 }
 
 test "the picture isn't finished until the knot is let go, in the right place" {

@@ -13,6 +13,12 @@ pub var is_running = not Window.matches_media("(prefers-reduced-motion: reduce)"
 
 pub fn toggle() { @is_running = not @is_running }
 
+task rewind {
+  restart on session.reel
+
+  @time = 0.0
+}
+
 task run_film {
   run while @is_running and session.stage == :watching
 

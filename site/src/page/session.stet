@@ -5,12 +5,13 @@ import ../film { make_film }
 import ../game { Game, Stage }
 import ../geometry { Point, degree }
 import ../layout { Fit }
-import ../reels { first_reel }
+import ../reels { Reel, first_reel }
 import ../pull { Pull }
 import ../seams { Knot, Seams }
 import ./effects
+import ./films
 
-pub var game = Game(make_film(first_reel))
+pub var game = Game(make_film(films.requested() else first_reel))
 
 // How well the loose frame fitted when it was last let go, if it has been moved at all.
 pub var last_fit: Fit? = none
@@ -28,6 +29,12 @@ pub live is_straight = @game.seams == Seams.straight(@reel.seam_count())
 
 // A seam that only passes through the right place in the middle of a pull doesn't end the game.
 pub live stage = if @before_pull is none { @game.stage() } else { Stage.cutting }
+
+pub fn open(chosen: Reel) {
+  @game = Game(make_film(chosen))
+  @last_fit = none
+  @history.clear()
+}
 
 pub fn set_watching(is_watching: Bool) { @game.set_watching(is_watching) }
 

@@ -1,5 +1,7 @@
 // The first screen, beside the film.
 import icons { Icon }
+import ../reels { Length }
+import ./films
 import ./projector
 import ./session
 
@@ -12,7 +14,8 @@ pub view Watching() {
     </p>
     <div class="actions">
       <button class="primary" on.click={session.set_watching(false)}>
-        <Icon name={icons.scissors}/>"Take the frames"
+        <Icon name={icons.scissors}/>
+        if session.game.is_begun() { "Back to the sheet" } else { "Take the frames" }
       </button>
       <button class="ghost" on.click={projector.toggle()}>
         if projector.is_running {
@@ -22,5 +25,26 @@ pub view Watching() {
         }
       </button>
     </div>
+    <LengthPicker/>
   </section>
+}
+
+view LengthPicker() {
+  live reel = session.reel
+
+  <div class="lengths">
+    <div class="segmented" role="group" aria-label="Length of film">
+      for length in Length.all {
+        <button
+          aria-pressed={length == @reel.length}
+          on.click={if length != @reel.length { films.play_another(length) }}
+        >
+          {length.title}
+        </button>
+      }
+    </div>
+    <p class="label">
+      "Film no. {@reel.number} has {@reel.length.frame_count} frames and {@reel.family_size()} relatives."
+    </p>
+  </div>
 }
