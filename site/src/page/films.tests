@@ -1,5 +1,5 @@
-import test_tabs { css, open_tab, wait }
-import ./player { start_cutting }
+import test_tabs { css, open_blank_tab, open_tab, wait }
+import ./player { Player, start_cutting }
 
 with test_tabs
 
@@ -27,7 +27,7 @@ test "choosing a length gives a new film, and Back returns to the last" {
   expect tab.texts(css(".label")) == ["Film no. 112 has 3 frames and 6 relatives."]
 }
 
-test "watching again keeps the work, and a new film starts afresh" {
+test "watching again keeps the work, and so does trying a new film" {
   set_time_limit(120s)
   player = start_cutting()
   player.pull(0, 4, 60)
@@ -39,4 +39,30 @@ test "watching again keeps the work, and a new film starts afresh" {
   expect player.tab.address() != "/?film=short-112"
   player.tab.click("Take the frames")
   expect player.progress() == "1 of 3 pinned"
+  player.tab.back()
+  expect player.knot(0, 4) == 60 and player.tab.is_disabled("Undo")
+}
+
+test "the next visit goes on from the last pull that was let go" {
+  set_time_limit(120s)
+  player = start_cutting()
+  player.pull(0, 4, 60)
+  player.point_at(player.knot_point(1, 4))
+  player.tab.pointer_down()
+  player.point_at(player.knot_point(1, 4).moved(50.0, 0.0))
+  expect player.knot(1, 4) == 190
+  again = Player { ..player, tab: open_tab("/") }
+  expect (again.knot(0, 4), again.knot(1, 4)) == (60, 140)
+}
+
+test "saved progress that has been damaged is ignored" {
+  set_time_limit(120s)
+  tab = open_blank_tab()
+  tab.store(
+    :local,
+    "shelf",
+    `{"films":[{"reel":{"length":"short","number":5},"pins":[true,true,true],"seams":{"list":[[999]]}}]}`,
+  )
+  tab.visit("/")
+  expect tab.address() == "/?film=short-112" and tab.is_visible("Take the frames")
 }

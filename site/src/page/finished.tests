@@ -1,12 +1,14 @@
 import test_tabs { css, wait }
 import ../geometry { point }
-import ./player { start_cutting }
+import ./player { start_aligning, start_cutting }
 
 with test_tabs
 
-test "the last cut makes a print, which names everyone and can be saved" {
+test "a whole game makes a print, which names everyone and can be saved" {
   set_time_limit(120s)
-  player = start_cutting()
+  player = start_aligning()
+  player.pin(0)
+  player.pin(2)
   player.solve()
   expect player.heading() == "Everyone, just once." and player.tab.count(css(".knot")) == 0
   expect player.tab.has_text(

@@ -1,8 +1,11 @@
 // Steps that a player takes, which the page tests share.
-import test_tabs { BrowserTab, TestColor, css, open_tab, role, wait }
+import json
+import test_tabs { BrowserTab, TestColor, css, open_blank_tab, open_tab, role, wait }
 import ../film { Film, make_film }
 import ../geometry { Point, point }
+import ../progress { Progress, Shelf }
 import ../reels { first_reel }
+import ../seams { Seams }
 import ./aligning { tray_order }
 
 pub data Player { tab: BrowserTab, film: Film }
@@ -62,12 +65,14 @@ pub fn Player.pin(self, frame: Int) {
   @tab.type("Turn", "{(@film.cameras[frame].angle * 57.3).to_fixed(0).replace("-0", "0")}")
 }
 
+// Opens the first film with its frames pinned already, as if on an earlier visit.
 pub fn start_cutting() -> Player {
-  player = start_aligning()
-  player.pin(0)
-  player.pin(2)
-  wait(600ms)
-  player
+  tab = open_blank_tab()
+  progress = Progress { reel: first_reel, pins: [true, true, true], seams: Seams.straight(2) }
+  tab.store(:local, "shelf", json.encode(Shelf { films: [progress] }))
+  tab.visit("/")
+  tab.set_frame_rate(5)
+  Player { tab, film: make_film(first_reel) }
 }
 
 pub fn Player.knot(self, seam: Int, knot: Int) -> Int {

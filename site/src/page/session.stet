@@ -1,17 +1,21 @@
 // The game that's being played, and the moves that the page can make in it.
+import storage
 import extra/undo
 import ../camera { Placement }
-import ../film { make_film }
 import ../game { Game, Stage }
 import ../geometry { Point, degree }
 import ../layout { Fit }
 import ../reels { Reel, first_reel }
+import ../progress { Progress, Shelf }
 import ../pull { Pull }
 import ../seams { Knot, Seams }
 import ./effects
 import ./films
 
-pub var game = Game(make_film(films.requested() else first_reel))
+live shelf = storage.slot("shelf", Shelf {})
+
+pub var game =
+  @shelf.value.resume(films.requested() else @shelf.value.films.last()?.reel else first_reel)
 
 // How well the loose frame fitted when it was last let go, if it has been moved at all.
 pub var last_fit: Fit? = none
@@ -30,8 +34,22 @@ pub live is_straight = @game.seams == Seams.straight(@reel.seam_count())
 // A seam that only passes through the right place in the middle of a pull doesn't end the game.
 pub live stage = if @before_pull is none { @game.stage() } else { Stage.cutting }
 
+// A pull isn't saved until it has been let go.
+live progress = Progress {
+  reel: @reel,
+  pins: @game.layout.pins,
+  seams: @before_pull else @game.seams,
+}
+
+task save {
+  restart on @progress
+
+  latest = @progress
+  @shelf.change(it => it.keep(latest))
+}
+
 pub fn open(chosen: Reel) {
-  @game = Game(make_film(chosen))
+  @game = @shelf.value.resume(chosen)
   @last_fit = none
   @history.clear()
 }

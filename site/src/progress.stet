@@ -1,0 +1,36 @@
+// What's kept of a game between visits. The film itself is made again from its reel.
+import json { Json }
+import ./film { make_film }
+import ./game { Game }
+import ./reels { Reel }
+import ./seams { Seams }
+
+const most_films_kept = 30
+
+pub data Progress { reel: Reel, pins: List<Bool>, seams: Seams }
+
+// The films that have been played, with the latest last.
+pub data Shelf { films: List<Progress> = [] }
+
+Shelf is Json
+
+pub fn Shelf.keep(edit self, progress: Progress) {
+  @films.retain(it => it.reel != progress.reel)
+  @films.push(progress)
+  if @films.size > most_films_kept { @films.remove_range(0, @films.size - most_films_kept) }
+}
+
+// Saved progress is played back through the game's own moves, so it can't break any of its rules.
+pub fn Shelf.resume(self, reel: Reel) -> Game {
+  var game = Game(make_film(reel))
+  progress = @films.first_where(it => it.reel == reel) else return game
+  for frame, camera in copy game.film.cameras {
+    if progress.pins.get(frame) != true { continue }
+    game.lay_out(frame, camera)
+    _ = game.try_to_pin()
+  }
+
+  game.set_seams(progress.seams)
+  game.set_watching(not game.is_begun())
+  game
+}

@@ -1,0 +1,27 @@
+const reel = Reel { length: :short, number: 1 }
+
+fn begun(number: Int) -> Progress {
+  Progress { reel: Reel { ..reel, number }, pins: [true, true, false], seams: Seams.straight(2) }
+}
+
+test "a film resumes where it was left, and another starts from the beginning" {
+  shelf = Shelf { films: [begun(1)] }
+  expect shelf.resume(reel).stage() == :aligning
+    and shelf.resume(reel).layout.pins == [true, true, false]
+  expect shelf.resume(Reel { ..reel, number: 2 }).stage() == :watching
+}
+
+test "progress that doesn't fit its film is only used as far as it does" {
+  odd = Progress { reel, pins: [true, false, true, true, true], seams: Seams.straight(4) }
+  game = Shelf { films: [odd] }.resume(reel)
+  expect game.stage() == :cutting and game.seams == Seams.straight(2)
+}
+
+test "the shelf keeps the thirty films that were played last, once each" {
+  var shelf = Shelf {}
+  for number in 1..=30 { shelf.keep(begun(number)) }
+  shelf.keep(begun(1))
+  shelf.keep(begun(31))
+  numbers = shelf.films.map(it => Int(it.reel.number))
+  expect numbers.size == 30 and numbers[0] == 3 and numbers[28..] == [1, 31]
+}
