@@ -62,8 +62,12 @@ main {
   outline: none;
 }
 
+.wall { position: relative }
+.wall button { background: #3b3148 }
+
 #sheet {
-  position: relative;
+  position: absolute;
+  inset: 0;
   overflow: clip;
   touch-action: none;
   user-select: none;
@@ -125,7 +129,7 @@ main {
 @media (min-width: 52rem) {
   .stage-watching main { grid-template: 1fr / minmax(24rem, 2fr) 3.4fr }
   .stage-watching .bench { grid-area: 1 / 1; justify-self: end; max-width: 32rem; padding-left: 3rem }
-  .stage-watching #sheet { mask-image: linear-gradient(to right, transparent, black 1.4rem) }
+  .stage-watching .wall { mask-image: linear-gradient(to right, transparent, black 1.4rem) }
 }
 
 /* Lining up */
@@ -137,6 +141,7 @@ main {
   --sprockets: repeating-linear-gradient(to right, transparent 0 9px, #8f8399 9px 17px, transparent 17px 20px);
   grid-column: 1 / -1;
   justify-self: center;
+  max-width: 100%;
   display: flex;
   gap: 8px;
   padding: 15px 10px;
@@ -236,3 +241,35 @@ main {
 .stage-finished .actions { justify-content: center }
 
 @keyframes appear { from { opacity: 0 } }
+
+/* A phone. The advice keeps its height, so that the sheet doesn't shift in the middle of a drag. */
+
+@media (max-width: 60rem) {
+  .room > header { grid-template-columns: 1fr auto }
+  .steps { display: none }
+  .bench [role="status"]:is(p) { min-height: 2lh }
+}
+
+@media (max-width: 40rem) {
+  .room > header { gap: 0; padding: 0.4rem 0.3rem 0.2rem 0.9rem }
+  .room > header button { padding-inline: 0.5rem }
+  h1 { font-size: 1.15rem }
+
+  .bench { grid-template-columns: minmax(0, 1fr); gap: 0.5rem; padding: 0.5rem 0.9rem 0.8rem }
+  .bench h2 { font-size: 1.2rem }
+  .bench [role="status"]:is(p) { min-height: 3lh; font-size: 0.875rem; line-height: 1.35 }
+  .bench .actions { order: 1; justify-content: center }
+  .stage-watching .bench { gap: 1rem }
+  .stage-watching .bench .actions { order: 0; justify-content: start }
+  .turn { flex: 1 }
+  .turn input { width: 100% }
+
+  .roll { gap: 0.25rem }
+  .roll li { flex: 0 0 calc(20% - 0.2rem); min-width: 0 }
+  .roll:has(li:nth-child(6):last-child) li { flex-basis: calc(100% / 6 - 0.25rem) }
+  .roll:has(li:nth-child(8):last-child) li { flex-basis: calc(25% - 0.2rem) }
+  .roll button { padding: 0.4rem 0 0.2rem; white-space: normal; text-align: center }
+  .roll canvas { width: 2.1rem; height: 2.1rem; margin-bottom: 0.1rem }
+  .roll b { font-size: 0.72rem; white-space: nowrap }
+  .roll small { min-height: 2lh; font-size: 0.68rem; line-height: 1.05 }
+}

@@ -5,14 +5,14 @@ import ./page/finished { Finished }
 import ./page/header { Header }
 import ./page/keys
 import ./page/session
-import ./page/sheet { Sheet }
+import ./page/sheet { Wall }
 import ./page/watching { Watching }
 
 view Page() {
   <div class="room dark stage-{session.stage.name}" on.keydown={keys.press(event)}>
     <Header/>
     <main tabindex="-1">
-      <Sheet/>
+      <Wall/>
       match session.stage {
         :watching => <Watching/>
         :aligning => <Aligning/>

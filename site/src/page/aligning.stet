@@ -97,7 +97,7 @@ view Thumbnail(frame: Int, letter: Str, is_pinned: Bool) {
     on.pointermove={hands.move(event)}
     on.pointerup={hands.lift(event)}
     on.pointercancel={hands.cancel()}
-    on.click={session.lay_out(frame, viewport.center)}
+    on.click={session.lay_out(frame, viewport.zoom.center)}
   >
     <canvas
       width="256"

@@ -1,5 +1,6 @@
 // What the pointer does on the sheet.
 import math { pi, tau }
+import extra/gestures
 import ../camera { Placement }
 import ../geometry { Point }
 import ../paint/frames { turn_handles }
@@ -20,6 +21,7 @@ pub type Grip =
 data Hold { pointer: Int, grip: Grip }
 
 var hold: Hold? = none
+var pointers = gestures.Pointers.new()
 var resting_at: Point? = none
 
 pub live grip = @hold?.grip
@@ -43,8 +45,12 @@ fn grip_on_frame(from: Placement, spot: Point) -> Grip? {
   if from.covers(spot) { :sliding(from, spot) } else { none }
 }
 
+// A press on nothing pans the sheet. A second finger puts back what the first was holding, and
+// begins a pinch.
 pub fn press(event: PointerEvent) {
-  if event.button != 0 or @hold is not none { return }
+  if event.button != 0 { return }
+  @pointers.press(event)
+  if @pointers.count() > 1 or @hold is not none { return cancel() }
   found = grip_at(viewport.point_under(event)) else return
   if found is :pulling(_) { session.begin_pull() }
   @hold = Hold { pointer: event.id, grip: found }
@@ -53,7 +59,7 @@ pub fn press(event: PointerEvent) {
 // A press in the tray lays the frame out, and the same drag can then carry it to its place.
 pub fn press_in_tray(frame: Int, event: PointerEvent) {
   if event.button != 0 or @hold is not none { return }
-  session.lay_out(frame, viewport.center)
+  session.lay_out(frame, viewport.zoom.center)
   loose = session.loose else return
   if loose.frame == frame {
     @hold = Hold { pointer: event.id, grip: :carrying(loose.placement) }
@@ -63,7 +69,11 @@ pub fn press_in_tray(frame: Int, event: PointerEvent) {
 pub fn move(event: PointerEvent) {
   spot = viewport.point_under(event)
   @resting_at = spot
-  if @hold is some(held) and held.pointer == event.id { drag(held, spot) }
+  motion = @pointers.move(event)
+  match @hold {
+    some(held) => if held.pointer == event.id { drag(held, spot) }
+    none => if motion is some(pan) { viewport.follow(pan) }
+  }
 }
 
 pub fn leave() { @resting_at = none }
@@ -90,6 +100,7 @@ fn drag(held: Hold, spot: Point) {
 fn shortest(angle: F64) -> F64 { angle - tau * ((angle + pi) / tau).floor() }
 
 pub fn lift(event: PointerEvent) {
+  @pointers.lift(event)
   held = @hold else return
   if held.pointer != event.id { return }
   match held.grip {
@@ -100,6 +111,11 @@ pub fn lift(event: PointerEvent) {
   }
 
   @hold = none
+}
+
+pub fn interrupt(event: PointerEvent) {
+  @pointers.cancel(event)
+  cancel()
 }
 
 // Puts back whatever is being dragged.

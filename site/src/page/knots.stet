@@ -35,7 +35,10 @@ view Seam(seam: Int) {
       aria-valuenow={session.game.seams.list[seam][knot]}
       style.left="{at.x}px"
       style.top="{at.y}px"
-      on.focus={@current = knot}
+      on.focus={
+        @current = knot
+        viewport.bring_into_view(knot_point(session.game.seams, seam, knot))
+      }
       on.blur={@focused_seam = none}
       on.keyup={@focused_seam = seam}
       on.keydown={press(event, seam, knot)}

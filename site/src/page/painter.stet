@@ -1,5 +1,6 @@
 // Paints the sheet again whenever something on it changes.
 import browser
+import ../geometry { point }
 import ../paint/cloth { paint_cloth }
 import ../paint/frames { paint_flash, paint_loose, paint_pinned, paint_pins }
 import ../paint/notes { paint_ghosts, paint_labels, paint_spotlight, sightings_of }
@@ -27,7 +28,7 @@ live active_seam = if hands.within_reach is some(:pulling(pull)) {
 
 // This has all that the painting depends on, so that a task can follow it.
 pub live scene = (
-  (darkroom.prints, viewport.width, viewport.height, viewport.placement),
+  (darkroom.prints, viewport.screen, viewport.zoom),
   (session.stage, session.game.layout, projector.time, effects.flash_strength, effects.developed),
   (session.game.seams, @active_seam, spotlight.who, hints.is_place_shown, hints.seams_shown),
 )
@@ -52,13 +53,14 @@ pub fn paint_sheet(canvas: HTMLCanvasElement) {
 // Sizing a canvas wipes it. The pen then works in the picture's units.
 fn cleared_pen(canvas: HTMLCanvasElement) -> CanvasRenderingContext2D {
   density = min(window.device_pixel_ratio, 2.5)
-  canvas.width = whole(viewport.width * density)
-  canvas.height = whole(viewport.height * density)
+  canvas.width = whole(viewport.screen.width * density)
+  canvas.height = whole(viewport.screen.height * density)
   pen = pen_of(canvas)
   pen.image_smoothing_quality = :medium
   pen.scale(density, density)
-  pen.translate(viewport.placement.x, viewport.placement.y)
-  pen.scale(viewport.placement.scale, viewport.placement.scale)
+  origin = viewport.on_screen(point(0.0, 0.0))
+  pen.translate(origin.x, origin.y)
+  pen.scale(viewport.zoom.scale, viewport.zoom.scale)
   pen
 }
 

@@ -1,5 +1,7 @@
 // The canvas with the bedsheet on it.
 import browser
+import extra/gestures
+import extra/zoomable/buttons { Buttons }
 import ../game { Stage }
 import ../geometry { degree }
 import ./hands { Grip }
@@ -29,13 +31,34 @@ fn follow_size(element: HTMLElement) {
     .observe(element)
 }
 
-fn turn_by_wheel(event: PointerEvent) {
-  if session.stage != :aligning or session.loose is none or hands.grip is not none { return }
-  event.prevent_default()
-  session.nudge_loose(0.0, 0.0, (event.dy / 60.0).clamp(-1.5, 1.5) * degree)
+// The wheel turns a loose frame. With Ctrl it zooms, and otherwise it pans a sheet that's zoomed
+// in.
+fn roll_wheel(event: PointerEvent) {
+  if session.stage == :watching or hands.grip is not none { return }
+  is_zooming = event.ctrl or event.meta
+  if session.loose is not none and not is_zooming {
+    event.prevent_default()
+    session.nudge_loose(0.0, 0.0, (event.dy / 60.0).clamp(-1.5, 1.5) * degree)
+  } else if is_zooming or viewport.can_zoom_out {
+    event.prevent_default()
+    viewport.follow(gestures.wheel(event))
+  }
 }
 
-pub view Sheet() {
+pub view Wall() {
+  <div class="wall">
+    <Sheet/>
+    if session.stage != :watching {
+      <Buttons
+        can_zoom_in={viewport.can_zoom_in}
+        can_zoom_out={viewport.can_zoom_out}
+        on.zoom={viewport.magnify(value)}
+      />
+    }
+  </div>
+}
+
+view Sheet() {
   task repaint {
     restart on painter.scene
 
@@ -50,9 +73,9 @@ pub view Sheet() {
     on.pointerdown={hands.press(event)}
     on.pointermove={hands.move(event)}
     on.pointerup={hands.lift(event)}
-    on.pointercancel={hands.cancel()}
+    on.pointercancel={hands.interrupt(event)}
     on.pointerleave={hands.leave()}
-    on.wheel={turn_by_wheel(event)}
+    on.wheel={roll_wheel(event)}
   >
     <canvas id="picture" role="img" aria-label={description(session.stage)}></canvas>
     if session.stage == :cutting { <Knots/> }

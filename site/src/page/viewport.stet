@@ -1,17 +1,25 @@
-// Which part of the bedsheet is on the screen.
+// Pans and zooms the sheet.
 import page
-import extra/gestures { Placement }
+import extra/gestures { Motion }
+import ../game { Stage }
 import ../garden { picture_bounds }
-import ../geometry { Bounds, Point, point }
+import ../geometry { Point, point }
 import ../paint/prints { frame_bounds }
+import ../zoom { Screen, Zoom, most_scale }
 import ./session
 
-// This leaves room around the sheet for its pegs.
-const margin = 24.0
+// Below this scale, as on a phone, the whole sheet is too small to work on.
+const cramped_scale = 0.42
 
-// The size of the canvas, in the page's pixels.
-pub var width = 0.0
-pub var height = 0.0
+table working_scale(stage: Stage) -> F64 {
+  :aligning => 0.44
+  :cutting  => 0.68
+  else      => 0.0
+}
+
+pub var screen = Screen { width: 0.0, height: 0.0 }
+
+var chosen: Zoom? = none
 
 pub live cloth = if session.stage == :watching {
   frame_bounds.grown(48.0)
@@ -19,39 +27,59 @@ pub live cloth = if session.stage == :watching {
   picture_bounds(session.reel).grown(96.0)
 }
 
-pub live placement = fitted(@cloth.grown(margin), @width, @height)
+// This leaves room around the sheet for its pegs.
+live bounds = @cloth.grown(24.0)
+live least_scale = @screen.scale_to_fit(@bounds)
+
+live usual = Zoom {
+  center: @bounds.center(),
+  scale: if @least_scale < cramped_scale {
+    min(working_scale(session.stage), @screen.height / 500.0)
+  } else {
+    0.0
+  },
+}
+
+pub live zoom = (@chosen else @usual).kept_within(@bounds, @screen)
+pub live can_zoom_in = @zoom.scale < most_scale
+pub live can_zoom_out = @zoom.scale > @least_scale
 
 // The size of one of the page's pixels, in the picture's units.
-pub live pixel = 1.0 / @placement.scale
-pub live center = point_at(@placement, @width / 2.0, @height / 2.0)
+pub live pixel = 1.0 / @zoom.scale
 
-pub fn resize(new_width: F64, new_height: F64) {
-  @width = new_width
-  @height = new_height
+task start_afresh {
+  restart on session.reel, session.stage
+
+  @chosen = none
+}
+
+pub fn resize(width: F64, height: F64) { @screen = Screen { width, height } }
+
+// What was under the gesture stays under it.
+pub fn follow(motion: Motion) {
+  if session.stage == :watching { return }
+  origin = on_screen(point(0.0, 0.0))
+  var placement = gestures.Placement { x: origin.x, y: origin.y, scale: @zoom.scale }
+  placement.follow(motion, min_scale: @least_scale, max_scale: most_scale)
+  (x, y) = placement.point_under(@screen.width / 2.0, @screen.height / 2.0)
+  @chosen = Zoom { center: point(x, y), scale: placement.scale }
+}
+
+pub fn magnify(factor: F64) { @chosen = Zoom { ..@zoom, scale: @zoom.scale * factor } }
+
+pub fn bring_into_view(spot: Point) {
+  if not is_on_screen(spot) { @chosen = Zoom { ..@zoom, center: spot } }
 }
 
 // The event may be from any element, such as the tray that a frame is being dragged out of.
 pub fn point_under(event: PointerEvent) -> Point {
   sheet = page.rect("#sheet") else panic("the sheet is always on the page")
-  point_at(@placement, event.client_x - sheet.x, event.client_y - sheet.y)
+  @zoom.to_picture(point(event.client_x - sheet.x, event.client_y - sheet.y), @screen)
 }
 
-pub fn on_screen(spot: Point) -> Point {
-  point(@placement.x + spot.x * @placement.scale, @placement.y + spot.y * @placement.scale)
-}
+pub fn on_screen(spot: Point) -> Point { @zoom.to_screen(spot, @screen) }
 
 pub fn is_on_screen(spot: Point) -> Bool {
-  away = spot.minus(@center)
-  away.x.abs() <= @width / 2.0 * @pixel and away.y.abs() <= @height / 2.0 * @pixel
-}
-
-fn point_at(view: Placement, across: F64, down: F64) -> Point {
-  (x, y) = view.point_under(across, down)
-  point(x, y)
-}
-
-fn fitted(bounds: Bounds, across: F64, down: F64) -> Placement {
-  scale = max(0.01, min(across / bounds.width(), down / bounds.height()))
-  middle = bounds.center()
-  Placement { x: across / 2.0 - middle.x * scale, y: down / 2.0 - middle.y * scale, scale }
+  at = on_screen(spot)
+  0.0 <= at.x <= @screen.width and 0.0 <= at.y <= @screen.height
 }

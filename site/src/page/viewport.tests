@@ -1,0 +1,56 @@
+import test_tabs { css, open_tab }
+import ./player { start_aligning, start_cutting }
+
+with test_tabs
+
+test "on a phone the sheet starts zoomed in, and a finger pans it or pulls a seam" {
+  player = start_cutting()
+  tab = player.tab
+  tab.resize(390, 800)
+  expect not tab.overflows_horizontally(css("html"))
+  before = tab.bounding_box(css("#knot-0-4"))
+  expect (tab.bounding_box(css("#knot-1-4")).x - before.x - 280.0 * 0.68).abs() < 1.0
+
+  tab.finger_down(css("#sheet"), 195.0, 200.0)
+  tab.finger_move(css("#sheet"), 275.0, 200.0)
+  tab.finger_up()
+  after = tab.bounding_box(css("#knot-0-4"))
+  expect 70.0 < after.x - before.x <= 80.5 and player.knot(0, 4) == 140
+
+  tab.finger_down(css("#knot-0-4"), 6.0, 6.0)
+  tab.finger_move(css("#knot-0-4"), 40.0, 6.0)
+  tab.finger_up()
+  expect 187 <= player.knot(0, 4) <= 193
+}
+
+test "a second finger puts the knot back, and pinches" {
+  player = start_cutting()
+  tab = player.tab
+  at = player.on_screen(player.knot_point(0, 4))
+  tab.finger_down(css("#sheet"), at.x, at.y)
+  tab.finger_move(css("#sheet"), at.x + 40.0, at.y)
+  expect player.knot(0, 4) > 140 and tab.is_disabled("Zoom out")
+  tab.finger_down(css("#sheet"), at.x + 140.0, at.y, finger: 2)
+  tab.finger_move(css("#sheet"), at.x + 220.0, at.y, finger: 2)
+  tab.finger_up(finger: 2)
+  tab.finger_up()
+  expect player.knot(0, 4) == 140 and tab.is_enabled("Zoom out") and tab.is_disabled("Undo")
+}
+
+test "a knot that's off the screen comes into view when it gets the focus" {
+  player = start_cutting()
+  player.tab.resize(390, 800)
+  player.tab.click("Zoom in")
+  player.tab.click("Zoom in")
+  expect player.tab.bounding_box(css("#knot-1-4")).x > 390.0
+  player.tab.focus(css("#knot-1-4"))
+  expect 0.0 < player.tab.bounding_box(css("#knot-1-4")).x < 390.0
+}
+
+test "all five frames of a long film can be reached on a phone" {
+  tab = open_tab("/?film=long-7")
+  tab.resize(360, 740)
+  tab.click("Take the frames")
+  boxes = tab.bounding_boxes(css(".strip button"))
+  expect boxes.size == 5 and boxes.all(box => box.x >= 0.0 and box.x + box.width <= 360.0)
+}
