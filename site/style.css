@@ -21,6 +21,7 @@
   --secondary: #ffffff1c;
   --muted: #ffffff14;
   --accent: #ffffff26;
+  --border: var(--edge);
 }
 
 /* The room */
@@ -241,6 +242,15 @@ main {
 .stage-finished .actions { justify-content: center }
 
 @keyframes appear { from { opacity: 0 } }
+
+/* The help */
+
+.help { width: min(38rem, 100% - 1.5rem) }
+.help h2 { font: 500 1.6rem var(--font-heading); outline: none }
+.help .shortcuts { display: block; columns: 15rem; column-gap: 2rem }
+.help .shortcuts > * { break-inside: avoid }
+.help h3 { margin: 0.9rem 0 0; color: var(--lamp) }
+.help p { margin: 0.3rem 0 }
 
 /* A phone. The advice keeps its height, so that the sheet doesn't shift in the middle of a drag. */
 

@@ -1,4 +1,5 @@
-import test_tabs { BrowserTab, TestColor, css, open_tab, wait }
+import test_tabs { BrowserTab, TestColor, css, open_tab, role, wait }
+import ./page/player { start_cutting }
 
 with test_tabs
 
@@ -19,4 +20,22 @@ test "the film plays until it's paused" {
   tab.click("Play")
   wait(1s)
   expect colors_across(tab) != paused
+}
+
+test "the help opens and closes, and its keys don't reach the game" {
+  player = start_cutting()
+  player.tab.click("How to play")
+  expect player.tab.has_text(role(:dialog), "exactly once")
+  player.tab.press("h")
+  player.tab.press("h")
+  player.tab.click("Got it")
+  expect player.tab.count(role(:dialog)) == 0 and player.tab.is_enabled("Hint")
+}
+
+test "muting lasts until the next visit" {
+  player = start_cutting()
+  expect player.tab.attribute("Mute", "aria-pressed") == "false"
+  player.tab.click("Mute")
+  player.tab.reload()
+  expect player.tab.attribute("Mute", "aria-pressed") == "true"
 }

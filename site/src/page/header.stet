@@ -3,7 +3,9 @@ import icons { Icon }
 import ../game { Stage }
 import ./films
 import ./hands
+import ./help { Help }
 import ./session
+import ./sound
 
 table step_name(stage: Stage) -> Str {
   :watching => "Watch"
@@ -18,6 +20,8 @@ fn watch_again() {
 }
 
 pub view Header() {
+  var is_helping = false
+
   <header>
     <h1>"Everyone in One Picture"</h1>
     <ol class="steps" aria-label="Steps">
@@ -40,6 +44,18 @@ pub view Header() {
       >
         <Icon name={icons.film}/><span class="wide-only">"New film"</span>
       </button>
+      <button
+        class="ghost icon"
+        aria-label="Mute"
+        aria-pressed={sound.is_muted}
+        on.click={sound.toggle()}
+      >
+        <Icon name={if sound.is_muted { icons.volume_x } else { icons.volume_2 }}/>
+      </button>
+      <button class="ghost icon" aria-label="How to play" on.click={@is_helping = true}>
+        <Icon name={icons.circle_question_mark}/>
+      </button>
     </div>
   </header>
+  if @is_helping { <Help on.close={@is_helping = false}/> }
 }

@@ -20,34 +20,41 @@ pub type Action =
 var listener = shortcuts.Listener()
 
 // While something is being dragged, the only key that works is the one that puts it back.
-pub live commands = if hands.grip is none {
-  commands_for(session.stage)
-} else {
-  [command(:cancel_drag, "Put it back", "escape")]
-}
+live commands = if hands.grip is none { commands_for(session.stage) } else { [cancel_command()] }
 
 fn command(id: Action, label: Str, keys: shortcuts.Keys) -> Command<Action> {
   Command { id, label, keys }
 }
 
+fn frame_commands() -> List<Command<Action>> {
+  [
+    command(:slide(-step, 0.0), "Slide a frame left", "left"),
+    command(:slide(step, 0.0), "Slide it right", "right"),
+    command(:slide(0.0, -step), "Slide it up", "up"),
+    command(:slide(0.0, step), "Slide it down", "down"),
+    command(:turn(-1.5), "Turn it counterclockwise", "q"),
+    command(:turn(1.5), "Turn it clockwise", "e"),
+  ]
+}
+
+fn seam_commands() -> List<Command<Action>> {
+  [command(:undo, "Undo a cut", "mod+z"), command(:redo, "Redo it", "mod+shift+z")]
+}
+
+fn hint_command() -> Command<Action> { command(:hint, "Get a hint", "h") }
+
+fn cancel_command() -> Command<Action> { command(:cancel_drag, "Give up a drag", "escape") }
+
 fn commands_for(stage: Stage) -> List<Command<Action>> {
   match stage {
-    :aligning => [
-      command(:slide(-step, 0.0), "Slide the frame left", "left"),
-      command(:slide(step, 0.0), "Slide it right", "right"),
-      command(:slide(0.0, -step), "Slide it up", "up"),
-      command(:slide(0.0, step), "Slide it down", "down"),
-      command(:turn(-1.5), "Turn it counterclockwise", "q"),
-      command(:turn(1.5), "Turn it clockwise", "e"),
-      command(:hint, "Hint", "h"),
-    ]
-    :cutting | :finished => [
-      command(:undo, "Undo", "mod+z"),
-      command(:redo, "Redo", "mod+shift+z"),
-      command(:hint, "Hint", "h"),
-    ]
+    :aligning => frame_commands() + [hint_command()]
+    :cutting | :finished => seam_commands() + [hint_command()]
     :watching => []
   }
+}
+
+pub fn all_commands() -> List<Command<Action>> {
+  frame_commands() + seam_commands() + [hint_command(), cancel_command()]
 }
 
 pub fn press(event: KeyEvent) {

@@ -11,6 +11,7 @@ import ../pull { Pull }
 import ../seams { Knot, Seams }
 import ./effects
 import ./films
+import ./sound
 
 live shelf = storage.slot("shelf", Shelf {})
 
@@ -70,7 +71,9 @@ pub fn move_loose(to: Placement) { @game.move_loose(to) }
 pub fn drop_loose() {
   frame = @loose?.frame else return
   @last_fit = @game.loose_fit()
-  if @game.try_to_pin() { effects.flash(frame) }
+  if not @game.try_to_pin() { return }
+  effects.flash(frame)
+  sound.play_pin()
 }
 
 pub fn nudge_loose(across: F64, down: F64, turn: F64) {
@@ -90,7 +93,9 @@ pub fn pull_to(edit pull: Pull, spot: Point) {
 // A whole pull is one step to undo.
 pub fn end_pull() {
   before = @before_pull.take() else return
-  if before != @game.seams { @history.record(before) }
+  if before == @game.seams { return }
+  @history.record(before)
+  if @game.stage() == :finished { sound.play_finish() }
 }
 
 pub fn cancel_pull() {
