@@ -252,12 +252,15 @@ main {
 .help h3 { margin: 0.9rem 0 0; color: var(--lamp) }
 .help p { margin: 0.3rem 0 }
 
-/* A phone. The advice keeps its height, so that the sheet doesn't shift in the middle of a drag. */
+/* Smaller screens. The advice keeps its height, so that the sheet doesn't shift during a drag. */
+
+@media (max-width: 72rem) {
+  .bench p[role="status"] { min-height: 2lh }
+}
 
 @media (max-width: 60rem) {
   .room > header { grid-template-columns: 1fr auto }
   .steps { display: none }
-  .bench [role="status"]:is(p) { min-height: 2lh }
 }
 
 @media (max-width: 40rem) {
@@ -267,7 +270,7 @@ main {
 
   .bench { grid-template-columns: minmax(0, 1fr); gap: 0.5rem; padding: 0.5rem 0.9rem 0.8rem }
   .bench h2 { font-size: 1.2rem }
-  .bench [role="status"]:is(p) { min-height: 3lh; font-size: 0.875rem; line-height: 1.35 }
+  .bench p[role="status"] { min-height: 3lh; font-size: 0.875rem; line-height: 1.35 }
   .bench .actions { order: 1; justify-content: center }
   .stage-watching .bench { gap: 1rem }
   .stage-watching .bench .actions { order: 0; justify-content: start }

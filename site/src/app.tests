@@ -1,5 +1,5 @@
 import test_tabs { BrowserTab, TestColor, css, open_tab, role, wait }
-import ./page/player { start_cutting }
+import ./page/player { start_aligning, start_cutting }
 
 with test_tabs
 
@@ -38,4 +38,10 @@ test "muting lasts until the next visit" {
   player.tab.click("Mute")
   player.tab.reload()
   expect player.tab.attribute("Mute", "aria-pressed") == "true"
+}
+
+test "a restless player can't break the page" {
+  set_time_limit(5m)
+  start_aligning().tab.run_random_steps(30)
+  start_cutting().tab.run_random_steps(30)
 }

@@ -14,8 +14,9 @@ pub data Shelf { films: List<Progress> = [] }
 
 Shelf is Json
 
+// A film that was only watched is forgotten as soon as another is chosen.
 pub fn Shelf.keep(edit self, progress: Progress) {
-  @films.retain(it => it.reel != progress.reel)
+  @films.retain(it => it.reel != progress.reel and it.pins.count(is_pinned => is_pinned) > 1)
   @films.push(progress)
   if @films.size > most_films_kept { @films.remove_range(0, @films.size - most_films_kept) }
 }

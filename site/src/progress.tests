@@ -25,3 +25,12 @@ test "the shelf keeps the thirty films that were played last, once each" {
   numbers = shelf.films.map(it => Int(it.reel.number))
   expect numbers.size == 30 and numbers[0] == 3 and numbers[28..] == [1, 31]
 }
+
+test "leafing through new films doesn't push a begun one off the shelf" {
+  var shelf = Shelf { films: [begun(1)] }
+  for number in 2..50 {
+    shelf.keep(Progress { ..begun(number), pins: [false, true, false] })
+  }
+
+  expect shelf.films.map(it => Int(it.reel.number)) == [1, 49]
+}

@@ -1,6 +1,6 @@
 // Finds out whether a film could be finished without bending a seam, which would be too easy.
 import ./census { Figure, is_finished }
-import ./seams { Offset, Seam, Seams, straight_seam, strip_start }
+import ./seams { Offset, Seam, Seams, straight_seam, strip_start, strip_width }
 
 pub fn has_straight_solution(figures: [Figure], family_size: Int, seam_count: Int) -> Bool {
   var choices: List<List<Seam>> = [[]]
@@ -13,14 +13,16 @@ pub fn has_straight_solution(figures: [Figure], family_size: Int, seam_count: In
 }
 
 // A straight seam that cuts nobody can slide left, with no change to the count, until it meets
-// someone or the edge of its strip. So those are the only places to try.
+// someone or the edge of its strip. So those are the only places to try. Both edges are always
+// tried, since two seams that meet there hide the whole frame between them.
 fn clean_offsets(figures: [Figure], seam: Int) -> List<Offset> {
-  start = strip_start(seam)
   extents = figures.filter(it => seam <= it.frame <= seam + 1).map(extent)
-  columns = [start] + extents.map(((_, right)) => right)
-  columns
+  beside_someone = extents
+    .map(((_, right)) => right)
     .filter(column => not extents.any(((left, right)) => left < column < right))
-    .filter_map(column => Offset.of(column - start))
+    .filter_map(column => Offset.of(column - strip_start(seam)))
+  edges: List<Offset> = [0, strip_width]
+  edges + beside_someone
 }
 
 fn extent(figure: Figure) -> (Int, Int) {

@@ -1,5 +1,4 @@
 import ./census { Span }
-import ./seams { strip_width }
 
 type Column = Int where 0 <= it < 28
 data Extra { is_dog: Bool, is_in_later_frame: Bool, column: Column }
@@ -30,4 +29,10 @@ test "every seam has to be able to run straight" {
   in_the_way = Figure { ..third, silhouette: [Span { row: 300, from: 719, to: 740 }] }
   expect has_straight_solution([first, second, third], 3, 2)
   expect not has_straight_solution([first, second, in_the_way], 3, 2)
+}
+
+test "two seams that meet hide someone whom either would cut" {
+  kept = Figure { who: 0, frame: 0, silhouette: [Span { row: 9, from: 100, to: 120 }] }
+  astride = Figure { who: 0, frame: 1, silhouette: [Span { row: 9, from: 550, to: 570 }] }
+  expect has_straight_solution([kept, astride], 1, 2)
 }

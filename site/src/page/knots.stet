@@ -11,6 +11,13 @@ const long_step = 24
 // The seam that has the keyboard's focus.
 pub var focused_seam: Int? = none
 
+// A knot that's removed while it has the focus hears no blur.
+task forget_focus {
+  restart on session.stage, session.reel
+
+  @focused_seam = none
+}
+
 pub view Knots() {
   for seam in 0..session.game.seams.count() {
     <Seam seam={seam}/>
