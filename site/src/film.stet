@@ -20,6 +20,13 @@ pub type Film {
 }
   claim @solution.count() == @reel.seam_count()
   claim has_everyone_once(@figures, @reel.family_size(), @solution)
+  // Everyone who is painted is one of the family, and has a figure that's counted under their name.
+  claim @figures.size == @appearances.size
+  claim every i, it in @appearances {
+    Int(it.who) < @reel.family_size()
+      and @figures[i].who == Int(it.who)
+      and @figures[i].frame == it.frame
+  }
   // The player is never handed a picture that's finished already.
   claim not has_everyone_once(@figures, @reel.family_size(), Seams.straight(@reel.seam_count()))
   // Nobody who is counted as visible is really hidden behind someone else.
@@ -45,6 +52,13 @@ pub fn make_film(reel: Reel) -> Film {
 }
 
 fn figures_of(proposal: Proposal) -> List<Figure>? {
+  claim if result is some(found) {
+    found.size == proposal.appearances.size
+      and (every i, it in proposal.appearances {
+        found[i].who == Int(it.who) and found[i].frame == it.frame
+      })
+  }
+
   var figures = List<Figure>()
   for it in proposal.appearances {
     silhouette = try silhouette_of(it.shapes())
@@ -57,6 +71,7 @@ fn figures_of(proposal: Proposal) -> List<Figure>? {
 // This is the only place where a Film is made.
 fn checked(reel: Reel, cameras: [Placement], proposal: Proposal) -> Film? {
   figures = try figures_of(proposal)
+  if proposal.appearances.any(it => Int(it.who) >= reel.family_size()) { return none }
   if proposal.seams.count() != reel.seam_count() { return none }
   if not is_finished(figures, reel.family_size(), proposal.seams) { return none }
   if is_finished(figures, reel.family_size(), Seams.straight(reel.seam_count())) { return none }
@@ -78,7 +93,17 @@ fn are_all_apart(figures: [Figure]) -> Bool {
   true
 }
 
+spec fn share_a_cell(a: Figure, b: Figure) -> Bool {
+  any one in a.silhouette {
+    any other in b.silhouette {
+      one.row == other.row and (any column in one.from..one.to { other.from <= column < other.to })
+    }
+  }
+}
+
 fn are_apart(a: Figure, b: Figure) -> Bool {
+  claim result == (a.frame != b.frame or not share_a_cell(a, b))
+
   a.frame != b.frame
     or a.silhouette.all(
       one => b.silhouette.all(
