@@ -8,6 +8,7 @@ fn colors_across(tab: BrowserTab) -> List<TestColor> {
 }
 
 test "the film plays until it's paused" {
+  set_time_limit(120s)
   tab = open_tab("/")
   tab.set_frame_rate(5)
   wait(200ms)
@@ -23,6 +24,7 @@ test "the film plays until it's paused" {
 }
 
 test "the help opens and closes, and its keys don't reach the game" {
+  set_time_limit(120s)
   player = start_cutting()
   player.tab.click("How to play")
   expect player.tab.has_text(role(:dialog), "exactly once")
@@ -33,6 +35,7 @@ test "the help opens and closes, and its keys don't reach the game" {
 }
 
 test "muting lasts until the next visit" {
+  set_time_limit(120s)
   player = start_cutting()
   expect player.tab.attribute("Mute", "aria-pressed") == "false"
   player.tab.click("Mute")

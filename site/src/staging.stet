@@ -26,6 +26,10 @@ const tries_for_a_spot = 80
 // wrong.
 const awkward_share = 0.85
 
+// Every relative is measured in every pose when the page is built.
+const body_bounds =
+  Relative.all.map(who => Pose.all.map(pose => bounds_of(body_of(who, pose.posture()))))
+
 // Where someone's feet are, and which way they face.
 pub data Mark { spot: Point, is_facing_left: Bool }
 
@@ -117,28 +121,31 @@ fn Stage.stand(
   is_kept: Bool = true,
 ) -> Bool {
   pose = Pose.all[rng.below(Pose.all.size)]
-  body = bounds_of(body_of(who, pose.posture()))
   is_awkward = rng.chance(awkward_share)
   for attempt in 0..tries_for_a_spot {
-    x = (F64(strip) + mix(0.1, 0.9, rng.float())) * F64(strip_width)
-    mark = Mark {
-      spot: point(x, mix(far_ground, near_ground, rng.float())),
-      is_facing_left: rng.chance(0.5),
-    }
-
-    corners = [point(body.left, body.top), point(body.right, body.bottom)]
-    room = Bounds.around(corners.map(corner => mark.place(corner))).grown(elbow_room)
-    is_easy = is_clear_of(Seams.straight(@seams.count()), frame, room, is_kept)
-    if is_easy and is_awkward and attempt < tries_for_a_spot / 2 { continue }
-    if @is_free(frame, room)
-        and @is_new_ground(who, mark.spot)
-        and is_clear_of(@seams, frame, room, is_kept) {
-      @standing.push(Standing { appearance: Appearance { who, frame, mark, pose }, room })
-      return true
-    }
+    appearance = Appearance { who, frame, mark: any_mark(edit rng, strip), pose }
+    room = appearance.room()
+    if not @is_free(frame, room) or not @is_new_ground(who, appearance.mark.spot) { continue }
+    if not is_clear_of(@seams, frame, room, is_kept) { continue }
+    is_choosy = is_awkward and attempt < tries_for_a_spot / 2
+    if is_choosy and is_clear_of(Seams.straight(@seams.count()), frame, room, is_kept) { continue }
+    @standing.push(Standing { appearance, room })
+    return true
   }
 
   false
+}
+
+fn any_mark(edit rng: Rng, strip: Int) -> Mark {
+  x = (F64(strip) + mix(0.1, 0.9, rng.float())) * F64(strip_width)
+  y = mix(far_ground, near_ground, rng.float())
+  Mark { spot: point(x, y), is_facing_left: rng.chance(0.5) }
+}
+
+fn Appearance.room(self) -> Bounds {
+  body = body_bounds[Int(@who)][Int(@pose)]
+  corners = [point(body.left, body.top), point(body.right, body.bottom)]
+  Bounds.around(corners.map(corner => @mark.place(corner))).grown(elbow_room)
 }
 
 fn Stage.is_free(self, frame: Int, room: Bounds) -> Bool {

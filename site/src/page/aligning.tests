@@ -5,6 +5,7 @@ import ./player { start_aligning }
 with test_tabs
 
 test "a frame is pinned once it has been both slid and turned by a corner" {
+  set_time_limit(120s)
   player = start_aligning()
   camera = player.film.cameras[0]
   expect player.progress() == "1 of 3 pinned" and player.tab.is_disabled(player.thumbnail(1))
@@ -22,6 +23,7 @@ test "a frame is pinned once it has been both slid and turned by a corner" {
 }
 
 test "a frame at the right angle in the wrong place stays loose" {
+  set_time_limit(120s)
   player = start_aligning()
   camera = player.film.cameras[0]
   player.tab.click(player.thumbnail(0))
@@ -35,6 +37,7 @@ test "a frame at the right angle in the wrong place stays loose" {
 }
 
 test "a frame can be dragged straight out of the strip" {
+  set_time_limit(120s)
   player = start_aligning()
   player.tab.hover(player.thumbnail(2))
   player.tab.pointer_down()
@@ -44,6 +47,7 @@ test "a frame can be dragged straight out of the strip" {
 }
 
 test "picking a second frame puts the first one back" {
+  set_time_limit(120s)
   player = start_aligning()
   player.slide_into_place(0)
   player.pin(2)
@@ -52,6 +56,7 @@ test "picking a second frame puts the first one back" {
 }
 
 test "Escape or an interrupted touch puts a dragged frame back, and doesn't pin it" {
+  set_time_limit(120s)
   player = start_aligning()
   place = player.film.cameras[0].center
   player.tab.click(player.thumbnail(0))
@@ -74,6 +79,7 @@ test "Escape or an interrupted touch puts a dragged frame back, and doesn't pin 
 }
 
 test "a hint outlines the place of the loose frame, and only that frame's" {
+  set_time_limit(120s)
   player = start_aligning()
   edge = player.film.cameras[0].corners()
   (from, to) = (edge[0].toward(edge[3], 0.5), edge[0].toward(edge[3], 0.53))

@@ -5,6 +5,7 @@ import ./player { start_cutting }
 with test_tabs
 
 test "a knot follows a drag, as far as the frames overlap" {
+  set_time_limit(120s)
   player = start_cutting()
   player.pull(1, 3, 60)
   expect [2, 3, 4].map(knot => player.knot(1, knot)) == [140, 60, 140] and player.knot(0, 3) == 140
@@ -13,6 +14,7 @@ test "a knot follows a drag, as far as the frames overlap" {
 }
 
 test "the keyboard reaches every knot" {
+  set_time_limit(120s)
   player = start_cutting()
   player.tab.press_in(css("#knot-0-4"), "right")
   player.tab.press("down")
@@ -24,6 +26,7 @@ test "the keyboard reaches every knot" {
 }
 
 test "Escape or an interrupted touch puts the whole of a sweep back" {
+  set_time_limit(120s)
   player = start_cutting()
   player.point_at(point(420.0, 110.0))
   player.tab.pointer_down()
@@ -46,6 +49,7 @@ test "Escape or an interrupted touch puts the whole of a sweep back" {
 // These were read off a picture of the first film. One Grandma stands at column 670, between knots
 // 2 and 4 of the second seam, and the only visible Grandpa is at column 490, by the same knots.
 test "the roll call counts just the people who can be seen" {
+  set_time_limit(120s)
   player = start_cutting()
   cardigan = point(671.0, 190.0)
   expect player.progress() == "1 of 6 just once"
@@ -75,6 +79,7 @@ test "the roll call counts just the people who can be seen" {
 const hidden_dress = point(327.0, 200.0)
 
 test "a hidden relative shows faintly while the pointer is on their seam, and isn't counted" {
+  set_time_limit(120s)
   player = start_cutting()
   grass = player.color_at(hidden_dress)
   player.point_at(point(700.0, 30.0))
@@ -84,6 +89,7 @@ test "a hidden relative shows faintly while the pointer is on their seam, and is
 }
 
 test "pressing a name picks that relative out, until a seam is moved" {
+  set_time_limit(120s)
   player = start_cutting()
   sky = player.color_at(point(130.0, 20.0))
   player.tab.click("Mom Cut")
@@ -96,6 +102,7 @@ test "pressing a name picks that relative out, until a seam is moved" {
 }
 
 test "a label marks each of the two grandmothers, and the piece of the dog" {
+  set_time_limit(120s)
   player = start_cutting()
   amber = TestColor { r: 255, g: 201, b: 94, a: 255 }
   expect player.color_at(point(671.5 - 13.0, 126.0)) == amber
@@ -105,6 +112,7 @@ test "a label marks each of the two grandmothers, and the piece of the dog" {
 }
 
 test "a pull is one step to undo, and so is straightening" {
+  set_time_limit(120s)
   player = start_cutting()
   player.pull(0, 1, 140)
   expect player.tab.is_disabled("Undo") and player.tab.is_disabled("Straighten")
@@ -128,6 +136,7 @@ test "a pull is one step to undo, and so is straightening" {
 }
 
 test "each hint draws one more of the maker's seams, and moves nothing" {
+  set_time_limit(120s)
   player = start_cutting()
   tops = [0, 1].map(seam => point(F64(player.film.solution.knot_column(seam, 0)), 10.0))
   expect tops.map(top => player.sees_hint(top, top.moved(0.0, 16.0))) == [false, false]

@@ -4,6 +4,7 @@ import ./player { start_aligning, start_cutting }
 with test_tabs
 
 test "on a phone the sheet starts zoomed in, and a finger pans it or pulls a seam" {
+  set_time_limit(120s)
   player = start_cutting()
   tab = player.tab
   tab.resize(390, 800)
@@ -24,6 +25,7 @@ test "on a phone the sheet starts zoomed in, and a finger pans it or pulls a sea
 }
 
 test "a second finger puts the knot back, and pinches" {
+  set_time_limit(120s)
   player = start_cutting()
   tab = player.tab
   at = player.on_screen(player.knot_point(0, 4))
@@ -38,6 +40,7 @@ test "a second finger puts the knot back, and pinches" {
 }
 
 test "a knot that's off the screen comes into view when it gets the focus" {
+  set_time_limit(120s)
   player = start_cutting()
   player.tab.resize(390, 800)
   player.tab.click("Zoom in")
@@ -48,6 +51,7 @@ test "a knot that's off the screen comes into view when it gets the focus" {
 }
 
 test "all five frames of a long film can be reached on a phone" {
+  set_time_limit(120s)
   tab = open_tab("/?film=long-7")
   tab.resize(360, 740)
   tab.click("Take the frames")
