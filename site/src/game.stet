@@ -29,7 +29,7 @@ pub fn Game.new(take film: Film) -> Game {
 pub fn Game.stage(self) -> Stage {
   claim (result == :finished)
     == (not @is_watching
-      and @layout.is_complete()
+      and not @layout.pins.has(false)
       and has_everyone_once(@film.figures, @film.reel.family_size(), @seams))
 
   if @is_watching { return :watching }
