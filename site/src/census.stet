@@ -24,6 +24,10 @@ pub spec fn is_any_visible(figure: Figure, seams: Seams) -> Bool {
   }
 }
 
+pub spec fn are_family(figures: [Figure], family_size: Int) -> Bool {
+  every figure in figures { 0 <= figure.who < family_size }
+}
+
 // The rule of the game. Each relative has a figure that's visible down to the last cell, and not
 // one cell is visible of any other figure of theirs.
 pub spec fn has_everyone_once(figures: [Figure], family_size: Int, seams: Seams) -> Bool {

@@ -6,7 +6,7 @@ import ./reels { Reel }
 import ./seams { Seams }
 import ./shapes { silhouette_of }
 import ./staging { Appearance, Proposal, propose }
-import ./straight { has_straight_solution }
+import ./straight { can_finish_straight, has_straight_solution }
 
 const most_attempts = 2000
 
@@ -29,6 +29,8 @@ pub type Film {
   }
   // The player is never handed a picture that's finished already.
   claim not has_everyone_once(@figures, @reel.family_size(), Seams.straight(@reel.seam_count()))
+  // Nor can it be finished with seams that all run straight down, wherever they are.
+  claim not can_finish_straight(@figures, @reel.family_size(), @reel.seam_count())
   // Nobody who is counted as visible is really hidden behind someone else.
   claim every a in 0..@figures.size {
     every b in 0..a { are_apart(@figures[a], @figures[b]) }
@@ -43,8 +45,6 @@ pub fn make_film(reel: Reel) -> Film {
   for _ in 0..most_attempts {
     proposal = propose(edit rng, reel) else continue
     if not catches_everyone_twice(reel, proposal) { continue }
-    figures = figures_of(proposal) else continue
-    if not is_worth_playing(reel, figures) { continue }
     if checked(reel, cameras, proposal) is some(film) { return film }
   }
 
@@ -73,8 +73,9 @@ fn checked(reel: Reel, cameras: [Placement], proposal: Proposal) -> Film? {
   figures = try figures_of(proposal)
   if proposal.appearances.any(it => Int(it.who) >= reel.family_size()) { return none }
   if proposal.seams.count() != reel.seam_count() { return none }
+  if not starts_in_a_muddle(reel, figures) { return none }
+  if has_straight_solution(figures, reel.family_size(), reel.seam_count()) { return none }
   if not is_finished(figures, reel.family_size(), proposal.seams) { return none }
-  if is_finished(figures, reel.family_size(), Seams.straight(reel.seam_count())) { return none }
   if not are_all_apart(figures) { return none }
   Film { reel, cameras, appearances: proposal.appearances, figures, solution: proposal.seams }
 }
@@ -116,13 +117,11 @@ fn catches_everyone_twice(reel: Reel, proposal: Proposal) -> Bool {
   reel.family().all(who => proposal.appearances.count(it => it.who == who) >= 2)
 }
 
-// The picture starts in a muddle, with somebody doubled, and the seams have to bend to mend it.
-fn is_worth_playing(reel: Reel, figures: [Figure]) -> Bool {
+// At least half of the family start out wrong, and somebody is doubled.
+fn starts_in_a_muddle(reel: Reel, figures: [Figure]) -> Bool {
   start = Seams.straight(reel.seam_count())
   tallies = reel.family().map(who => tally(figures, Int(who), start))
-  tallies.count(it => it.is_right()) <= reel.family_size() / 2
-    and tallies.any(it => it.whole > 1)
-    and not has_straight_solution(figures, reel.family_size(), reel.seam_count())
+  tallies.count(it => it.is_right()) <= reel.family_size() / 2 and tallies.any(it => it.whole > 1)
 }
 
 pub fn Film.is_finished_by(self, seams: Seams) -> Bool {

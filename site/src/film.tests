@@ -40,6 +40,28 @@ test "the maker turns down a proposal that lacks someone, or hides one person be
   expect checked(film.reel, film.cameras, Proposal { ..good, appearances: crowded }) is none
 }
 
+// A proposal that passes every check but the one for straight seams.
+fn too_easy(reel: Reel) -> Proposal {
+  var rng = random.new(reel.seed())
+  loop {
+    proposal = propose(edit rng, reel) else continue
+    figures = figures_of(proposal) else continue
+    if starts_in_a_muddle(reel, figures)
+        and is_finished(figures, reel.family_size(), proposal.seams)
+        and are_all_apart(figures)
+        and has_straight_solution(figures, reel.family_size(), reel.seam_count()) {
+      return proposal
+    }
+  }
+}
+
+test "the maker turns down a proposal of any length that straight seams would finish" {
+  for length in Length.all {
+    reel = Reel { length, number: 1 }
+    expect checked(reel, make_film(reel).cameras, too_easy(reel)) is none
+  }
+}
+
 test "the first film starts with two grandmothers and half a dog" {
   figures = make_film(first_reel).figures
   expect tally(figures, Int(Relative.grandma), Seams.straight(2)) == Tally { whole: 2, cut: 0 }

@@ -29,7 +29,7 @@ pub data Seams { list: List<Seam> } where 1 <= list.size <= most_seams
 // Straight seams down the middle of their strips, which is how every picture starts.
 pub fn Seams.straight(count: Int) -> Seams {
   require 1 <= count <= most_seams
-  claim result.list.size == count
+  claim result.list.size == count and result.is_straight()
 
   Seams { list: List.filled(count, straight_seam(strip_width / 2)) }
 }
@@ -38,7 +38,12 @@ pub fn straight_seam(offset: Offset) -> Seam { List.filled(knot_count, offset) }
 
 pub fn Seams.count(self) -> Int { @list.size }
 
-pub fn Seams.frame_count(self) -> Int { @list.size + 1 }
+// Whether every seam runs straight down the picture, wherever it is in its strip.
+pub spec fn Seams.is_straight(self) -> Bool {
+  every seam in @list {
+    every offset in seam { offset == seam[0] }
+  }
+}
 
 pub fn Seams.picture_width(self) -> Int { (@list.size + 2) * strip_width }
 
@@ -69,6 +74,7 @@ pub fn Seams.column_at(self, seam: Int, row: Row) -> Int {
   require 0 <= seam < @list.size
   claim strip_start(seam) <= result <= strip_start(seam + 1)
   claim if row % knot_gap == 0 { result == @knot_column(seam, row / knot_gap) }
+  claim if @is_straight() { result == @knot_column(seam, 0) }
 
   above = @list[seam][row / knot_gap]
   below = @list[seam][row / knot_gap + 1]

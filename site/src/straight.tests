@@ -36,3 +36,11 @@ test "two seams that meet hide someone whom either would cut" {
   astride = Figure { who: 0, frame: 1, silhouette: [Span { row: 9, from: 550, to: 570 }] }
   expect has_straight_solution([kept, astride], 1, 2)
 }
+
+test "a frame can show through a gap in someone who stays hidden" {
+  kept = Figure { who: 0, frame: 0, silhouette: [Span { row: 9, from: 100, to: 120 }] }
+  halves: List<Span> = [Span { row: 9, from: 540, to: 550 }, Span { row: 9, from: 570, to: 580 }]
+  around = Figure { who: 0, frame: 1, silhouette: halves }
+  between = Figure { who: 1, frame: 1, silhouette: [Span { row: 9, from: 552, to: 558 }] }
+  expect has_straight_solution([kept, around, between], 2, 2)
+}

@@ -18,7 +18,7 @@ pub view Help(on.close) {
     </p>
     <p>
       "The picture is finished when everyone is in it exactly once, and whole. Only what's visible counts, down to a spare elbow. "
-      "Every film can be finished, but never with straight seams alone."
+      "Every film can be finished, but never with seams that all run straight down."
     </p>
     <h3>"Keys"</h3>
     <p>
