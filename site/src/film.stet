@@ -18,15 +18,19 @@ pub type Film {
   pub readonly figures: List<Figure>,
   pub readonly solution: Seams,
 }
-  claim @solution.count() == @reel.seam_count()
+  claim @cameras.size == @reel.length.frame_count and @solution.count() == @reel.seam_count()
   claim has_everyone_once(@figures, @reel.family_size(), @solution)
   // Everyone who is painted is one of the family, and has a figure that's counted under their name.
+  // It's the silhouette of the very shapes that are painted.
   claim @figures.size == @appearances.size
   claim every i, it in @appearances {
     Int(it.who) < @reel.family_size()
-      and @figures[i].who == Int(it.who)
-      and @figures[i].frame == it.frame
+      and 0 <= it.frame < @cameras.size
+      and is_figure_of(@figures[i], it)
   }
+  // No frame is a group portrait already, and nobody is in two places at one moment.
+  claim every frame in 0..@cameras.size { lacks_someone(@appearances, @reel.family_size(), frame) }
+  claim has_nobody_twice_in_a_frame(@appearances)
   // The player is never handed a picture that's finished already.
   claim not has_everyone_once(@figures, @reel.family_size(), Seams.straight(@reel.seam_count()))
   // Nor can it be finished with seams that all run straight down, wherever they are.
@@ -51,12 +55,16 @@ pub fn make_film(reel: Reel) -> Film {
   panic("no proposal for this reel passed the checks")
 }
 
+spec fn is_figure_of(figure: Figure, appearance: Appearance) -> Bool {
+  figure.who == Int(appearance.who)
+    and figure.frame == appearance.frame
+    and silhouette_of(appearance.shapes()) == figure.silhouette
+}
+
 fn figures_of(proposal: Proposal) -> List<Figure>? {
   claim if result is some(found) {
     found.size == proposal.appearances.size
-      and (every i, it in proposal.appearances {
-        found[i].who == Int(it.who) and found[i].frame == it.frame
-      })
+      and (every i, it in proposal.appearances { is_figure_of(found[i], it) })
   }
 
   var figures = List<Figure>()
@@ -70,14 +78,57 @@ fn figures_of(proposal: Proposal) -> List<Figure>? {
 
 // This is the only place where a Film is made.
 fn checked(reel: Reel, cameras: [Placement], proposal: Proposal) -> Film? {
+  require cameras.size == reel.length.frame_count
+
+  if not is_cast_properly(reel, proposal.appearances) { return none }
   figures = try figures_of(proposal)
-  if proposal.appearances.any(it => Int(it.who) >= reel.family_size()) { return none }
   if proposal.seams.count() != reel.seam_count() { return none }
   if not starts_in_a_muddle(reel, figures) { return none }
   if has_straight_solution(figures, reel.family_size(), reel.seam_count()) { return none }
   if not is_finished(figures, reel.family_size(), proposal.seams) { return none }
   if not are_all_apart(figures) { return none }
   Film { reel, cameras, appearances: proposal.appearances, figures, solution: proposal.seams }
+}
+
+spec fn lacks_someone(appearances: [Appearance], family_size: Int, frame: Int) -> Bool {
+  any who in 0..family_size {
+    every it in appearances { it.frame != frame or Int(it.who) != who }
+  }
+}
+
+spec fn has_nobody_twice_in_a_frame(appearances: [Appearance]) -> Bool {
+  every a, one in appearances {
+    every other in appearances[..a] { one.frame != other.frame or one.who != other.who }
+  }
+}
+
+// Each frame has some of the family, once each, and nobody else.
+fn is_cast_properly(reel: Reel, appearances: [Appearance]) -> Bool {
+  claim if result {
+    has_nobody_twice_in_a_frame(appearances)
+      and (every it in appearances {
+        Int(it.who) < reel.family_size() and 0 <= it.frame < reel.length.frame_count
+      })
+      and (every frame in 0..reel.length.frame_count {
+        lacks_someone(appearances, reel.family_size(), frame)
+      })
+  }
+
+  frame_count = reel.length.frame_count
+  for a, it in appearances {
+    if Int(it.who) >= reel.family_size() or not (0 <= it.frame < frame_count) { return false }
+    if appearances[..a].any(other => other.frame == it.frame and other.who == it.who) {
+      return false
+    }
+  }
+
+  for frame in 0..frame_count {
+    if reel.family().all(who => appearances.any(it => it.frame == frame and it.who == who)) {
+      return false
+    }
+  }
+
+  true
 }
 
 fn are_all_apart(figures: [Figure]) -> Bool {

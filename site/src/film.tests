@@ -28,16 +28,38 @@ test "the maker turns down a proposal that lacks someone, or hides one person be
   without_dog = Proposal { ..good, appearances: good.appearances.filter(it => it.who != :dog) }
   expect checked(film.reel, film.cameras, without_dog) is none
 
-  // This one is outside the picture, so only the overlap is wrong.
+  // This one is outside the picture, so only the overlap is wrong. The last frame lacks Dad, Mom
+  // and Grandma.
   mark = Mark { spot: point(-200.0, 300.0), is_facing_left: false }
-  aside = Appearance { who: :dad, frame: 0, mark, pose: :standing }
+  aside = Appearance { who: :dad, frame: 2, mark, pose: :standing }
   expect checked(film.reel, film.cameras, Proposal {
     ..good,
     appearances: good.appearances + [aside],
   }) is not none
 
-  crowded = good.appearances + [aside, Appearance { ..aside, who: :poppy }]
+  crowded = good.appearances + [aside, Appearance { ..aside, who: :mom }]
   expect checked(film.reel, film.cameras, Proposal { ..good, appearances: crowded }) is none
+}
+
+// They're added to the first frame, apart and outside the picture, so that they change no count.
+fn accepts_bystanders(film: Film, bystanders: [Relative]) -> Bool {
+  var appearances = film.appearances
+  for i, who in bystanders {
+    mark = Mark { spot: point(-200.0 * F64(i + 1), 300.0), is_facing_left: false }
+    appearances.push(Appearance { who, frame: 0, mark, pose: :standing })
+  }
+
+  checked(film.reel, film.cameras, Proposal { appearances, seams: film.solution }) is not none
+}
+
+test "the maker turns down a frame with the whole family, a stranger, or someone in it twice" {
+  film = make_film(Reel { length: :short, number: 7 })
+  in_shot = film.appearances.filter(it => it.frame == 0).map(it => it.who)
+  absent = film.reel.family().filter(who => not in_shot.has(who))
+  expect accepts_bystanders(film, absent[1..])
+  expect not accepts_bystanders(film, absent)
+  expect not accepts_bystanders(film, [:toddler])
+  expect not accepts_bystanders(film, in_shot[..1])
 }
 
 // A proposal that passes every check but the one for straight seams.

@@ -74,7 +74,13 @@ pub fn Seams.column_at(self, seam: Int, row: Row) -> Int {
   require 0 <= seam < @list.size
   claim strip_start(seam) <= result <= strip_start(seam + 1)
   claim if row % knot_gap == 0 { result == @knot_column(seam, row / knot_gap) }
+
   claim if @is_straight() { result == @knot_column(seam, 0) }
+
+  // Between two knots, it's the nearest column to the straight line that joins them.
+  spec start = @knot_column(seam, row / knot_gap)
+  spec slant = @knot_column(seam, row / knot_gap + 1) - start
+  claim ((result - start) * knot_gap - slant * (row % knot_gap)).abs() <= knot_gap / 2
 
   above = @list[seam][row / knot_gap]
   below = @list[seam][row / knot_gap + 1]
