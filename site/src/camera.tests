@@ -1,3 +1,5 @@
+import random
+
 test "at its shakiest, a frame still covers both of its strips" {
   for across in [-most_drift, most_drift] {
     for down in [-most_drift, most_drift] {
@@ -6,6 +8,16 @@ test "at its shakiest, a frame still covers both of its strips" {
         corners = [point(280.0, 0.0), point(840.0, 0.0), point(280.0, 440.0), point(840.0, 440.0)]
         expect corners.all(corner => camera.covers(corner))
       }
+    }
+  }
+}
+
+test "a shaky frame covers both of its strips" (seed: Int) {
+  var rng = random.new(seed)
+  for frame in 0..5 {
+    camera = shaky_aim(edit rng, frame)
+    for x in [280 * frame, 280 * frame + 560] {
+      expect camera.covers(point(F64(x), 0.0)) and camera.covers(point(F64(x), 440.0))
     }
   }
 }

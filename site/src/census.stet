@@ -88,6 +88,7 @@ pub fn tally(figures: [Figure], who: Int, seams: Seams) -> Tally {
 
 pub fn is_finished(figures: [Figure], family_size: Int, seams: Seams) -> Bool {
   claim result == has_everyone_once(figures, family_size, seams)
+  claim result == (every who in 0..family_size { tally(figures, who, seams).is_right() })
 
   for who in 0..family_size {
     if not tally(figures, who, seams).is_right() { return false }

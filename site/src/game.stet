@@ -1,6 +1,6 @@
 // One film, and how far the player has got with it.
 import ./camera { Placement }
-import ./census { Tally, has_everyone_once, tally }
+import ./census { Tally, has_everyone_once, is_all_visible, is_any_visible, tally }
 import ./family { Relative }
 import ./film { Film }
 import ./garden { picture_bounds }
@@ -19,6 +19,9 @@ pub type Game {
   claim @seams.count() == @film.reel.seam_count()
 
 pub fn Game.new(take film: Film) -> Game {
+  claim identical(result.film, Frozen.of(film)) and result.is_watching and not result.is_begun()
+  claim result.seams == Seams.straight(film.reel.seam_count())
+
   Game {
     layout: Layout(film.cameras.size),
     seams: Seams.straight(film.reel.seam_count()),
@@ -27,6 +30,8 @@ pub fn Game.new(take film: Film) -> Game {
 }
 
 pub fn Game.stage(self) -> Stage {
+  claim (result == :watching) == @is_watching
+  claim (result == :aligning) == (not @is_watching and @layout.pins.has(false))
   claim (result == :finished)
     == (not @is_watching
       and not @layout.pins.has(false)
@@ -48,7 +53,13 @@ pub fn Game.lay_out(edit self, frame: Int, placement: Placement) {
 
 pub fn Game.move_loose(edit self, to: Placement) { @layout.move(to, picture_bounds(@film.reel)) }
 
-pub fn Game.try_to_pin(edit self) -> Bool { @layout.try_to_pin(@film.cameras) }
+pub fn Game.try_to_pin(edit self) -> Bool {
+  // The outline turns green just when letting go would pin the frame.
+  claim result == ((old self).loose_fit() == :lined_up)
+  claim identical(self, Game { ..old self, layout: @layout })
+
+  @layout.try_to_pin(@film.cameras)
+}
 
 pub fn Game.loose_fit(self) -> Fit? {
   loose = try @layout.loose
@@ -57,16 +68,28 @@ pub fn Game.loose_fit(self) -> Fit? {
 
 pub fn Game.bend(edit self, seam: Int, knot: Knot, column: Int) {
   require 0 <= seam < @seams.count()
+  claim @seams.is_bent_from(old @seams, seam, knot, column)
+  claim identical(self, Game { ..old self, seams: @seams })
 
   @seams.bend(seam, knot, column)
 }
 
 // Seams that were made for a film of another length are ignored.
 pub fn Game.set_seams(edit self, take seams: Seams) {
+  claim @seams == if seams.count() == @film.reel.seam_count() { seams } else { old @seams }
+  claim identical(self, Game { ..old self, seams: @seams })
+
   if seams.count() == @seams.count() { @seams = seams }
 }
 
-pub fn Game.tally(self, who: Relative) -> Tally { tally(@film.figures, Int(who), @seams) }
+pub fn Game.tally(self, who: Relative) -> Tally {
+  claim result.whole == @film.figures.count(it => it.who == Int(who) and is_all_visible(it, @seams))
+  claim result.cut == @film.figures.count(
+    it => it.who == Int(who) and is_any_visible(it, @seams) and not is_all_visible(it, @seams)
+  )
+
+  tally(@film.figures, Int(who), @seams)
+}
 
 // However the player has bent the seams, the picture can still be finished.
 pub proof fn is_never_stuck(game: Game) {

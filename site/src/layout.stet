@@ -29,7 +29,8 @@ pub type Layout { pub readonly pins: List<Bool>, pub readonly loose: Loose? = no
 
 // One frame is pinned already, for the others to be lined up with.
 pub fn Layout.new(frame_count: Size) -> Layout {
-  claim result.pins.size == frame_count
+  claim result.pins.size == frame_count and result.loose is none
+  claim if frame_count > 0 { result.pins.count(is_pinned => is_pinned) == 1 }
 
   Layout { pins: List.filled_by(frame_count, frame => frame == (frame_count - 1) / 2) }
 }
@@ -39,13 +40,17 @@ pub fn Layout.is_complete(self) -> Bool { @pins.all(is_pinned => is_pinned) }
 // Lays a frame on the sheet. Any other loose one goes back to the tray.
 pub fn Layout.lay_out(edit self, frame: Int, placement: Placement) {
   claim @pins == old @pins
+  claim identical(
+    @loose,
+    if @pins.get(frame) == false { some(Loose { frame, placement }) } else { old @loose },
+  )
 
   if @pins.get(frame) == false { @loose = Loose { frame, placement } }
 }
 
 // The frame's center stays within `reach`, so that it can't be lost off the sheet.
 pub fn Layout.move(edit self, to: Placement, reach: Bounds) {
-  claim @pins == old @pins
+  claim @pins == old @pins and @loose?.frame == (old @loose)?.frame
 
   loose = @loose else return
   center = Point {

@@ -1,4 +1,8 @@
+import random
+import ./camera { shaky_aim }
+import ./garden { picture_bounds }
 import ./geometry { point }
+import ./reels { Reel }
 
 const reach = Bounds { left: 0.0, top: 0.0, right: 1000.0, bottom: 400.0 }
 const cameras = [at(280.0, 220.0, 3.0), at(560.0, 220.0, 0.0), at(840.0, 220.0, -3.0)]
@@ -13,6 +17,30 @@ test "a frame has to be both in its place and at its angle" {
   expect fit_of(at(280.0, 220.0, 0.0), cameras[0]) == :needs_turning
   expect fit_of(at(280.0, 220.0, 6.0), cameras[0]) == :needs_turning
   expect fit_of(at(400.0, 220.0, 3.0), cameras[0]) == :elsewhere
+}
+
+test "a frame lines up within 16 cells and two and a half degrees, on either side" {
+  for side in [-1.0, 1.0] {
+    expect fit_of(at(560.0 + 15.9 * side, 220.0, 2.4 * side), cameras[1]) == :lined_up
+    expect fit_of(at(560.0 + 16.1 * side, 220.0, 0.0), cameras[1]) == :needs_sliding
+    expect fit_of(at(560.0, 220.0 + 16.1 * side, 0.0), cameras[1]) == :needs_sliding
+    expect fit_of(at(560.0, 220.0, 2.6 * side), cameras[1]) == :needs_turning
+  }
+}
+
+test "however the camera shook, each frame can be moved to its place, and fits no other" (
+  reel: Reel,
+) {
+  var rng = random.new(reel.seed())
+  aims = List.filled_by(reel.length.frame_count, frame => shaky_aim(edit rng, frame))
+  for frame in 0..aims.size {
+    for place, aim in aims {
+      var layout = Layout { pins: List.filled(aims.size, false) }
+      layout.lay_out(frame, at(0.0, 0.0, 0.0))
+      layout.move(aim, picture_bounds(reel))
+      expect layout.try_to_pin(aims) == (place == frame)
+    }
+  }
 }
 
 test "a frame isn't pinned in another frame's place" {

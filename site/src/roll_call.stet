@@ -1,18 +1,37 @@
 // Puts the count into words.
-import ./census { Tally }
+import ./census { Tally, tally }
 import ./family { Relative }
 import ./film { Film }
+import ./game { Game }
 import ./seams { Seams }
 import ./shapes { whole }
 
 pub type Verdict = once | missing | cut | repeated
 
 pub fn verdict_of(tally: Tally) -> Verdict {
-  claim (result == :once) == tally.is_right()
+  claim (result == :once) == (tally.whole == 1 and tally.cut == 0)
+  claim (result == :repeated) == (tally.whole > 1)
+  claim if tally.whole >= 0 and tally.cut >= 0 {
+    (result == :missing) == (tally.whole == 0 and tally.cut == 0)
+  }
 
   if tally.is_right() { return :once }
   if tally.whole > 1 { return :repeated }
   if tally.cut > 0 { :cut } else { :missing }
+}
+
+// The roll call never leaves a player with everyone right and no print, or the other way round.
+pub proof fn the_roll_call_agrees_with_the_ending(game: Game) {
+  require game.stage() is :cutting | :finished
+  claim (game.stage() == :finished)
+    == (every who in game.film.reel.family() { verdict_of(game.tally(who)) == :once })
+
+  family = game.film.reel.family()
+  prove every who in 0..family.size {
+    Int(family[who]) == who and game.tally(family[who]) == tally(game.film.figures, who, game.seams)
+  }
+
+  prove game.film.is_finished_by(game.seams) == (game.stage() == :finished)
 }
 
 // The few words under a relative's name.

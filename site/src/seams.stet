@@ -54,16 +54,21 @@ pub fn Seams.knot_column(self, seam: Int, knot: Knot) -> Int {
   strip_start(seam) + @list[seam][knot]
 }
 
-// Moves one knot as near to a column as its strip allows.
+// One knot is as near to a column as its strip allows, and every other is where it was.
+pub spec fn Seams.is_bent_from(self, before: Seams, seam: Int, knot: Knot, column: Int) -> Bool {
+  0 <= seam < @list.size
+    and @list.size == before.list.size
+    and @knot_column(seam, knot) == column.clamp(strip_start(seam), strip_start(seam + 1))
+    and (every s in 0..@list.size {
+      every k in 0..knot_count {
+        (s == seam and k == knot) or @list[s][k] == before.list[s][k]
+      }
+    })
+}
+
 pub fn Seams.bend(edit self, seam: Int, knot: Knot, column: Int) {
   require 0 <= seam < @list.size
-  claim @list.size == old @list.size
-  claim @knot_column(seam, knot) == column.clamp(strip_start(seam), strip_start(seam + 1))
-  claim every s in 0..@list.size {
-    every k in 0..knot_count {
-      (s == seam and k == knot) or @list[s][k] == (old @list)[s][k]
-    }
-  }
+  claim @is_bent_from(old self, seam, knot, column)
 
   start = strip_start(seam)
   @list[seam][knot] = column.clamp(start, start + strip_width) - start
