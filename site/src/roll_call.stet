@@ -1,10 +1,9 @@
 // Puts the count into words.
-import ./census { Tally, tally }
+import ./census { Tally, is_all_visible, tally }
 import ./family { Relative }
-import ./film { Film }
 import ./game { Game }
-import ./seams { Seams }
 import ./shapes { whole }
+import ./staging { Appearance }
 
 pub type Verdict = once | missing | cut | repeated
 
@@ -57,16 +56,46 @@ pub fn complaint_about(who: Relative, tally: Tally) -> Text? {
   }
 }
 
-// The caption of a finished picture.
-pub fn from_left_to_right(film: Film, seams: Seams) -> Text {
-  var visible = List<(Int, Str)>()
-  for i, it in film.appearances {
-    if film.figures[i].showing(seams) == :whole {
-      visible.push((whole(it.mark.spot.x), it.who.title))
+// A relative who can be seen, and the column that they stand in.
+data Place { column: Int, who: Relative }
+
+fn place_of(appearance: Appearance) -> Place {
+  Place { column: whole(appearance.mark.spot.x), who: appearance.who }
+}
+
+// A film may have several finished pictures, so this has to go by the player's own seams.
+fn line_up(game: Game) -> List<Place> {
+  spec appearances = game.film.appearances
+  claim every place in result {
+    any i in 0..appearances.size {
+      place == place_of(appearances[i]) and is_all_visible(game.film.figures[i], game.seams)
     }
   }
 
-  var names = visible.sorted().map(((_, name)) => name)
+  claim every who: Relative {
+    result.count(place => place.who == who) == game.tally(who).whole
+  }
+
+  claim every i in 1..result.size { result[i - 1].column <= result[i].column }
+
+  var places = List<Place>()
+  for i, it in game.film.appearances {
+    invariant every who: Relative {
+      places.count(place => place.who == who) == game.film.figures[..i].count(
+        figure => figure.who == Int(who) and is_all_visible(figure, game.seams)
+      )
+    }
+
+    if game.film.figures[i].showing(game.seams) == :whole { places.push(place_of(it)) }
+  }
+
+  places.sort_by(place => (place.column, place.who.title))
+  places
+}
+
+// The caption of a finished picture.
+pub fn from_left_to_right(game: Game) -> Text {
+  var names = line_up(game).map(place => place.who.title)
   last = names.pop() else return ""
   "From left: {names.join(", ")} and {last}"
 }

@@ -29,7 +29,7 @@ pub view Finished() {
     <hgroup role="status">
       <h2>"Everyone, just once."</h2>
       <p>"It never happened, and here's the proof."</p>
-      <p class="sr-only">{from_left_to_right(session.game.film, session.game.seams)}</p>
+      <p class="sr-only">{from_left_to_right(session.game)}</p>
     </hgroup>
     <div class="actions">
       <button class="primary" disabled={save_picture.running} on.click={save_picture()}>

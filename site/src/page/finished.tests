@@ -1,6 +1,7 @@
 import test_tabs { css, wait }
 import ../geometry { point }
-import ./player { start_aligning, start_cutting }
+import ../reels { Length }
+import ./player { own_cut, resume, start_aligning, start_cutting }
 
 with test_tabs
 
@@ -35,6 +36,21 @@ test "a whole game makes a print, which names everyone and can be saved" {
   expect (player.tab.copied() else "").ends_with("/?film=short-112")
   player.tab.click("A bigger family")
   expect player.tab.has_text(css(".label"), "8 relatives")
+}
+
+fn caption_for(length: Length) -> Text {
+  (reel, seams) = own_cut(length)
+  resume(reel, seams).tab.texts(css(".bench .sr-only")).join("|")
+}
+
+// These were read off pictures of the prints. The maker's seams give another order in each.
+test "the caption goes by the player's own picture" {
+  set_time_limit(120s)
+  expect caption_for(:short) == "From left: Grandma, Mom, Biscuit, Dad, Poppy and Grandpa"
+  expect caption_for(:medium)
+    == "From left: Biscuit, Dad, Grandma, Grandpa, Uncle Ray, Theo, Poppy and Mom"
+  expect caption_for(:long)
+    == "From left: Dad, Little Bo, Mom, Theo, Grandpa, Uncle Ray, Aunt Vera, Biscuit, Grandma and Poppy"
 }
 
 test "the picture isn't finished until the knot is let go, in the right place" {

@@ -4,8 +4,8 @@ import test_tabs { BrowserTab, TestColor, css, open_blank_tab, open_tab, role, w
 import ../film { Film, make_film }
 import ../geometry { Point, point }
 import ../progress { Progress, Shelf }
-import ../reels { first_reel }
-import ../seams { Seams }
+import ../reels { Length, Reel, first_reel }
+import ../seams { Seam, Seams }
 import ./aligning { tray_order }
 
 pub data Player { tab: BrowserTab, film: Film }
@@ -66,13 +66,39 @@ pub fn Player.pin(self, frame: Int) {
 }
 
 // Opens the first film with its frames pinned already, as if on an earlier visit.
-pub fn start_cutting() -> Player {
+pub fn start_cutting() -> Player { resume(first_reel, Seams.straight(2)) }
+
+// Opens a film with its frames pinned, and these seams cut.
+pub fn resume(reel: Reel, seams: Seams) -> Player {
   tab = open_blank_tab()
-  progress = Progress { reel: first_reel, pins: [true, true, true], seams: Seams.straight(2) }
+  progress = Progress { reel, pins: List.filled(reel.length.frame_count, true), seams }
   tab.store(:local, "shelf", json.encode(Shelf { films: [progress] }))
   tab.visit("/")
   tab.set_frame_rate(5)
-  Player { tab, film: make_film(first_reel) }
+  Player { tab, film: make_film(reel) }
+}
+
+// A finished picture of film no. 3 that isn't the maker's. It takes some people from other frames.
+pub fn own_cut(length: Length) -> (Reel, Seams) {
+  list: List<Seam> = match length {
+    :short => [
+      [110, 280, 140, 130, 130, 200, 280, 280, 100],
+      [20, 170, 160, 160, 160, 110, 110, 110, 110],
+    ]
+    :medium => [
+      [90, 270, 170, 270, 270, 270, 230, 230, 0],
+      [240, 100, 100, 100, 100, 200, 200, 200, 50],
+      [230, 110, 140, 140, 110, 120, 120, 120, 210],
+    ]
+    :long => [
+      [200, 50, 130, 130, 130, 130, 230, 230, 230],
+      [70, 70, 70, 200, 270, 270, 270, 20, 30],
+      [160, 190, 190, 220, 220, 230, 100, 210, 210],
+      [250, 210, 0, 170, 170, 170, 170, 170, 180],
+    ]
+  }
+
+  (Reel { length, number: 3 }, Seams { list })
 }
 
 pub fn Player.knot(self, seam: Int, knot: Int) -> Int {

@@ -45,5 +45,5 @@ fn paint_caption(pen: CanvasRenderingContext2D, game: Game) {
   pen.fill_text("All of us, at the picnic", picture.left + 2.0, baseline)
   pen.font = "italic 20px {serif}"
   pen.text_align = :right
-  pen.fill_text(from_left_to_right(game.film, game.seams), picture.right - 2.0, baseline)
+  pen.fill_text(from_left_to_right(game), picture.right - 2.0, baseline)
 }
