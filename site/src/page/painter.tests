@@ -1,37 +1,15 @@
-import test_tabs { TestColor, css, wait }
+import test_tabs { css, wait }
+import ../census { tally }
 import ../garden { garden_of }
 import ../geometry { Point }
-import ../shapes { Shape }
-import ./player { start_aligning, start_cutting }
+import ../reels { Length, Reel }
+import ../roll_call { caption_of }
+import ../seams { Seams }
+import ../shapes { bounds_of }
+import ./likeness { Collage, counted_frame, difference, moments_of }
+import ./player { Player, own_cut, resume, start_aligning, start_cutting }
 
 with test_tabs
-
-// A point is in a convex shape if it isn't to the left of one edge and to the right of another.
-fn is_inside(shape: Shape, spot: Point) -> Bool {
-  var is_left = false, is_right = false
-  for i, from in shape.corners {
-    to = shape.corners[(i + 1) % shape.corners.size]
-    side = (to.x - from.x) * (spot.y - from.y) - (to.y - from.y) * (spot.x - from.x)
-    if side < -0.001 { is_left = true }
-    if side > 0.001 { is_right = true }
-    if is_left and is_right { return false }
-  }
-
-  true
-}
-
-// The color that a point should have. It's none in the sky, near an edge, or under a tint.
-fn plain_color(shapes: [Shape], spot: Point) -> (Int, Int, Int)? {
-  color = try shapes.last_where(shape => is_inside(shape, spot))?.color
-  for step in 0..8 {
-    near = spot.plus(point(3.5, 0.0).turned(F64(step) * 0.785))
-    if shapes.last_where(shape => is_inside(shape, near))?.color != color { return none }
-  }
-
-  if color.size != 7 { return none }
-  rgb = color[1..].parse_digits(16) else panic("not a hex color")
-  (rgb >> 16, (rgb >> 8) & 255, rgb & 255)
-}
 
 test "the finished print shows one unbroken garden, and just the six people who were counted" {
   set_time_limit(3m)
@@ -42,7 +20,7 @@ test "the finished print shows one unbroken garden, and just the six people who 
   // These are the frames that the maker's seams take each relative from, in the family's order.
   frame_of = [2, 1, 0, 2, 0, 1]
   kept = player.film.appearances.filter(it => it.frame == frame_of[Int(it.who)])
-  shapes = garden_of(player.film.reel) + kept.flat_map(it => it.shapes())
+  collage = Collage(garden_of(player.film.reel) + kept.flat_map(it => it.shapes()))
   on_people = player.film.appearances.flat_map(
     it => [22.0, 34.0, 48.0].map(up => it.mark.spot.moved(0.0, -up))
   )
@@ -50,13 +28,103 @@ test "the finished print shows one unbroken garden, and just the six people who 
     List.filled_by(74, i => point(10.0 + 15.0 * F64(i), if i % 2 == 0 { 80.0 } else { 115.0 }))
   var compared = 0
   for spot in on_people + on_landmarks {
-    (r, g, b) = plain_color(shapes, spot) else continue
+    want = collage.plain_color(spot, 3.5) else continue
     seen = player.color_at(spot)
-    expect (seen.r - r).abs() + (seen.g - g).abs() + (seen.b - b).abs() <= 24
+    expect (seen.r - want.r).abs() + (seen.g - want.g).abs() + (seen.b - want.b).abs() <= 24
     compared += 1
   }
 
   expect compared >= 40
+}
+
+// Until the print is developed, each frame has a cast, which moves a channel by up to 28.
+const plain_tolerance = 8
+const cast_tolerance = 28 + plain_tolerance
+
+// Looks at everyone who was staged, hidden or not, in a few places where they stand out from the
+// garden. The canvas has to show what `frame_at` that place caught.
+fn compare_people(player: Player, tolerance: Int, frame_at: fn(Point) -> Int?) {
+  moments = moments_of(player.film)
+  garden = Collage(garden_of(player.film.reel))
+  boxes = player.film.appearances.map(it => bounds_of(it.shapes()))
+  for i, it in player.film.appearances {
+    var looks = 0
+    for step in 0..2000 {
+      // These two strides scatter the steps evenly over the person.
+      spot = point(
+        boxes[i].left + boxes[i].width() * (F64(step) * 0.7548777 % 1.0),
+        boxes[i].top + boxes[i].height() * (F64(step) * 0.5698403 % 1.0),
+      )
+
+      // A label may be over anyone's head.
+      if boxes.any(box => spot.distance_to(point(box.center().x, box.top - 11.0)) < 22.0) {
+        continue
+      }
+
+      frame = frame_at(spot) else continue
+      own = moments[it.frame].plain_color(spot, 2.5) else continue
+      behind = garden.plain_color(spot, 0.0) else continue
+      if difference(own, behind) <= 2 * cast_tolerance { continue }
+      want = moments[frame].plain_color(spot, 2.5) else continue
+      expect difference(player.color_at(spot), want) <= tolerance
+      looks += 1
+      if looks == 4 { break }
+    }
+
+    expect looks > 0
+  }
+}
+
+// The window is wide enough for a cell of the longest film to be a whole pixel.
+fn enlarged(take player: Player) -> Player {
+  player.tab.resize(1960, 1100)
+  wait(200ms)
+  player
+}
+
+test "while cutting, the canvas shows just the parts of people that are counted" {
+  set_time_limit(5m)
+  reel = Reel { length: each(:short, :medium, :long), number: 5 }
+  var seams = Seams.straight(reel.seam_count())
+  for seam in 0..reel.seam_count() {
+    for knot in 3..=5 {
+      seams.bend(seam, knot, 280 * (seam + 1) + [30, 250][seam % 2])
+    }
+  }
+
+  player = enlarged(resume(reel, seams))
+  compare_people(player, cast_tolerance, spot => counted_frame(seams, spot, 5))
+  expect player.roll_call() == reel.family()
+    .map(who => "{who.title} {caption_of(tally(player.film.figures, Int(who), seams))}")
+}
+
+test "a print of any length shows the people whom the player kept, and no others" {
+  set_time_limit(5m)
+  (reel, seams) = own_cut(each(:short, :medium, :long))
+  player = enlarged(resume(reel, seams))
+  wait(2s)
+  compare_people(player, plain_tolerance, spot => counted_frame(seams, spot, 3))
+}
+
+test "a long film can be played to the end, and each frame that's pinned shows its own people" {
+  set_time_limit(5m)
+  player = enlarged(start_aligning(reel: Reel { length: :long, number: 5 }))
+  for frame in [4, 0, 3] { player.pin(frame) }
+  wait(1s)
+
+  // A later frame lies on top of an earlier one.
+  compare_people(player, cast_tolerance, spot => {
+    tops = [-5.0, 5.0].map(
+      aside => [0, 2, 3, 4].last_where(
+        frame => player.film.cameras[frame].covers(spot.moved(aside, 0.0))
+      )
+    )
+    if tops[0] == tops[1] { tops[0] } else { none }
+  })
+
+  player.pin(1)
+  player.solve()
+  expect player.heading() == "Everyone, just once."
 }
 
 test "a seam through Mom shows her dress up to it, and not past it" {

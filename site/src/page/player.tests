@@ -10,12 +10,12 @@ import ./aligning { tray_order }
 
 pub data Player { tab: BrowserTab, film: Film }
 
-pub fn start_aligning() -> Player {
-  tab = open_tab("/")
+pub fn start_aligning(reel: Reel = first_reel) -> Player {
+  tab = open_tab("/?film={reel.code()}")
   tab.set_frame_rate(10)
   tab.click("Take the frames")
   wait(200ms)
-  Player { tab, film: make_film(first_reel) }
+  Player { tab, film: make_film(reel) }
 }
 
 pub fn Player.middle(self) -> Point { point(140.0 * F64(@film.cameras.size + 1), 220.0) }
