@@ -1,9 +1,23 @@
-import test_tabs { css, wait }
+import test_tabs { TestColor, TestFile, css, wait }
+import ../film { make_film }
 import ../geometry { point }
-import ../reels { Length }
-import ./player { own_cut, resume, start_aligning, start_cutting }
+import ../reels { Length, Reel }
+import ../seams { Seams }
+import ./likeness { difference, portrait_of }
+import ./png_reader { read_png }
+import ./player { Player, own_cut, resume, start_aligning, start_cutting }
 
 with test_tabs
+
+fn save(player: Player) -> TestFile {
+  earlier = player.tab.downloads().size  // A browser's tabs share their downloads.
+  player.tab.click("Save the picture")
+
+  // The browser encodes the picture in real time, which a single wait on the test's clock skips.
+  while player.tab.is_disabled("Save the picture") { wait(100ms) }
+  [file] = player.tab.downloads()[earlier..] else panic("there should be one new download")
+  file
+}
 
 test "a whole game makes a print, which names everyone and can be saved" {
   set_time_limit(120s)
@@ -19,11 +33,7 @@ test "a whole game makes a print, which names everyone and can be saved" {
   wait(2s)
   expect player.color_at(point(560.0, -12.0)).b == 247  // This is the print's border.
 
-  player.tab.click("Save the picture")
-
-  // The browser encodes the picture in real time, which a single wait on the test's clock skips.
-  while player.tab.is_disabled("Save the picture") { wait(100ms) }
-  [file] = player.tab.downloads() else panic("there should be one download")
+  file = save(player)
   expect file.name == "picnic-short-112.png"
   expect (file.body.be32(16), file.body.be32(20)) == (some(2336), some(1048))
 
@@ -51,6 +61,60 @@ test "the caption goes by the player's own picture" {
     == "From left: Biscuit, Dad, Grandma, Grandpa, Uncle Ray, Theo, Poppy and Mom"
   expect caption_for(:long)
     == "From left: Dad, Little Bo, Mom, Theo, Grandpa, Uncle Ray, Aunt Vera, Biscuit, Grandma and Poppy"
+}
+
+const paper = TestColor { r: 255, g: 253, b: 247, a: 255 }
+
+// The file has two pixels to a cell, and a border of 24 cells. It's saved before the print on the
+// sheet has developed, which mustn't matter.
+test "the saved PNG is the player's finished picture" {
+  set_time_limit(5m)
+  (reel, seams) = own_cut(each(:short, :medium, :long))
+  player = resume(reel, seams)
+  picture = read_png(save(player).body)
+  expect (picture.width, picture.height) == (2 * (seams.picture_width() + 48), 1048)
+  for x in [20, picture.width - 20] {
+    expect [20, 500, 1040].all(y => picture.color_at(x, y) == paper)
+  }
+
+  portrait = portrait_of(player.film, seams)
+  var looks = 0, compared = 0
+  for row in 2..438 by 7 {
+    for column in 2 + row % 6..seams.picture_width() - 2 by 6 {
+      looks += 1
+      want = portrait.plain_color(point(F64(column) + 0.25, F64(row) + 0.25), 2.0) else continue
+      expect difference(picture.color_at(2 * column + 48, 2 * row + 48), want) <= 8
+      compared += 1
+    }
+  }
+
+  expect compared > looks / 2
+}
+
+// Which pixels are dark, under the right half of the picture.
+fn caption_ink(reel: Reel, seams: Seams) -> List<(Int, Int)> {
+  player = resume(reel, seams)
+  picture = read_png(save(player).body)
+  player.tab.close()
+  var ink = List<(Int, Int)>()
+  for y in 940..picture.height {
+    for x in picture.width / 2..picture.width {
+      if picture.color_at(x, y).r < 128 { ink.push((x, y)) }
+    }
+  }
+
+  ink
+}
+
+test "the caption in the PNG changes when the order of the family does, and only then" {
+  set_time_limit(5m)
+  (reel, seams) = own_cut(:short)
+  var same_people = copy seams
+  same_people.bend(0, 0, 500)
+  ink = caption_ink(reel, seams)
+  expect ink.size > 2000
+  expect caption_ink(reel, same_people) == ink
+  expect caption_ink(reel, make_film(reel).solution) != ink
 }
 
 test "the picture isn't finished until the knot is let go, in the right place" {

@@ -5,6 +5,7 @@ import ../garden { garden_of }
 import ../geometry { Bounds, Point, point }
 import ../seams { Seams }
 import ../shapes { Shape, bounds_of, oval, whole }
+import ../staging { Appearance }
 
 // A point is in a convex shape if it isn't to the left of one edge and to the right of another.
 fn is_inside(shape: Shape, spot: Point) -> Bool {
@@ -49,14 +50,28 @@ pub fn difference(a: TestColor, b: TestColor) -> Int {
   max(max((a.r - b.r).abs(), (a.g - b.g).abs()), max((a.b - b.b).abs(), (a.a - b.a).abs()))
 }
 
-// What each frame of a film caught. Shadows are drawn generously, as places not to look.
+// Shadows aren't counted, so these only mark where not to look.
+fn shadows_of(people: [Appearance]) -> List<Shape> {
+  people.map(it => oval("#00000033", it.mark.spot, 22.0, 7.0))
+}
+
+// What each frame of a film caught.
 pub fn moments_of(film: Film) -> List<Collage> {
   garden = garden_of(film.reel)
   List.filled_by(film.cameras.size, frame => {
     people = film.appearances.filter(it => it.frame == frame)
-    shadows = people.map(it => oval("#00000033", it.mark.spot, 22.0, 7.0))
-    Collage(garden + people.flat_map(it => it.shapes()) + shadows)
+    Collage(garden + people.flat_map(it => it.shapes()) + shadows_of(people))
   })
+}
+
+// One unbroken garden, with just the people whom these seams count as whole.
+pub fn portrait_of(film: Film, seams: Seams) -> Collage {
+  var shapes = garden_of(film.reel)
+  for i, it in film.appearances {
+    if film.figures[i].showing(seams) == :whole { shapes.append(it.shapes()) }
+  }
+
+  Collage(shapes + shadows_of(film.appearances))
 }
 
 // The frame whose people are counted at a point, or none if that's near a seam or off the picture.
