@@ -107,10 +107,34 @@ fn edge_at(high: Point, low: Point, y: F64) -> F64 {
 
 pub fn whole(number: F64) -> Int { number.round().to_int() else panic("not a finite number") }
 
-// Joins the spans that touch. They have to be sorted by row, and then by column.
+spec fn has_cell(spans: [Span], column: Int, row: Row) -> Bool {
+  any span in spans { span.row == row and span.from <= column < span.to }
+}
+
+// Joins the spans that touch, and neither gains nor loses a cell.
 fn merged(sorted: [Span]) -> List<Span> {
+  proved require every i in 1..sorted.size {
+    sorted[i - 1].row != sorted[i].row or sorted[i - 1].from <= sorted[i].from
+  }
+
+  claim every row: Row {
+    every column: Int {
+      has_cell(result, column, row) == has_cell(sorted, column, row)
+    }
+  }
+
   var spans = List<Span>()
-  for span in sorted {
+  for at, span in sorted {
+    invariant every row: Row {
+      every column: Int {
+        has_cell(spans, column, row) == has_cell(sorted[..at], column, row)
+      }
+    }
+
+    invariant if spans.last() is some(last) {
+      at > 0 and last.row == sorted[at - 1].row and last.from <= sorted[at - 1].from
+    }
+
     if spans.last() is some(last) and last.row == span.row and span.from <= last.to {
       spans[spans.size - 1] = Span { ..last, to: max(last.to, span.to) }
     } else {
