@@ -16,6 +16,15 @@ Shelf is Json
 
 // A film that was only watched is forgotten as soon as another is chosen.
 pub fn Shelf.keep(edit self, progress: Progress) {
+  claim @films.last() == progress and @films.size <= most_films_kept
+  claim @films.count(it => it.reel == progress.reel) == 1
+
+  // Work on another film is lost only when the shelf is full, and then the oldest goes first.
+  spec others = (old @films).filter(
+    it => it.reel != progress.reel and it.pins.count(is_pinned => is_pinned) > 1
+  )
+  claim @films == others[max(0, others.size + 1 - most_films_kept)..] + [progress]
+
   @films.retain(it => it.reel != progress.reel and it.pins.count(is_pinned => is_pinned) > 1)
   @films.push(progress)
   if @films.size > most_films_kept { @films.remove_range(0, @films.size - most_films_kept) }
@@ -23,6 +32,12 @@ pub fn Shelf.keep(edit self, progress: Progress) {
 
 // Saved progress is played back through the game's own moves, so it can't break any of its rules.
 pub fn Shelf.resume(self, reel: Reel) -> Game {
+  claim result.film.reel == reel
+  claim match @films.first_where(it => it.reel == reel) {
+    some(saved) if saved.seams.count() == reel.seam_count() => result.seams == saved.seams
+    else => result.seams == Seams.straight(reel.seam_count())
+  }
+
   var game = Game(make_film(reel))
   progress = @films.first_where(it => it.reel == reel) else return game
   for frame, camera in copy game.film.cameras {

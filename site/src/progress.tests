@@ -1,3 +1,5 @@
+import ./reels { Length }
+
 const reel = Reel { length: :short, number: 1 }
 
 fn begun(number: Int) -> Progress {
@@ -9,6 +11,18 @@ test "a film resumes where it was left, and another starts from the beginning" {
   expect shelf.resume(reel).stage() == :aligning
     and shelf.resume(reel).layout.pins == [true, true, false]
   expect shelf.resume(Reel { ..reel, number: 2 }).stage() == :watching
+}
+
+test "every set of pins is resumed, in a film of any length" {
+  for length in Length.all {
+    chosen = Reel { length, number: 3 }
+    for bits in 0..1 << length.frame_count {
+      pins = List.filled_by(length.frame_count, frame => (bits >> frame) & 1 == 1)
+      if not pins[chosen.seam_count() / 2] { continue }  // This one is pinned from the start.
+      saved = Progress { reel: chosen, pins, seams: Seams.straight(chosen.seam_count()) }
+      expect Shelf { films: [saved, begun(4)] }.resume(chosen).layout.pins == pins
+    }
+  }
 }
 
 test "progress that doesn't fit its film is only used as far as it does" {

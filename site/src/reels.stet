@@ -23,6 +23,12 @@ pub fn Reel.parse(code: Str) -> Reel? {
 
 pub fn Reel.seed(self) -> Int { @length.frame_count * 1000 + @number }
 
+// A link opens the film that it was made from, and no two reels are made from one seed.
+pub proof fn a_reel_names_one_film(reel: Reel, other: Reel) {
+  claim Reel.parse(reel.code()) == reel
+  claim (reel.seed() == other.seed()) == (reel == other)
+}
+
 pub fn Reel.seam_count(self) -> Int { @length.frame_count - 1 }
 
 pub fn Reel.family_size(self) -> Int { 2 * @length.frame_count }

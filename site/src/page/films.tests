@@ -1,5 +1,6 @@
 import test_tabs { css, open_blank_tab, open_tab, wait }
-import ./player { Player, start_cutting }
+import ../reels { Reel }
+import ./player { Player, start_aligning, start_cutting }
 
 with test_tabs
 
@@ -53,6 +54,47 @@ test "the next visit goes on from the last pull that was let go" {
   expect player.knot(1, 4) == 190
   again = Player { ..player, tab: open_tab("/") }
   expect (again.knot(0, 4), again.knot(1, 4)) == (60, 140)
+}
+
+test "with one film open in two tabs, the later move is the one that's kept" {
+  set_time_limit(120s)
+  first = start_cutting()
+  second = Player { ..first, tab: open_tab("/") }
+  first.pull(0, 4, 60)
+  second.pull(1, 4, 200)
+
+  // Holding a knot without moving it isn't a move.
+  first.pull(0, 4, 60)
+  first.tab.reload()
+  expect (first.knot(0, 4), first.knot(1, 4)) == (140, 200)
+}
+
+test "two tabs with different films don't lose each other's work" {
+  set_time_limit(120s)
+  other = start_aligning(reel: Reel { length: :medium, number: 112 })
+  player = start_aligning()
+  other.pin(0)
+  player.pin(0)
+  other.pin(3)
+  player.pin(2)
+  player.pull(0, 4, 60)
+  other.tab.reload()
+  player.tab.reload()
+  expect other.progress() == "3 of 4 pinned" and player.knot(0, 4) == 60
+}
+
+// This is written out, so that it stays what earlier versions of the page have saved.
+test "a save from the first version still opens its finished picture" {
+  set_time_limit(120s)
+  tab = open_blank_tab()
+  tab.store(
+    :local,
+    "shelf",
+    `{"films":[{"reel":{"length":"short","number":3},"pins":[true,true,true],"seams":{"list":[`
+      + `[110,280,140,130,130,200,280,280,100],[20,170,160,160,160,110,110,110,110]]}}]}`,
+  )
+  tab.visit("/")
+  expect tab.address() == "/?film=short-3" and tab.is_visible("Everyone, just once.")
 }
 
 test "saved progress that has been damaged is ignored" {
