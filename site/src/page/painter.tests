@@ -1,5 +1,6 @@
 import test_tabs { css, wait }
 import ../census { tally }
+import ../film { make_film }
 import ../garden { garden_of }
 import ../geometry { Point }
 import ../reels { Length, Reel }
@@ -104,6 +105,20 @@ test "a print of any length shows the people whom the player kept, and no others
   player = enlarged(resume(reel, seams))
   wait(2s)
   compare_people(player, plain_tolerance, spot => counted_frame(seams, spot, 3))
+}
+
+test "the next film is painted with its own people, and not the last one's" {
+  set_time_limit(5m)
+  tab = enlarged(start_cutting()).tab
+  tab.click("New film")
+  tab.click("Take the frames")
+  reel = Reel.parse(tab.address().replace("/?film=", "")) else panic("the address names no film")
+  player = Player { tab, film: make_film(reel) }
+  player.pin(0)
+  player.pin(2)
+  player.point_at(point(50.0, 50.0))
+  wait(1s)
+  compare_people(player, cast_tolerance, spot => counted_frame(Seams.straight(2), spot, 5))
 }
 
 test "a long film can be played to the end, and each frame that's pinned shows its own people" {
