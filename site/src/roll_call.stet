@@ -29,8 +29,6 @@ pub proof fn the_roll_call_agrees_with_the_ending(game: Game) {
   prove every who in 0..family.size {
     Int(family[who]) == who and game.tally(family[who]) == tally(game.film.figures, who, game.seams)
   }
-
-  prove game.film.is_finished_by(game.seams) == (game.stage() == :finished)
 }
 
 // The few words under a relative's name.

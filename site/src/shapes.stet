@@ -125,12 +125,6 @@ fn merged(sorted: [Span]) -> List<Span> {
 
   var spans = List<Span>()
   for at, span in sorted {
-    invariant every row: Row {
-      every column: Int {
-        has_cell(spans, column, row) == has_cell(sorted[..at], column, row)
-      }
-    }
-
     invariant if spans.last() is some(last) {
       at > 0 and last.row == sorted[at - 1].row and last.from <= sorted[at - 1].from
     }

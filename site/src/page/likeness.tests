@@ -78,10 +78,10 @@ pub fn portrait_of(film: Film, seams: Seams) -> Collage {
 pub fn counted_frame(seams: Seams, spot: Point, margin: Int) -> Int? {
   (column, row) = (whole(spot.x), whole(spot.y))
   if not (margin <= row < 440 - margin) { return none }
-  List.filled_by(seams.count() + 1, frame => frame).first_where(
-    frame => [row - margin, row, row + margin].all(near => {
-      (left, right) = seams.band(frame, near)
-      left + margin <= column < right - margin
-    })
-  )
+  for frame in 0..=seams.count() {
+    bands = [row - margin, row, row + margin].map(near => seams.band(frame, near))
+    if bands.all(((left, right)) => left + margin <= column < right - margin) { return frame }
+  }
+
+  none
 }

@@ -49,10 +49,19 @@ proof fn only_stops_need_trying(
     }
   } by {
     slid = moved(other, seam, offset - 1)
-    prove branches_from(slid, seams, seam)
-    prove is_slid_left(slid, other, seam)
+    moving_back_slides_left(other, seams, seam)
+    prove not has_everyone_once(figures, family_size, slid)
     sliding_keeps_it_finished(figures, family_size, other, slid, seam)
   }
+}
+
+proof fn moving_back_slides_left(other: Seams, seams: Seams, seam: Int) {
+  require branches_from(other, seams, seam)
+    and 0 <= seam < seams.count()
+    and other.list[seam][0] > 0
+
+  spec slid = moved(other, seam, other.list[seam][0] - 1)
+  claim branches_from(slid, seams, seam) and is_slid_left(slid, other, seam)
 }
 
 // Whether both are straight, and differ only in that this seam of `slid` is one column to the left.
@@ -79,6 +88,7 @@ proof fn sliding_keeps_it_finished(
     has_everyone_once(figures, family_size, slid)
   }
 
+  // Away from a stop, a seam either goes through someone or has nobody just to its left.
   column = seams.knot_column(seam, 0)
   if figures.find_where(it => covers(it, seam, column - 1) and covers(it, seam, column))
       is some(i) {
@@ -139,14 +149,12 @@ proof fn sliding_changes_one_column(
   require column != slid.knot_column(seam, 0) or not (seam <= frame <= seam + 1)
   claim shows(slid, frame, column, row) == shows(seams, frame, column, row)
 
+  // In every row, only the one seam has moved.
   prove every s in 0..seams.count() {
     slid.column_at(s, row) == seams.column_at(s, row) - if s == seam { 1 } else { 0 }
   }
 
-  if 0 <= frame <= seams.count() {
-    prove seams.band(frame, row).0 <= seams.band(frame, row).1
-    prove slid.band(frame, row).0 <= slid.band(frame, row).1
-  }
+  if 0 <= frame <= seams.count() { prove seams.band(frame, row).0 <= seams.band(frame, row).1 }
 }
 
 proof fn a_cut_figure_spoils_it(figures: [Figure], family_size: Int, seams: Seams, i: Int) {
