@@ -48,3 +48,13 @@ test "leafing through new films doesn't push a begun one off the shelf" {
 
   expect shelf.films.map(it => Int(it.reel.number)) == [1, 49]
 }
+
+test "a finished picture outlasts thirty other films, and a look at one more" {
+  finished = Progress { reel, pins: [true, true, true], seams: make_film(reel).solution }
+  var shelf = Shelf { films: [finished] }
+  for number in 2..=30 { shelf.keep(begun(number)) }
+  shelf.keep(Progress { ..begun(31), pins: [false, true, false] })
+  expect shelf.resume(reel).stage() == :finished
+  shelf.keep(begun(31))
+  expect shelf.resume(reel).stage() == :finished
+}
