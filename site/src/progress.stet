@@ -9,6 +9,9 @@ const most_films_kept = 30
 
 pub data Progress { reel: Reel, pins: List<Bool>, seams: Seams }
 
+// One frame is pinned from the start.
+fn Progress.is_begun(self) -> Bool { @pins.count(is_pinned => is_pinned) > 1 }
+
 // The films that have been played, with the latest last.
 pub data Shelf { films: List<Progress> = [] }
 
@@ -18,6 +21,11 @@ Shelf is Json
 pub fn Shelf.keep(edit self, progress: Progress) {
   claim @films.last() == progress and @films.size <= most_films_kept
   claim @films.count(it => it.reel == progress.reel) == 1
+
+  // Saving one film never costs the player their work on another.
+  claim every other in old @films {
+    other.reel == progress.reel or not other.is_begun() or @films.has(other)
+  }
 
   // Work on another film is lost only when the shelf is full, and then the oldest goes first.
   spec others = (old @films).filter(
