@@ -5,8 +5,6 @@ import ./game { Game }
 import ./reels { Reel }
 import ./seams { Seams }
 
-const most_films_kept = 30
-
 pub data Progress { reel: Reel, pins: List<Bool>, seams: Seams }
 
 // One frame is pinned from the start.
@@ -17,25 +15,20 @@ pub data Shelf { films: List<Progress> = [] }
 
 Shelf is Json
 
-// A film that was only watched is forgotten as soon as another is chosen.
+// A film that was only watched is forgotten as soon as another is chosen. The rest need no limit,
+// since every film there is comes to about 600 KB.
 pub fn Shelf.keep(edit self, progress: Progress) {
-  claim @films.last() == progress and @films.size <= most_films_kept
-  claim @films.count(it => it.reel == progress.reel) == 1
+  claim @films.last() == progress and @films.count(it => it.reel == progress.reel) == 1
 
   // Saving one film never costs the player their work on another.
   claim every other in old @films {
     other.reel == progress.reel or not other.is_begun() or @films.has(other)
   }
 
-  // Work on another film is lost only when the shelf is full, and then the oldest goes first.
-  spec others = (old @films).filter(
-    it => it.reel != progress.reel and it.pins.count(is_pinned => is_pinned) > 1
-  )
-  claim @films == others[max(0, others.size + 1 - most_films_kept)..] + [progress]
+  claim @films == (old @films).filter(it => it.reel != progress.reel and it.is_begun()) + [progress]
 
-  @films.retain(it => it.reel != progress.reel and it.pins.count(is_pinned => is_pinned) > 1)
+  @films.retain(it => it.reel != progress.reel and it.is_begun())
   @films.push(progress)
-  if @films.size > most_films_kept { @films.remove_range(0, @films.size - most_films_kept) }
 }
 
 // Saved progress is played back through the game's own moves, so it can't break any of its rules.

@@ -31,13 +31,13 @@ test "progress that doesn't fit its film is only used as far as it does" {
   expect game.stage() == :cutting and game.seams == Seams.straight(2)
 }
 
-test "the shelf keeps the thirty films that were played last, once each" {
+test "the shelf keeps each film that was begun once, with the latest last" {
   var shelf = Shelf {}
   for number in 1..=30 { shelf.keep(begun(number)) }
   shelf.keep(begun(1))
   shelf.keep(begun(31))
   numbers = shelf.films.map(it => Int(it.reel.number))
-  expect numbers.size == 30 and numbers[0] == 3 and numbers[28..] == [1, 31]
+  expect numbers.size == 31 and numbers[0] == 2 and numbers[29..] == [1, 31]
 }
 
 test "leafing through new films doesn't push a begun one off the shelf" {
