@@ -69,6 +69,20 @@ test "with one film open in two tabs, the later move is the one that's kept" {
   expect (first.knot(0, 4), first.knot(1, 4)) == (140, 200)
 }
 
+test "a tab that was left open shows the picture that another has finished, and keeps it" {
+  set_time_limit(3m)
+  forgotten = start_aligning()
+  player = start_aligning()
+  player.pin(0)
+  player.pin(2)
+  player.solve()
+
+  // Someone who comes back to a tab does whatever it asks of them.
+  if forgotten.progress() == "1 of 3 pinned" { forgotten.pin(0) }
+  player.tab.reload()
+  expect [player, forgotten].all(it => it.heading() == "Everyone, just once.")
+}
+
 test "two tabs with different films don't lose each other's work" {
   set_time_limit(120s)
   other = start_aligning(reel: Reel { length: :medium, number: 112 })
