@@ -15,17 +15,50 @@ pub data Shelf { films: List<Progress> = [] }
 
 Shelf is Json
 
+pub fn Shelf.progress_in(self, reel: Reel) -> Progress? {
+  @films.first_where(it => it.reel == reel)
+}
+
+spec fn has_pins_of_both(kept: Progress, saved: Progress, progress: Progress) -> Bool {
+  kept.pins.size == progress.pins.size
+    and (every frame, is_pinned in progress.pins {
+      kept.pins[frame] == (is_pinned or saved.pins.get(frame) == true)
+    })
+}
+
+// The knots that a move bent are where it left them, and every other is where it was saved.
+spec fn has_bends_of_both(kept: Seams, saved: Seams, before: Seams, after: Seams) -> Bool {
+  if saved.count() != after.count() { return kept == after }
+  kept.count() == after.count()
+    and (every seam in 0..after.count() {
+      every knot, offset in after.list[seam] {
+        (offset != before.list[seam][knot] and kept.list[seam][knot] == offset)
+          or (offset == before.list[seam][knot] and kept.list[seam][knot] == saved.list[seam][knot])
+      }
+    })
+}
+
+// Saves a move, which has led to `progress` from the seams `before`.
+//
 // A film that was only watched is forgotten as soon as another is chosen. The rest need no limit,
 // since every film there is comes to about 600 KB.
-pub fn Shelf.keep(edit self, progress: Progress) {
-  claim @films.last() == progress and @films.count(it => it.reel == progress.reel) == 1
+pub fn Shelf.keep(edit self, progress: Progress, before: Seams) {
+  require before.count() == progress.seams.count()
+  claim @films.last()?.reel == progress.reel and @films.count(it => it.reel == progress.reel) == 1
+
+  // The move is kept, and so is whatever another tab has saved in the meantime.
+  spec saved = (old self).progress_in(progress.reel) else progress
+  claim @films.last() is some(kept) and has_pins_of_both(kept, saved, progress)
+  claim @films.last() is some(kept)
+    and has_bends_of_both(kept.seams, saved.seams, before, progress.seams)
 
   // Saving one film never costs the player their work on another.
   claim every other in old @films {
     other.reel == progress.reel or not other.is_begun() or @films.has(other)
   }
 
-  claim @films == (old @films).filter(it => it.reel != progress.reel and it.is_begun()) + [progress]
+  claim @films[..@films.size - 1]
+    == (old @films).filter(it => it.reel != progress.reel and it.is_begun())
 
   @films.retain(it => it.reel != progress.reel and it.is_begun())
   @films.push(progress)
@@ -34,13 +67,13 @@ pub fn Shelf.keep(edit self, progress: Progress) {
 // Saved progress is played back through the game's own moves, so it can't break any of its rules.
 pub fn Shelf.resume(self, reel: Reel) -> Game {
   claim result.film.reel == reel
-  claim match @films.first_where(it => it.reel == reel) {
+  claim match @progress_in(reel) {
     some(saved) if saved.seams.count() == reel.seam_count() => result.seams == saved.seams
     else => result.seams == Seams.straight(reel.seam_count())
   }
 
   var game = Game(make_film(reel))
-  progress = @films.first_where(it => it.reel == reel) else return game
+  progress = @progress_in(reel) else return game
   for frame, camera in copy game.film.cameras {
     if progress.pins.get(frame) != true { continue }
     game.lay_out(frame, camera)

@@ -1,6 +1,7 @@
 import ./reels { Length }
 
 const reel = Reel { length: :short, number: 1 }
+const uncut = Seams.straight(2)
 
 fn begun(number: Int) -> Progress {
   Progress { reel: Reel { ..reel, number }, pins: [true, true, false], seams: Seams.straight(2) }
@@ -33,9 +34,9 @@ test "progress that doesn't fit its film is only used as far as it does" {
 
 test "the shelf keeps each film that was begun once, with the latest last" {
   var shelf = Shelf {}
-  for number in 1..=30 { shelf.keep(begun(number)) }
-  shelf.keep(begun(1))
-  shelf.keep(begun(31))
+  for number in 1..=30 { shelf.keep(begun(number), uncut) }
+  shelf.keep(begun(1), uncut)
+  shelf.keep(begun(31), uncut)
   numbers = shelf.films.map(it => Int(it.reel.number))
   expect numbers.size == 31 and numbers[0] == 2 and numbers[29..] == [1, 31]
 }
@@ -43,7 +44,7 @@ test "the shelf keeps each film that was begun once, with the latest last" {
 test "leafing through new films doesn't push a begun one off the shelf" {
   var shelf = Shelf { films: [begun(1)] }
   for number in 2..50 {
-    shelf.keep(Progress { ..begun(number), pins: [false, true, false] })
+    shelf.keep(Progress { ..begun(number), pins: [false, true, false] }, uncut)
   }
 
   expect shelf.films.map(it => Int(it.reel.number)) == [1, 49]
@@ -52,9 +53,9 @@ test "leafing through new films doesn't push a begun one off the shelf" {
 test "a finished picture outlasts thirty other films, and a look at one more" {
   finished = Progress { reel, pins: [true, true, true], seams: make_film(reel).solution }
   var shelf = Shelf { films: [finished] }
-  for number in 2..=30 { shelf.keep(begun(number)) }
-  shelf.keep(Progress { ..begun(31), pins: [false, true, false] })
+  for number in 2..=30 { shelf.keep(begun(number), uncut) }
+  shelf.keep(Progress { ..begun(31), pins: [false, true, false] }, uncut)
   expect shelf.resume(reel).stage() == :finished
-  shelf.keep(begun(31))
+  shelf.keep(begun(31), uncut)
   expect shelf.resume(reel).stage() == :finished
 }

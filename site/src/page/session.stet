@@ -42,15 +42,20 @@ live progress = Progress {
   seams: @before_pull else @game.seams,
 }
 
+// The progress as it was when it was last saved. It's none for a film that has just been opened.
+var shelved: Progress? = none
+
 task save {
   restart on @progress
 
-  latest = @progress
-  @shelf.change(it => it.keep(latest))
+  (latest, before) = (@progress, (@shelved else @progress).seams)
+  @shelf.change(it => it.keep(latest, before))
+  @shelved = latest
 }
 
 pub fn open(chosen: Reel) {
   @game = @shelf.value.resume(chosen)
+  @shelved = none
   @last_fit = none
   @history.clear()
 }
