@@ -3,7 +3,7 @@ import json { Json }
 import ./film { make_film }
 import ./game { Game }
 import ./reels { Reel }
-import ./seams { Seams }
+import ./seams { Seam, Seams, knot_count }
 
 pub data Progress { reel: Reel, pins: List<Bool>, seams: Seams }
 
@@ -54,17 +54,49 @@ pub fn Shelf.keep(edit self, progress: Progress, before: Seams) {
 
   // Saving one film never costs the player their work on another.
   claim every other in old @films {
-    other.reel == progress.reel or not other.is_begun() or @films.has(other)
+    other.reel == progress.reel
+      or other.pins.count(is_pinned => is_pinned) <= 1
+      or @films.has(other)
   }
 
   claim @films[..@films.size - 1]
     == (old @films).filter(it => it.reel != progress.reel and it.is_begun())
 
+  latest = (@progress_in(progress.reel) else progress).after_move(progress, before)
   @films.retain(it => it.reel != progress.reel and it.is_begun())
-  @films.push(progress)
+  @films.push(latest)
+}
+
+fn Progress.after_move(self, moved: Progress, before: Seams) -> Progress {
+  require before.count() == moved.seams.count()
+
+  seams = if @seams.count() == before.count() { @seams } else { moved.seams }
+  list: List<Seam> = List.filled_by(before.count(), seam => List.filled_by(knot_count, knot => {
+    offset = moved.seams.list[seam][knot]
+    if offset == before.list[seam][knot] { seams.list[seam][knot] } else { offset }
+  }))
+
+  pins = List.filled_by(moved.pins.size, frame => moved.pins[frame] or @pins.get(frame) == true)
+  Progress { reel: moved.reel, pins, seams: Seams { list } }
 }
 
 // Saved progress is played back through the game's own moves, so it can't break any of its rules.
+pub fn Progress.play_back(self, edit game: Game) {
+  claim identical(game.film, (old game).film)
+  claim game.seams == if @seams.count() == game.seams.count() { @seams } else { (old game).seams }
+
+  loose = copy game.layout.loose
+  for frame, camera in copy game.film.cameras {
+    if @pins.get(frame) != true { continue }
+    game.lay_out(frame, camera)
+    _ = game.try_to_pin()
+  }
+
+  // Pinning those put away the frame that the player was lining up.
+  if loose is some(it) { game.lay_out(it.frame, it.placement) }
+  game.set_seams(@seams)
+}
+
 pub fn Shelf.resume(self, reel: Reel) -> Game {
   claim result.film.reel == reel
   claim match @progress_in(reel) {
@@ -74,13 +106,7 @@ pub fn Shelf.resume(self, reel: Reel) -> Game {
 
   var game = Game(make_film(reel))
   progress = @progress_in(reel) else return game
-  for frame, camera in copy game.film.cameras {
-    if progress.pins.get(frame) != true { continue }
-    game.lay_out(frame, camera)
-    _ = game.try_to_pin()
-  }
-
-  game.set_seams(progress.seams)
+  progress.play_back(edit game)
   game.set_watching(not game.is_begun())
   game
 }

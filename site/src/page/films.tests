@@ -1,6 +1,9 @@
+import json
 import test_tabs { css, open_blank_tab, open_tab, wait }
+import ../geometry { point }
+import ../progress { Progress, Shelf }
 import ../reels { Reel }
-import ./player { Player, start_aligning, start_cutting }
+import ./player { Player, own_cut, start_aligning, start_cutting }
 
 with test_tabs
 
@@ -56,17 +59,67 @@ test "the next visit goes on from the last pull that was let go" {
   expect (again.knot(0, 4), again.knot(1, 4)) == (60, 140)
 }
 
-test "with one film open in two tabs, the later move is the one that's kept" {
+test "with one film open in two tabs, each has the cuts of both, and can't undo the other's" {
   set_time_limit(120s)
   first = start_cutting()
   second = Player { ..first, tab: open_tab("/") }
   first.pull(0, 4, 60)
   second.pull(1, 4, 200)
-
-  // Holding a knot without moving it isn't a move.
-  first.pull(0, 4, 60)
+  expect first.tab.is_disabled("Undo") and second.tab.is_enabled("Undo")
+  expect [first, second].all(it => (it.knot(0, 4), it.knot(1, 4)) == (60, 200))
+  second.tab.click("Undo")
   first.tab.reload()
-  expect (first.knot(0, 4), first.knot(1, 4)) == (140, 200)
+  expect (first.knot(0, 4), first.knot(1, 4)) == (60, 140)
+}
+
+test "a cut that's made while another tab holds a knot is kept, however that pull ends" {
+  set_time_limit(120s)
+  is_given_up = each(false, true)
+  first = start_cutting()
+  second = Player { ..first, tab: open_tab("/") }
+  first.point_at(point(420.0, 220.0))
+  first.tab.pointer_down()
+  first.point_at(point(340.0, 220.0))
+  second.pull(0, 5, 200)
+  if is_given_up { first.tab.press("escape") }
+  first.tab.pointer_up()
+  want = (if is_given_up { 140 } else { 60 }, 200)
+  expect [first, second].all(it => (it.knot(0, 4), it.knot(0, 5)) == want)
+}
+
+test "a frame stays loose while another tab pins a different one" {
+  set_time_limit(120s)
+  first = start_aligning()
+  second = start_aligning()
+  first.slide_into_place(0)
+  second.pin(2)
+  expect first.progress() == "2 of 3 pinned"
+  for _ in 0..6 { first.tab.press("q") }
+  expect [first, second].all(it => it.progress() == "1 of 6 just once")
+}
+
+// A browser doesn't tell a frozen tab what the others have saved.
+test "a tab that never heard of a finished picture doesn't overwrite it" {
+  set_time_limit(120s)
+  (reel, seams) = own_cut(:short)
+  player = start_aligning(reel: reel)
+  finished = Shelf { films: [Progress { reel, pins: [true, true, true], seams }] }
+  player.tab.store(:local, "shelf", json.encode(finished), is_heard: false)
+  player.pin(0)
+  expect player.heading() == "Everyone, just once."
+  expect player.tab.stored(:local, "shelf") == json.encode(finished)
+}
+
+test "when the browser's storage is full, cuts last until the tab is closed" {
+  set_time_limit(120s)
+  player = start_cutting()
+  player.tab.set_storage_full(true)
+  player.pull(0, 4, 60)
+  player.pull(0, 5, 70)
+  expect player.tab.is_enabled("Undo")
+  player.tab.click("New film")
+  player.tab.back()
+  expect (player.knot(0, 4), player.knot(0, 5)) == (60, 70)
 }
 
 test "a tab that was left open shows the picture that another has finished, and keeps it" {

@@ -35,22 +35,29 @@ pub live is_straight = @game.seams == Seams.straight(@reel.seam_count())
 // A seam that only passes through the right place in the middle of a pull doesn't end the game.
 pub live stage = if @before_pull is none { @game.stage() } else { Stage.cutting }
 
-// A pull isn't saved until it has been let go.
-live progress = Progress {
-  reel: @reel,
-  pins: @game.layout.pins,
-  seams: @before_pull else @game.seams,
-}
+live progress = Progress { reel: @reel, pins: @game.layout.pins, seams: @game.seams }
+live saved = @shelf.value.progress_in(@reel)
 
-// The progress as it was when it was last saved. It's none for a film that has just been opened.
+// This tab's progress when it was last in step with the shelf, or none if its film has just opened.
 var shelved: Progress? = none
 
-task save {
-  restart on @progress
+// Saves this tab's moves, and takes in any other tab's. Both wait until a pull has been let go.
+task keep_in_step {
+  run while @before_pull is none
+  restart on @progress, @saved
 
-  (latest, before) = (@progress, (@shelved else @progress).seams)
-  @shelf.change(it => it.keep(latest, before))
-  @shelved = latest
+  // What came from another tab isn't saved again, since that could overwrite its next move.
+  if @shelved != @progress {
+    (latest, before) = (@progress, (@shelved else @progress).seams)
+    @shelf.change(it => it.keep(latest, before))
+  }
+
+  if @saved is some(saved) and saved != @progress {
+    saved.play_back(edit @game)
+    @history.clear()  // Undo would take back the other tab's cuts too.
+  }
+
+  @shelved = @progress
 }
 
 pub fn open(chosen: Reel) {
