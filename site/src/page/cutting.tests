@@ -13,6 +13,20 @@ test "a knot follows a drag, as far as the frames overlap" {
   expect player.knot(1, 3) == 280
 }
 
+test "where two seams meet, either knot can be dragged away again" {
+  set_time_limit(120s)
+  player = start_cutting()
+  for knot in 3..=4 {
+    player.pull(0, knot, 280)
+    player.pull(1, knot, 0)
+  }
+
+  player.pull(0, 3, 100)
+  player.pull(1, 4, 100)
+  expect (player.knot(0, 3), player.knot(1, 3)) == (100, 0)
+  expect (player.knot(0, 4), player.knot(1, 4)) == (280, 100)
+}
+
 test "the keyboard reaches every knot" {
   set_time_limit(120s)
   player = start_cutting()
