@@ -1,3 +1,5 @@
+import ./seams { Offset, Seam, strip_start, strip_width }
+
 const halfway = Seams.straight(2)
 
 test "a press takes hold of the seam that's within reach" {
@@ -20,4 +22,35 @@ test "a sweep takes along every knot that it passes" {
   pull.follow(edit seams, point(300.0, 330.0))
   pull.follow(edit seams, point(310.0, 160.0))
   expect seams.list[0] == [140, 140, 140, 30, 30, 30, 20, 140, 140]
+}
+
+// Seams are hard to tell apart only at the edges of their strips, so most knots are put there.
+table Spot   | offset: Offset {
+  left       | 0
+  near_left  | 2
+  middle     | 140
+  near_right | 279
+  right      | 280
+}
+
+test "however the seams lie, dragging a knot moves that knot and no other" (
+  spots: [[Spot; 9]; 3],
+  to: Offset,
+) {
+  list: List<Seam> = List.filled_by(3, seam => List.filled_by(9, knot => spots[seam][knot].offset))
+  for seam in 0..3 {
+    for knot in 0..knot_count {
+      var seams = Seams { list }, want = copy list
+      want[seam][knot] = to
+      from = knot_point(seams, seam, knot)
+      var pull = pull_at(seams, from, 10.0) else panic("the knot is out of reach")
+
+      // The hand strays to both sides on its way.
+      for offset in [0, strip_width, to] {
+        pull.follow(edit seams, point(F64(strip_start(seam) + offset), from.y))
+      }
+
+      expect seams.list == want
+    }
+  }
 }
