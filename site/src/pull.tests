@@ -24,6 +24,26 @@ test "a sweep takes along every knot that it passes" {
   expect seams.list[0] == [140, 140, 140, 30, 30, 30, 20, 140, 140]
 }
 
+test "a press on the last knot of a steep seam takes that seam, and not one beside it" {
+  var seams = halfway
+  seams.bend(0, 7, 559)
+  seams.bend(0, 8, 559)
+  seams.bend(1, 7, 840)
+  seams.bend(1, 8, 560)
+  expect pull_at(seams, point(560.0, 440.0), 20.0)?.seam == 1
+}
+
+test "a sweep from where two seams meet takes along the one that was pulled away" {
+  var seams = Seams { list: [List.filled(9, 280), List.filled(9, 0)] }
+  var pull = pull_at(seams, point(560.0, 110.0), 20.0) else panic("the seams are out of reach")
+  for spot in [point(500.0, 110.0), point(500.0, 220.0), point(600.0, 220.0)] {
+    pull.follow(edit seams, spot)
+  }
+
+  expect seams.list[0] == [280, 280, 220, 220, 280, 280, 280, 280, 280]
+  expect seams.list[1].all(offset => offset == 0)
+}
+
 // Seams are hard to tell apart only at the edges of their strips, so most knots are put there.
 table Spot   | offset: Offset {
   left       | 0
