@@ -1,7 +1,15 @@
-import test_tabs { css, open_tab }
+import test_tabs { BrowserTab, css, open_tab }
 import ./player { start_aligning, start_cutting }
 
 with test_tabs
+
+// Drags the mouse sideways, in the sheet's own pixels.
+fn drag(tab: BrowserTab, from: F64, to: F64, level: F64) {
+  tab.point_at(css("#sheet"), from, level)
+  tab.pointer_down()
+  tab.point_at(css("#sheet"), to, level)
+  tab.pointer_up()
+}
 
 test "on a phone the sheet starts zoomed in, and a finger pans it or pulls a seam" {
   set_time_limit(120s)
@@ -48,6 +56,29 @@ test "a knot that's off the screen comes into view when it gets the focus" {
   expect player.tab.bounding_box(css("#knot-1-4")).x > 390.0
   player.tab.focus(css("#knot-1-4"))
   expect 0.0 < player.tab.bounding_box(css("#knot-1-4")).x < 390.0
+}
+
+test "a knot that's half off the screen follows the mouse" {
+  set_time_limit(120s)
+  player = start_cutting()
+  tab = player.tab
+  tab.resize(390, 800)
+
+  // This pans the sheet until the middle of the knot is two pixels past the left edge.
+  knot = tab.bounding_box(css("#knot-0-4"))
+  level = knot.y + knot.height / 2.0 - tab.bounding_box(css("#sheet")).y
+  drag(tab, 195.0, 193.0 - knot.x - knot.width / 2.0, level)
+  drag(tab, 2.0, 2.0 + 50.0 * 0.68, level)
+  expect player.knot(0, 4) == 190
+}
+
+test "the sheet keeps its size when the first cut shortens the advice" {
+  set_time_limit(120s)
+  tab = start_cutting().tab
+  tab.resize(660, 900)
+  before = tab.bounding_box(css("#sheet"))
+  tab.press_in(css("#knot-0-4"), "right")
+  expect tab.bounding_box(css("#sheet")) == before
 }
 
 test "all five frames of a long film can be reached on a phone" {
