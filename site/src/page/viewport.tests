@@ -1,5 +1,7 @@
 import test_tabs { BrowserTab, css, open_tab }
-import ./player { start_aligning, start_cutting }
+import ../reels { Reel }
+import ../seams { Seams }
+import ./player { resume, start_aligning, start_cutting }
 
 with test_tabs
 
@@ -79,6 +81,42 @@ test "the sheet keeps its size when the first cut shortens the advice" {
   before = tab.bounding_box(css("#sheet"))
   tab.press_in(css("#knot-0-4"), "right")
   expect tab.bounding_box(css("#sheet")) == before
+}
+
+// Takes hold of a knot by a point of the sheet, pulls it, and puts it back.
+fn pull_and_watch(tab: BrowserTab, x: F64, y: F64) {
+  still = (tab.bounding_box(css("#sheet")), tab.bounding_box(css("#knot-0-0")))
+  tab.point_at(css("#sheet"), x, y)
+  tab.pointer_down()
+  tab.point_at(css("#sheet"), x + 15.0, y)
+  expect tab.count(css(".knot.held")) == 1
+  expect (tab.bounding_box(css("#sheet")), tab.bounding_box(css("#knot-0-0"))) == still
+  tab.press("escape")
+  tab.pointer_up()
+}
+
+test "in a window of any width, nothing but the seam moves while a knot is pulled" {
+  set_time_limit(5m)
+  tab = resume(Reel { length: :medium, number: 5 }, Seams.straight(3)).tab
+  for width in 321..1300 by 40 {
+    tab.resize(width, 900)
+    sheet = tab.bounding_box(css("#sheet"))
+    pull_and_watch(tab, sheet.width / 2.0, sheet.height / 2.0)
+  }
+}
+
+test "the sheet keeps still when a knot is pulled at any edge of the screen" {
+  set_time_limit(3m)
+  (across, down) = each((-1.0, 0.0), (1.0, 0.0), (0.0, -1.0), (0.0, 1.0))
+  tab = resume(Reel { length: :medium, number: 5 }, Seams.straight(3)).tab
+  tab.resize(390, 800)
+  for _ in 0..2 { tab.click("Zoom in") }
+
+  // The knot in the middle of the picture is scrolled to two pixels past the edge.
+  sheet = tab.bounding_box(css("#sheet"))
+  (x, y) = (sheet.width / 2.0, sheet.height / 2.0)
+  tab.scroll_by(css("#sheet"), -across * (x + 2.0), -down * (y + 2.0))
+  pull_and_watch(tab, x + across * (x - 2.0), y + down * (y - 2.0))
 }
 
 test "all five frames of a long film can be reached on a phone" {
