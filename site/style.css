@@ -263,6 +263,10 @@ main {
   .steps { display: none }
 }
 
+@media (max-width: 48rem) {
+  .bench p[role="status"] { min-height: 3lh }
+}
+
 @media (max-width: 40rem) {
   .room > header { gap: 0; padding: 0.4rem 0.3rem 0.2rem 0.9rem }
   .room > header button { padding-inline: 0.5rem }
@@ -270,7 +274,7 @@ main {
 
   .bench { grid-template-columns: minmax(0, 1fr); gap: 0.5rem; padding: 0.5rem 0.9rem 0.8rem }
   .bench h2 { font-size: 1.2rem }
-  .bench p[role="status"] { min-height: 3lh; font-size: 0.875rem; line-height: 1.35 }
+  .bench p[role="status"] { font-size: 0.875rem; line-height: 1.35 }
   .bench .actions { order: 1; justify-content: center }
   .stage-watching .bench { gap: 1rem }
   .stage-watching .bench .actions { order: 0; justify-content: start }

@@ -44,13 +44,18 @@ view Seam(seam: Int) {
       style.top="{at.y}px"
       on.focus={
         @current = knot
-        viewport.bring_into_view(knot_point(session.game.seams, seam, knot))
+        show(seam, knot)
       }
       on.blur={@focused_seam = none}
       on.keyup={@focused_seam = seam}
       on.keydown={press(event, seam, knot)}
     ></div>
   }
+}
+
+// A press gives a knot the focus too, and the sheet mustn't move from under the pointer.
+fn show(seam: Int, knot: Knot) {
+  if hands.grip is none { viewport.bring_into_view(knot_point(session.game.seams, seam, knot)) }
 }
 
 fn press(event: KeyEvent, seam: Int, knot: Knot) {

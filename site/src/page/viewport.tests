@@ -88,7 +88,7 @@ fn pull_and_watch(tab: BrowserTab, x: F64, y: F64) {
   still = (tab.bounding_box(css("#sheet")), tab.bounding_box(css("#knot-0-0")))
   tab.point_at(css("#sheet"), x, y)
   tab.pointer_down()
-  tab.point_at(css("#sheet"), x + 15.0, y)
+  tab.point_at(css("#sheet"), if x < 100.0 { x + 15.0 } else { x - 15.0 }, y)
   expect tab.count(css(".knot.held")) == 1
   expect (tab.bounding_box(css("#sheet")), tab.bounding_box(css("#knot-0-0"))) == still
   tab.press("escape")
