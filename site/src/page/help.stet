@@ -22,7 +22,8 @@ pub view Help(on.close) {
     </p>
     <h3>"Keys"</h3>
     <p>
-      "Tab reaches each seam. Up and down choose a knot, and left and right move it, farther with Shift."
+      "Tab reaches each seam. Up and down choose a knot, and left and right move it, farther with Shift. "
+      "Comma and period move it by a hair."
     </p>
     <shortcuts.Sheet commands={keys.all_commands()}/>
     <footer><button class="primary" on.click={on.close()}>"Got it"</button></footer>

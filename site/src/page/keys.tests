@@ -69,7 +69,7 @@ test "at every stage, the keys reach the same corners of the sheet as the wheel 
   for (keys, way) in [(["a", "w"], -1.0), (["d", "s"], 1.0)] {
     start = view_of(tab)
     for key in keys {
-      for _ in 0..12 { tab.press(key) }
+      for _ in 0..18 { tab.press(key) }
     }
 
     reached = view_of(tab)

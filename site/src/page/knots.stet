@@ -58,12 +58,19 @@ fn show(seam: Int, knot: Knot) {
   if hands.grip is none { viewport.bring_into_view(knot_point(session.game.seams, seam, knot)) }
 }
 
+fn nudge(seam: Int, knot: Knot, distance: Int) {
+  session.nudge_knot(seam, knot, distance)
+  show(seam, knot)
+}
+
 fn press(event: KeyEvent, seam: Int, knot: Knot) {
   if hands.grip is not none or event.alt or event.ctrl or event.meta { return }
   distance = if event.shift { long_step } else { step }
   match event.key {
-    "ArrowLeft" => session.nudge_knot(seam, knot, -distance)
-    "ArrowRight" => session.nudge_knot(seam, knot, distance)
+    "ArrowLeft" => nudge(seam, knot, -distance)
+    "ArrowRight" => nudge(seam, knot, distance)
+    "," => nudge(seam, knot, -1)
+    "." => nudge(seam, knot, 1)
     "ArrowUp" => Window.focus("knot-{seam}-{max(knot - 1, 0)}")
     "ArrowDown" => Window.focus("knot-{seam}-{min(knot + 1, knot_count - 1)}")
     else => return

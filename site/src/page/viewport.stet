@@ -11,6 +11,9 @@ import ./session
 // Below this scale, as on a phone, the whole sheet is too small to work on.
 const cramped_scale = 0.42
 
+// This is in the page's pixels.
+const pan_step = 120.0
+
 table working_scale(stage: Stage) -> F64 {
   :aligning => 0.44
   :cutting  => 0.68
@@ -66,6 +69,12 @@ pub fn follow(motion: Motion) {
 }
 
 pub fn magnify(factor: F64) { @chosen = Zoom { ..@zoom, scale: @zoom.scale * factor } }
+
+// Looks so many steps to the right, and down.
+pub fn pan(across: F64, down: F64) {
+  step = pan_step * @pixel
+  @chosen = Zoom { ..@zoom, center: @zoom.center.moved(across * step, down * step) }
+}
 
 pub fn bring_into_view(spot: Point) {
   if not is_on_screen(spot) { @chosen = Zoom { ..@zoom, center: spot } }
