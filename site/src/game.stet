@@ -45,18 +45,31 @@ pub fn Game.stage(self) -> Stage {
 // Whether the player has pinned a frame of their own yet.
 pub fn Game.is_begun(self) -> Bool { @layout.pins.count(is_pinned => is_pinned) > 1 }
 
-pub fn Game.set_watching(edit self, is_watching: Bool) { @is_watching = is_watching }
+pub fn Game.set_watching(edit self, is_watching: Bool) {
+  claim identical(self, Game { ..old self, is_watching })
+
+  @is_watching = is_watching
+}
 
 pub fn Game.lay_out(edit self, frame: Int, placement: Placement) {
+  claim identical(self, Game { ..old self, layout: @layout }) and @layout.pins == old @layout.pins
+
   @layout.lay_out(frame, placement)
 }
 
-pub fn Game.move_loose(edit self, to: Placement) { @layout.move(to, picture_bounds(@film.reel)) }
+pub fn Game.move_loose(edit self, to: Placement) {
+  claim identical(self, Game { ..old self, layout: @layout }) and @layout.pins == old @layout.pins
+
+  @layout.move(to, picture_bounds(@film.reel))
+}
 
 pub fn Game.try_to_pin(edit self) -> Bool {
   // The outline turns green just when letting go would pin the frame.
   claim result == ((old self).loose_fit() == :lined_up)
   claim identical(self, Game { ..old self, layout: @layout })
+  claim every frame, was_pinned in old @layout.pins {
+    @layout.pins[frame] == (was_pinned or (result and (old @layout.loose)?.frame == frame))
+  }
 
   @layout.try_to_pin(@film.cameras)
 }

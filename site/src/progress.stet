@@ -85,9 +85,14 @@ pub fn Progress.play_back(self, edit game: Game) {
   claim identical(game.film, (old game).film)
   claim game.seams == if @seams.count() == game.seams.count() { @seams } else { (old game).seams }
 
+  // No frame comes unpinned, and none is pinned but those that were saved so.
+  claim every frame, was_pinned in (old game).layout.pins {
+    game.layout.pins[frame] == was_pinned or (not was_pinned and @pins.get(frame) == true)
+  }
+
   loose = copy game.layout.loose
   for frame, camera in copy game.film.cameras {
-    if @pins.get(frame) != true { continue }
+    if @pins.get(frame) != true or game.layout.pins[frame] { continue }
     game.lay_out(frame, camera)
     _ = game.try_to_pin()
   }

@@ -26,6 +26,14 @@ test "every set of pins is resumed, in a film of any length" {
   }
 }
 
+test "another tab's progress doesn't pin a frame that's still being held over its place" {
+  shelf = Shelf { films: [begun(1)] }
+  var game = shelf.resume(reel)
+  game.lay_out(2, game.film.cameras[2])
+  begun(1).play_back(edit game)
+  expect game.layout.pins == [true, true, false] and game.layout.loose?.frame == 2
+}
+
 test "progress that doesn't fit its film is only used as far as it does" {
   odd = Progress { reel, pins: [true, false, true, true, true], seams: Seams.straight(4) }
   game = Shelf { films: [odd] }.resume(reel)

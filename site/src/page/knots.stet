@@ -55,7 +55,9 @@ view Seam(seam: Int) {
 
 // A press gives a knot the focus too, and the sheet mustn't move from under the pointer.
 fn show(seam: Int, knot: Knot) {
-  if hands.grip is none { viewport.bring_into_view(knot_point(session.game.seams, seam, knot)) }
+  if hands.grip is none {
+    viewport.bring_into_view(knot_point(session.game.seams, seam, knot))
+  }
 }
 
 fn nudge(seam: Int, knot: Knot, distance: Int) {
