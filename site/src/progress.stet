@@ -16,6 +16,9 @@ pub data Shelf { films: List<Progress> = [] }
 Shelf is Json
 
 pub fn Shelf.progress_in(self, reel: Reel) -> Progress? {
+  claim (result is none) == (every it in @films { it.reel != reel })
+  claim if result is some(found) { found.reel == reel and @films.has(found) }
+
   @films.first_where(it => it.reel == reel)
 }
 
