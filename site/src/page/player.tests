@@ -134,3 +134,26 @@ pub fn Player.solve(self) {
     }
   }
 }
+
+// Pulls every knot of straight seams onto a finished picture's. One that the picture can't do
+// without goes last, so that it isn't finished any sooner.
+pub fn Player.finish_with(self, seams: Seams) {
+  knots = List.filled_by(seams.count() * 9, i => (i / 9, i % 9))
+  last = knots.last_where(((seam, knot)) => {
+    var others = copy seams
+    others.list[seam][knot] = 140
+    not @film.is_finished_by(others)
+  }) else panic("the picture needs none of its knots")
+
+  for (seam, knot) in knots.filter(it => it != last) + [last] {
+    @pull(seam, knot, seams.list[seam][knot])
+  }
+}
+
+// A print has no knots to read, so this goes by what the page has saved.
+pub fn Player.saved_seams(self) -> Seams? {
+  shelf = try json.try_decode<Shelf>(try @tab.stored(:local, "shelf"))
+  shelf.progress_in(@film.reel)?.seams
+}
+
+pub fn Player.caption(self) -> Text { @tab.texts(css(".bench .sr-only")).join("|") }
