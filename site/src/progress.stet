@@ -1,6 +1,7 @@
 // What's kept of a game between visits. The film itself is made again from its reel.
 import json { Json }
-import ./film { make_film }
+import ./census { has_everyone_once }
+import ./film { Film, make_film }
 import ./game { Game }
 import ./reels { Reel }
 import ./seams { Seam, Seams, knot_count }
@@ -9,6 +10,23 @@ pub data Progress { reel: Reel, pins: List<Bool>, seams: Seams }
 
 // One frame is pinned from the start.
 fn Progress.is_begun(self) -> Bool { @pins.count(is_pinned => is_pinned) > 1 }
+
+spec fn finishes(seams: Seams, film: Film) -> Bool {
+  seams.count() == film.reel.seam_count()
+    and has_everyone_once(film.figures, film.reel.family_size(), seams)
+}
+
+fn as_print(seams: Seams, film: Film) -> Seams? {
+  if seams.count() == film.reel.seam_count() and film.is_finished_by(seams) { seams } else { none }
+}
+
+// The print, which is the last picture of the film that was finished.
+pub fn Progress.print_of(self, film: Film) -> Seams? {
+  claim if result is some(print) { finishes(print, film) }
+  claim if finishes(@seams, film) { result == @seams }
+
+  as_print(@seams, film)
+}
 
 // The films that have been played, with the latest last.
 pub data Shelf { films: List<Progress> = [] }
@@ -41,11 +59,11 @@ spec fn has_bends_of_both(kept: Seams, saved: Seams, before: Seams, after: Seams
     })
 }
 
-// Saves a move, which has led to `progress` from the seams `before`.
+// Saves a move, which has led to `progress` in `film` from the seams `before`.
 //
 // A film that was only watched is forgotten as soon as another is chosen. The rest need no limit,
 // since every film there is comes to about 600 KB.
-pub fn Shelf.keep(edit self, progress: Progress, before: Seams) {
+pub fn Shelf.keep(edit self, progress: Progress, before: Seams, film: Film) {
   require before.count() == progress.seams.count()
   claim @films.last()?.reel == progress.reel and @films.count(it => it.reel == progress.reel) == 1
 
@@ -54,6 +72,20 @@ pub fn Shelf.keep(edit self, progress: Progress, before: Seams) {
   claim @films.last() is some(kept) and has_pins_of_both(kept, saved, progress)
   claim @films.last() is some(kept)
     and has_bends_of_both(kept.seams, saved.seams, before, progress.seams)
+
+  // The print changes only when a picture is finished, on the shelf or by this move alone.
+  claim @films.last() is some(kept)
+    and kept.print_of(film)
+      == if finishes(kept.seams, film) {
+        some(kept.seams)
+      } else if progress.seams != before and finishes(progress.seams, film) {
+        some(progress.seams)
+      } else {
+        saved.print_of(film)
+      }
+
+  // No move, from any tab, leaves a film that was once finished without a print.
+  claim if saved.print_of(film) is not none { @films.last()?.print_of(film) is not none }
 
   // Saving one film never costs the player their work on another.
   claim every other in old @films {

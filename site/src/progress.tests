@@ -1,10 +1,14 @@
 import ./reels { Length }
 
 const reel = Reel { length: :short, number: 1 }
-const uncut = Seams.straight(2)
 
 fn begun(number: Int) -> Progress {
   Progress { reel: Reel { ..reel, number }, pins: [true, true, false], seams: Seams.straight(2) }
+}
+
+// Saves a move that bent no seam.
+fn shelve(edit shelf: Shelf, progress: Progress) {
+  shelf.keep(progress, progress.seams, make_film(progress.reel))
 }
 
 test "a film resumes where it was left, and another starts from the beginning" {
@@ -42,9 +46,9 @@ test "progress that doesn't fit its film is only used as far as it does" {
 
 test "the shelf keeps each film that was begun once, with the latest last" {
   var shelf = Shelf {}
-  for number in 1..=30 { shelf.keep(begun(number), uncut) }
-  shelf.keep(begun(1), uncut)
-  shelf.keep(begun(31), uncut)
+  for number in 1..=30 { shelve(edit shelf, begun(number)) }
+  shelve(edit shelf, begun(1))
+  shelve(edit shelf, begun(31))
   numbers = shelf.films.map(it => Int(it.reel.number))
   expect numbers.size == 31 and numbers[0] == 2 and numbers[29..] == [1, 31]
 }
@@ -52,7 +56,7 @@ test "the shelf keeps each film that was begun once, with the latest last" {
 test "leafing through new films doesn't push a begun one off the shelf" {
   var shelf = Shelf { films: [begun(1)] }
   for number in 2..50 {
-    shelf.keep(Progress { ..begun(number), pins: [false, true, false] }, uncut)
+    shelve(edit shelf, Progress { ..begun(number), pins: [false, true, false] })
   }
 
   expect shelf.films.map(it => Int(it.reel.number)) == [1, 49]
@@ -61,9 +65,9 @@ test "leafing through new films doesn't push a begun one off the shelf" {
 test "a finished picture outlasts thirty other films, and a look at one more" {
   finished = Progress { reel, pins: [true, true, true], seams: make_film(reel).solution }
   var shelf = Shelf { films: [finished] }
-  for number in 2..=30 { shelf.keep(begun(number), uncut) }
-  shelf.keep(Progress { ..begun(31), pins: [false, true, false] }, uncut)
+  for number in 2..=30 { shelve(edit shelf, begun(number)) }
+  shelve(edit shelf, Progress { ..begun(31), pins: [false, true, false] })
   expect shelf.resume(reel).stage() == :finished
-  shelf.keep(begun(31), uncut)
+  shelve(edit shelf, begun(31))
   expect shelf.resume(reel).stage() == :finished
 }

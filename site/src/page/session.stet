@@ -48,8 +48,8 @@ task keep_in_step {
 
   // What came from another tab isn't saved again, since that could overwrite its next move.
   if @shelved != @progress {
-    (latest, before) = (@progress, (@shelved else @progress).seams)
-    @shelf.change(it => it.keep(latest, before))
+    (latest, before, film) = (@progress, (@shelved else @progress).seams, @game.film)
+    @shelf.change(it => it.keep(latest, before, film))
   }
 
   if @saved is some(saved) and saved != @progress {
