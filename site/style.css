@@ -254,8 +254,14 @@ main {
 
 /* Smaller screens. The advice keeps its height, so that the sheet doesn't shift during a drag. */
 
+.bench:where(:has(.to-print)) p[role="status"] { min-height: 2lh }
+
 @media (max-width: 72rem) {
   .bench p[role="status"] { min-height: 2lh }
+}
+
+@media (max-width: 64rem) {
+  .bench:where(:has(.to-print)) { grid-template-columns: minmax(0, 1fr) }
 }
 
 @media (max-width: 60rem) {

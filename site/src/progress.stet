@@ -6,7 +6,8 @@ import ./game { Game }
 import ./reels { Reel }
 import ./seams { Seam, Seams, knot_count }
 
-pub data Progress { reel: Reel, pins: List<Bool>, seams: Seams }
+// `set_aside` has the last finished picture, for as long as `seams` aren't one themselves.
+pub data Progress { reel: Reel, pins: List<Bool>, seams: Seams, set_aside: Seams? = none }
 
 // One frame is pinned from the start.
 fn Progress.is_begun(self) -> Bool { @pins.count(is_pinned => is_pinned) > 1 }
@@ -25,7 +26,7 @@ pub fn Progress.print_of(self, film: Film) -> Seams? {
   claim if result is some(print) { finishes(print, film) }
   claim if finishes(@seams, film) { result == @seams }
 
-  as_print(@seams, film)
+  as_print(@seams, film) else as_print(try @set_aside, film)
 }
 
 // The films that have been played, with the latest last.
@@ -97,12 +98,12 @@ pub fn Shelf.keep(edit self, progress: Progress, before: Seams, film: Film) {
   claim @films[..@films.size - 1]
     == (old @films).filter(it => it.reel != progress.reel and it.is_begun())
 
-  latest = (@progress_in(progress.reel) else progress).after_move(progress, before)
+  latest = (@progress_in(progress.reel) else progress).after_move(progress, before, film)
   @films.retain(it => it.reel != progress.reel and it.is_begun())
   @films.push(latest)
 }
 
-fn Progress.after_move(self, moved: Progress, before: Seams) -> Progress {
+fn Progress.after_move(self, moved: Progress, before: Seams, film: Film) -> Progress {
   require before.count() == moved.seams.count()
 
   seams = if @seams.count() == before.count() { @seams } else { moved.seams }
@@ -112,7 +113,12 @@ fn Progress.after_move(self, moved: Progress, before: Seams) -> Progress {
   }))
 
   pins = List.filled_by(moved.pins.size, frame => moved.pins[frame] or @pins.get(frame) == true)
-  Progress { reel: moved.reel, pins, seams: Seams { list } }
+  kept = Seams { list }
+
+  // Another tab's bends may spoil the picture that this move finished, but it's still the print.
+  made = if moved.seams == before { none } else { as_print(moved.seams, film) }
+  set_aside = if as_print(kept, film) is none { made else @print_of(film) } else { none }
+  Progress { reel: moved.reel, pins, seams: kept, set_aside }
 }
 
 // Saved progress is played back through the game's own moves, so it can't break any of its rules.

@@ -59,6 +59,11 @@ pub view Cutting() {
         <Icon name={icons.columns_3}/>"Straighten"
       </button>
       <HintButton/>
+      if session.print is not none {
+        <button class="ghost to-print" on.click={session.go_back_to_print()}>
+          <Icon name={icons.image}/>"Back to the print"
+        </button>
+      }
     </div>
     <ul class="roll" aria-label="Roll call">
       for (who, tally) in @tallies key who {

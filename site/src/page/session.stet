@@ -38,6 +38,9 @@ pub live stage = if @before_pull is none { @game.stage() } else { Stage.cutting 
 live progress = Progress { reel: @reel, pins: @game.layout.pins, seams: @game.seams }
 live saved = @shelf.value.progress_in(@reel)
 
+// The last picture of this film that was finished, in any tab.
+pub live print = @saved?.print_of(@game.film)
+
 // This tab's progress when it was last in step with the shelf, or none if its film has just opened.
 var shelved: Progress? = none
 
@@ -46,13 +49,17 @@ task keep_in_step {
   run while @before_pull is none
   restart on @progress, @saved
 
+  get_in_step()
+}
+
+fn get_in_step() {
   // What came from another tab isn't saved again, since that could overwrite its next move.
   if @shelved != @progress {
     (latest, before, film) = (@progress, (@shelved else @progress).seams, @game.film)
     @shelf.change(it => it.keep(latest, before, film))
   }
 
-  if @saved is some(saved) and saved != @progress {
+  if @saved is some(saved) and (saved.pins, saved.seams) != (@progress.pins, @progress.seams) {
     saved.play_back(edit @game)
     @history.clear()  // Undo would take back the other tab's cuts too.
   }
@@ -120,11 +127,23 @@ pub fn nudge_knot(seam: Int, knot: Knot, distance: Int) {
   end_pull()
 }
 
-pub fn straighten() {
-  if @before_pull is not none { return }
+fn cut_along(seams: Seams) {
   begin_pull()
-  @game.set_seams(Seams.straight(@reel.seam_count()))
+  @game.set_seams(seams)
   end_pull()
+}
+
+pub fn straighten() {
+  if @before_pull is none { cut_along(Seams.straight(@reel.seam_count())) }
+}
+
+pub fn go_back_to_print() {
+  if @before_pull is not none { return }
+
+  // A tab that's out of date would bring back an older print, which would then replace the last.
+  @shelf.read_again()
+  get_in_step()
+  if @print is some(seams) { cut_along(seams) }
 }
 
 pub fn step_back() {

@@ -1,6 +1,8 @@
 // A film remembers its print, which is the last picture of it that was finished.
+import json
 import test_tabs { open_blank_tab }
 import ../film { make_film }
+import ../geometry { point }
 import ./player { Player, own_cut, resume, start_cutting }
 
 with test_tabs
@@ -61,4 +63,74 @@ test "a film that was never finished has no print to go back to" {
   player = start_cutting()
   player.pull(0, 4, 60)
   expect player.tab.is_visible("Straighten") and not player.tab.is_visible("Back to the print")
+}
+
+fn print_after_a_reload(player: Player) -> Seams? {
+  player.tab.reload()
+  player.tab.click("Back to the print")
+  player.saved_seams()
+}
+
+test "finishing by Undo or Redo replaces the print, however briefly it shows" {
+  set_time_limit(5m)
+  player = resume(short_3, first_cut)
+  player.tab.click("Cut it again")
+  player.finish_with(second_cut)
+  player.tab.press("ctrl+z")
+  while player.heading() != "Everyone, just once." { player.tab.press("ctrl+z") }
+  player.tab.press("ctrl+shift+z")
+  is_redone = each(false, true)
+  if is_redone {
+    for _ in 0..18 { player.tab.press("ctrl+shift+z") }
+    player.tab.press("ctrl+z")
+  }
+
+  expect print_after_a_reload(player) == if is_redone { second_cut } else { first_cut }
+}
+
+// Saves short-3 as another tab would.
+fn save_elsewhere(player: Player, seams: Seams, set_aside: Seams?, is_heard: Bool) {
+  theirs = Progress { reel: short_3, pins: [true, true, true], seams, set_aside }
+  player.tab.store(:local, "shelf", json.encode(Shelf { films: [theirs] }), is_heard: is_heard)
+}
+
+test "a seam that only passes through the right place makes no print, and replaces none" {
+  set_time_limit(3m)
+  earlier = each(none, some(second_cut))
+  var nearly = first_cut
+  nearly.bend(0, 6, 420)
+  player = resume(short_3, nearly)
+  save_elsewhere(player, nearly, earlier, true)
+  player.point_at(point(420.0, 330.0))
+  player.tab.pointer_down()
+  player.point_at(point(560.0, 330.0))
+  expect player.progress() == "6 of 6 just once"
+  player.point_at(point(430.0, 330.0))
+  player.tab.pointer_up()
+  expect player.tab.is_visible("Back to the print") == (earlier is not none)
+  if earlier is not none { expect print_after_a_reload(player) == earlier }
+}
+
+// A browser doesn't tell a frozen tab what the others have saved.
+test "whatever a tab that's out of date does, the print is the last one that was made" {
+  set_time_limit(5m)
+  player = resume(short_3, first_cut)
+  player.tab.click("Cut it again")
+  save_elsewhere(player, each(straight, second_cut), second_cut, false)
+  if each(false, true) {
+    player.tab.click("Back to the print")
+    expect player.caption() == second_caption and player.saved_seams() == second_cut
+  } else {
+    player.pull(1, 3, 0)
+    expect print_after_a_reload(player) == second_cut
+  }
+}
+
+test "a saved print that doesn't finish its film isn't offered" {
+  set_time_limit(120s)
+  player = resume(short_3, straight)
+  save_elsewhere(player, straight, first_cut, true)
+  expect player.tab.is_visible("Back to the print")
+  save_elsewhere(player, straight, each(straight, own_cut(:long).1), true)
+  expect not player.tab.is_visible("Back to the print")
 }

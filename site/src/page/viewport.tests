@@ -1,7 +1,7 @@
 import test_tabs { BrowserTab, css, open_tab }
 import ../reels { Reel }
 import ../seams { Seams }
-import ./player { resume, start_aligning, start_cutting }
+import ./player { own_cut, resume, start_aligning, start_cutting }
 
 with test_tabs
 
@@ -99,6 +99,18 @@ test "in a window of any width, nothing but the seam moves while a knot is pulle
   set_time_limit(5m)
   tab = resume(Reel { length: :medium, number: 5 }, Seams.straight(3)).tab
   for width in 321..1300 by 40 {
+    tab.resize(width, 900)
+    sheet = tab.bounding_box(css("#sheet"))
+    pull_and_watch(tab, sheet.width / 2.0, sheet.height / 2.0)
+  }
+}
+
+test "nor does anything else move when the bench also has Back to the print" {
+  set_time_limit(5m)
+  (reel, seams) = own_cut(:medium)
+  tab = resume(reel, seams).tab
+  tab.click("Cut it again")
+  for width in 321..1300 by 64 {
     tab.resize(width, 900)
     sheet = tab.bounding_box(css("#sheet"))
     pull_and_watch(tab, sheet.width / 2.0, sheet.height / 2.0)
