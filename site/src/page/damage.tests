@@ -1,8 +1,9 @@
 // What becomes of a save that has been damaged.
 import json
-import test_tabs { BrowserTab, open_blank_tab }
+import test_tabs { BrowserTab, css, open_blank_tab }
 import ../film { make_film }
 import ../reels { Length, Reel }
+import ./player { start_aligning }
 
 with test_tabs
 
@@ -55,4 +56,54 @@ test "the page says so when nothing can be rescued, too" {
   tab.reload()
   expect tab.is_visible("Take the frames") and not tab.is_visible(notice)
   expect tab.stored(:local, "shelf.unread") == "nonsense"
+}
+
+// Some of these leave the save as JSON, and some don't. The last hides the films that follow it.
+const damaged_entries: List<Text> = [
+  "null",
+  "",
+  `{"reel":{"length":"epic","number":5},"pins":[],"seams":{"list":[]}}`,
+  `{"reel":{"length":"short","number":5},"pins":[true,tr`,
+  `{"reel":{"length":"sho`,
+  `}]}`,
+  `{"reel":{"length":"short","number":5},"pins":[],"seams":{"list":[[1,1,1,1,1,1,1,1,1]]}}],"x":[0`,
+]
+
+fn expect_both_prints(tab: BrowserTab, save: Str) {
+  expect tab.is_visible(notice) and tab.stored(:local, "shelf.unread") == save
+  for code in ["short-112", "medium-7"] {
+    tab.visit("/?film={code}")
+    expect tab.is_visible("Everyone, just once.") and not tab.is_visible(notice)
+  }
+}
+
+test "however one film's entry is damaged, the films on both sides of it keep their work" {
+  set_time_limit(5m)
+  save = save_around(damaged_entries[each(0..damaged_entries.size)])
+  expect_both_prints(open_with(save), save)
+}
+
+test "damage that's done while the page is open costs no other film either, heard or not" {
+  set_time_limit(3m)
+  player = start_aligning(reel: Reel { length: :short, number: 3 })
+  save = save_around(short_5)
+  player.tab.store(:local, "shelf", save, is_heard: each(true, false))
+  player.pin(0)
+  expect_both_prints(player.tab, save)
+  player.tab.visit("/?film=short-3")
+  expect player.progress() == "2 of 3 pinned"
+}
+
+test "with no room to mend the save, its films can be played, and the old text isn't lost" {
+  set_time_limit(3m)
+  save = save_around(short_5)
+  tab = open_blank_tab()
+  tab.store(:local, "shelf", save)
+  tab.set_storage_full(true)
+  tab.visit("/?film=short-112")
+  tab.click("Cut it again")
+  tab.click("New film")
+  tab.back()
+  expect tab.is_visible("Back to the print") and tab.count(css(".toast", showing: notice)) == 1
+  expect tab.stored(:local, "shelf") == save
 }
