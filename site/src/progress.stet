@@ -9,6 +9,8 @@ import ./seams { Seam, Seams, knot_count }
 // `set_aside` has the last finished picture, for as long as `seams` aren't one themselves.
 pub data Progress { reel: Reel, pins: List<Bool>, seams: Seams, set_aside: Seams? = none }
 
+Progress is Json
+
 // One frame is pinned from the start.
 fn Progress.is_begun(self) -> Bool { @pins.count(is_pinned => is_pinned) > 1 }
 

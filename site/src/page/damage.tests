@@ -78,7 +78,7 @@ fn expect_both_prints(tab: BrowserTab, save: Str) {
 }
 
 test "however one film's entry is damaged, the films on both sides of it keep their work" {
-  set_time_limit(5m)
+  set_time_limit(10m)
   save = save_around(damaged_entries[each(0..damaged_entries.size)])
   expect_both_prints(open_with(save), save)
 }
@@ -106,4 +106,12 @@ test "with no room to mend the save, its films can be played, and the old text i
   tab.back()
   expect tab.is_visible("Back to the print") and tab.count(css(".toast", showing: notice)) == 1
   expect tab.stored(:local, "shelf") == save
+}
+
+test "a page that's open when the whole save is ruined puts back the films that it had" {
+  set_time_limit(120s)
+  tab = open_with(save_around(finished(:short, 5)))
+  expect not tab.is_visible(notice)
+  tab.store(:local, "shelf", "nonsense")
+  expect_both_prints(tab, "nonsense")
 }

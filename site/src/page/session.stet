@@ -1,6 +1,8 @@
 // The game that's being played, and the moves that the page can make in it.
+import json
 import storage
 import extra/undo
+import widgets/toasts
 import ../camera { Placement }
 import ../game { Game, Stage }
 import ../geometry { Point, degree }
@@ -8,15 +10,30 @@ import ../layout { Fit }
 import ../reels { Reel, first_reel }
 import ../progress { Progress, Shelf }
 import ../pull { Pull }
+import ../rescue { read_shelf, rescue_shelf }
 import ../seams { Knot, Seams }
 import ./effects
 import ./films
 import ./sound
 
-live shelf = storage.slot("shelf", Shelf {})
+const shelf_key = "shelf"
 
-pub var game =
-  @shelf.value.resume(films.requested() else @shelf.value.films.last()?.reel else first_reel)
+live shelf = storage.slot(shelf_key, Shelf {}, from_text: read_shelf)
+
+// After a save that failed, the slot's value is newer than the text, and has been mended already.
+live is_damaged = @shelf.is_unreadable and not @shelf.has_failed
+
+// The saved films, or as many of them as can be read or are remembered from before the damage.
+fn readable_shelf() -> Shelf {
+  if not @is_damaged { return @shelf.value }
+  rescue_shelf(Storage.get(:local, shelf_key) else "", remembered: @shelf.value)
+}
+
+pub var game = first_game(readable_shelf())
+
+fn first_game(played: Shelf) -> Game {
+  played.resume(films.requested() else played.films.last()?.reel else first_reel)
+}
 
 // How well the loose frame fitted when it was last let go, if it has been moved at all.
 pub var last_fit: Fit? = none
@@ -47,12 +64,15 @@ var shelved: Progress? = none
 // Saves this tab's moves, and takes in any other tab's. Both wait until a pull has been let go.
 task keep_in_step {
   run while @before_pull is none
-  restart on @progress, @saved
+  restart on @progress, @saved, @is_damaged
 
   get_in_step()
 }
 
 fn get_in_step() {
+  @shelf.read_again()
+  mend_shelf()
+
   // What came from another tab isn't saved again, since that could overwrite its next move.
   if @shelved != @progress {
     (latest, before, film) = (@progress, (@shelved else @progress).seams, @game.film)
@@ -67,8 +87,18 @@ fn get_in_step() {
   @shelved = @progress
 }
 
+// The slot can't be left to replace the text, since it doesn't save a value that it has already.
+fn mend_shelf() {
+  if not @is_damaged { return }
+  mended = readable_shelf()
+  is_saved = Storage.set(:local, "{shelf_key}.unread", Storage.get(:local, shelf_key))
+    and Storage.set(:local, shelf_key, json.encode(mended))
+  if is_saved { @shelf.read_again() } else { @shelf.set(mended) }
+  toasts.show("Some saved work couldn't be read.", kind: :warning, duration: 0s)
+}
+
 pub fn open(chosen: Reel) {
-  @game = @shelf.value.resume(chosen)
+  @game = readable_shelf().resume(chosen)
   @shelved = none
   @last_fit = none
   @history.clear()
@@ -141,7 +171,6 @@ pub fn go_back_to_print() {
   if @before_pull is not none { return }
 
   // A tab that's out of date would bring back an older print, which would then replace the last.
-  @shelf.read_again()
   get_in_step()
   if @print is some(seams) { cut_along(seams) }
 }

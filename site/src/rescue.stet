@@ -1,0 +1,37 @@
+// Tells a sound save from a damaged one, and gets what it can out of the latter.
+import json
+import ./film { make_film }
+import ./progress { Progress, Shelf }
+import ./reels { Reel }
+
+// It's none if the save is damaged. That can leave it good JSON, with a film out of the list or two
+// under one name, so the films are counted too.
+pub fn read_shelf(text: Str) -> Shelf? {
+  shelf = try json.try_decode<Shelf>(text)
+  reels = Set.of(shelf.films.map(it => it.reel))
+  if reels.size == text.split_text(`"reel"`).list().size - 1 { shelf } else { none }
+}
+
+// Every film that can still be read, and any other that the tab remembers.
+pub fn rescue_shelf(text: Str, remembered: Shelf = Shelf {}) -> Shelf {
+  readable = readable_films(text)
+  Shelf { films: remembered.films.filter(it => not readable.has(it.reel)) + readable.values() }
+}
+
+// The text may not be JSON any more, so this tries whatever lies between a brace and its partner. A
+// sound entry's braces pair up, whatever surrounds it.
+fn readable_films(text: Str) -> Map<Reel, Progress> {
+  var films = Map<Reel, Progress>(), openings = List<Size>()
+  for at, byte in text.bytes {
+    if byte == '{' { openings.push(at) }
+    if byte != '}' { continue }
+    start = openings.pop() else continue
+    found = json.try_decode<Progress>(text[start..at + 1]) else continue
+
+    // One of two namesakes has had its number damaged, and its seams won't finish this film.
+    if films.has(found.reel) and found.print_of(make_film(found.reel)) is none { continue }
+    films[found.reel] = found
+  }
+
+  films
+}
