@@ -170,6 +170,20 @@ main {
 
 /* Cutting */
 
+.tags, .tails { position: absolute; inset: 0; width: 100%; height: 100%; pointer-events: none }
+.tails polygon { fill: var(--tone); stroke: #2a2033; stroke-linejoin: round }
+
+.tag {
+  position: absolute;
+  display: grid;
+  place-items: center;
+  border: 1px solid;
+  border-radius: 9px;
+  color: #2a2033;
+  background: var(--tone);
+  white-space: nowrap;
+}
+
 .knot {
   position: absolute;
   width: 13px;

@@ -62,3 +62,11 @@ pub fn Bounds.grown(self, by: F64) -> Bounds {
 pub fn Bounds.overlaps(self, other: Bounds) -> Bool {
   @left < other.right and other.left < @right and @top < other.bottom and other.top < @bottom
 }
+
+pub fn Bounds.contains(self, other: Bounds) -> Bool {
+  @left <= other.left and other.right <= @right and @top <= other.top and other.bottom <= @bottom
+}
+
+pub fn Bounds.holds(self, spot: Point) -> Bool {
+  @left <= spot.x <= @right and @top <= spot.y <= @bottom
+}

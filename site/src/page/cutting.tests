@@ -1,4 +1,4 @@
-import test_tabs { TestColor, css }
+import test_tabs { css }
 import ../geometry { point }
 import ./player { start_cutting }
 
@@ -117,12 +117,10 @@ test "pressing a name picks that relative out, until a seam is moved" {
 
 test "a label marks each of the two grandmothers, and the piece of the dog" {
   set_time_limit(120s)
-  player = start_cutting()
-  amber = TestColor { r: 255, g: 201, b: 94, a: 255 }
-  expect player.color_at(point(671.5 - 13.0, 126.0)) == amber
-  expect player.color_at(point(1049.5 - 13.0, 170.0)) == amber
-  expect player.color_at(point(711.5 + 15.0, 253.0)) == TestColor { r: 255, g: 143, b: 133, a: 255 }
-  expect player.color_at(point(493.0 - 13.0, 115.0)) != amber  // There's only one Grandpa.
+  tab = start_cutting().tab
+  expect tab.texts(css(".tag.is-repeated")) == ["Grandma ×2", "Grandma ×2"]
+  expect tab.texts(css(".tag.is-cut")).has("Biscuit cut")
+  expect not tab.has_text(css(".tag"), "Grandpa")  // There's only one of him.
 }
 
 test "a pull is one step to undo, and so is straightening" {

@@ -4,7 +4,6 @@ import ../family { Relative }
 import ../geometry { Point, point }
 import ../reels { Reel }
 import ../seams { Seams }
-import ../shapes { whole }
 import ./player { Player, own_cut, resume }
 
 with test_tabs
@@ -111,10 +110,10 @@ test "a press on a label goes through to the seam beside it" {
   player = resume(long_389, Seams.straight(4))
   tab = player.tab
   seam = middle_of(tab.bounding_box(css("#knot-1-0"))).x
-  near = tab.bounding_boxes(css(".tag")).min_by(box => whole((box.x - seam).abs()))
-    else panic("there are no labels")
+  box = tab.bounding_box(css(".tag", text: "Biscuit cut"))
   sheet = tab.bounding_box(css("#sheet"))
-  (x, y) = (near.x + 3.0 - sheet.x, middle_of(near).y - sheet.y)
+  x = seam.clamp(box.x + 2.0, box.x + box.width - 2.0) - sheet.x
+  y = middle_of(box).y - sheet.y
   tab.point_at(css("#sheet"), x, y)
   tab.pointer_down()
   tab.point_at(css("#sheet"), x + 40.0, y)

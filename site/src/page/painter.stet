@@ -3,7 +3,7 @@ import browser
 import ../geometry { point }
 import ../paint/cloth { paint_cloth }
 import ../paint/frames { paint_flash, paint_loose, paint_pinned, paint_pins }
-import ../paint/notes { paint_ghosts, paint_labels, paint_spotlight, sightings_of }
+import ../paint/notes { paint_ghosts, paint_spotlight, sightings_of }
 import ../paint/panorama { paint_offcuts, paint_panorama, paint_seam, trace_seam }
 import ../paint/pen { apart, pen_of, stroke_as_hint, trace_outline }
 import ../paint/portrait { paint_portrait }
@@ -106,8 +106,6 @@ fn paint_cutting(pen: CanvasRenderingContext2D, prints: Prints) {
 
     paint_seam(pen, game.seams, seam, @active_seam == seam, viewport.pixel)
   }
-
-  paint_labels(pen, sightings, viewport.pixel)
 }
 
 // The offcuts and the seams fade away as the print develops.

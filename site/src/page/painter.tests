@@ -57,11 +57,6 @@ fn compare_people(player: Player, tolerance: Int, frame_at: fn(Point) -> Int?) {
         boxes[i].top + boxes[i].height() * (F64(step) * 0.5698403 % 1.0),
       )
 
-      // A label may be over anyone's head.
-      if boxes.any(box => spot.distance_to(point(box.center().x, box.top - 11.0)) < 22.0) {
-        continue
-      }
-
       frame = frame_at(spot) else continue
       own = moments[it.frame].plain_color(spot, 2.5) else continue
       behind = garden.plain_color(spot, 0.0) else continue

@@ -6,6 +6,7 @@ import ../game { Stage }
 import ../geometry { degree }
 import ./hands { Grip }
 import ./knots { Knots }
+import ./labels { Labels }
 import ./painter
 import ./session
 import ./viewport
@@ -78,6 +79,6 @@ view Sheet() {
     on.wheel={roll_wheel(event)}
   >
     <canvas id="picture" role="img" aria-label={description(session.stage)}></canvas>
-    if session.stage == :cutting { <Knots/> }
+    if session.stage == :cutting { <Labels/><Knots/> }
   </div>
 }

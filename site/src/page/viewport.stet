@@ -3,7 +3,7 @@ import page
 import extra/gestures { Motion }
 import ../game { Stage }
 import ../garden { picture_bounds }
-import ../geometry { Point, point }
+import ../geometry { Bounds, Point, point }
 import ../paint/prints { frame_bounds }
 import ../zoom { Screen, Zoom, most_scale }
 import ./session
@@ -21,6 +21,14 @@ table working_scale(stage: Stage) -> F64 {
 }
 
 pub var screen = Screen { width: 0.0, height: 0.0 }
+
+// The corner of the screen that has the zoom buttons over it, with a little to spare.
+pub live buttons = Bounds {
+  left: @screen.width - 120.0,
+  top: @screen.height - 48.0,
+  right: @screen.width,
+  bottom: @screen.height,
+}
 
 var chosen: Zoom? = none
 

@@ -5,7 +5,6 @@ import ../census { Showing }
 import ../family { Relative }
 import ../game { Game }
 import ../garden { picture_bounds }
-import ../geometry { Bounds }
 import ../staging { Appearance }
 import ./panorama { strip_bounds }
 import ./pen { Layer, apart, fill_bounds, stroke }
@@ -66,34 +65,4 @@ pub fn paint_spotlight(
       it.cutout.paint(pen)
     })
   }
-}
-
-// Labels everyone who is cut or repeated, so that even a sliver can be found.
-pub fn paint_labels(pen: CanvasRenderingContext2D, sightings: [Sighting], pixel: F64) {
-  for it in sightings {
-    copies = sightings.count(
-      other => other.appearance.who == it.appearance.who and other.showing == :whole
-    )
-    match it.showing {
-      :cut => paint_label(pen, it.cutout.bounds, "cut", "#ff8f85", pixel)
-      :whole if copies > 1 => paint_label(pen, it.cutout.bounds, "×{copies}", "#ffc95e", pixel)
-      else => {}
-    }
-  }
-}
-
-fn paint_label(pen: CanvasRenderingContext2D, figure: Bounds, words: Str, color: Str, pixel: F64) {
-  apart(pen, () => {
-    pen.translate(figure.center().x, figure.top)
-    pen.scale(pixel, pixel)
-    pen.begin_path()
-    pen.round_rect(-15, -20, 30, 17, 8.5)
-    pen.fill_style = color
-    pen.fill()
-    stroke(pen, "#2a2033", 1.2)
-    pen.fill_style = "#2a2033"
-    pen.font = "bold 12px system-ui, sans-serif"
-    pen.text_align = :center
-    pen.fill_text(words, 0, -7.2)
-  })
 }
