@@ -3,8 +3,9 @@ import test_tabs { BrowserTab, TestColor, css, wait }
 import ../geometry { Bounds, Point, point }
 import ../reels { Reel }
 import ../seams { Seams }
+import ../shapes { whole }
 import ./likeness { difference }
-import ./player { Player, resume }
+import ./player { Player, resume, start_aligning }
 
 with test_tabs
 
@@ -53,4 +54,47 @@ test "on a phone, each hint's dashes are on the screen from top to bottom, and n
   player = resume(long_389, Seams.straight(4))
   player.tab.resize(390, 800)
   expect_each_seam_shown(player, 800)
+}
+
+// The page scrolls in the first two of these, and the last is zoomed in until the picture won't
+// fit.
+fn any_view(tab: BrowserTab) -> Int {
+  (width, height, zooms) = each((320, 480, 0), (844, 390, 0), (390, 800, 0), (1280, 800, 2))
+  tab.resize(width, height)
+  wait(400ms)
+  for _ in 0..zooms { tab.click("Zoom in") }
+  height
+}
+
+test "in any window and at any zoom, a hint brings its seam into view" {
+  set_time_limit(5m)
+  player = resume(long_389, Seams.straight(4))
+  expect_each_seam_shown(player, any_view(player.tab))
+}
+
+// The first point of a line that a dash crosses. A second line beside it sees past the gaps.
+fn first_dash(tab: BrowserTab, from: Point, to: Point) -> Point? {
+  steps = whole(from.distance_to(to) / 2.0)
+  beside = point(0.0, 7.0).turned(from.angle_to(to))
+  List
+    .filled_by(steps, i => from.toward(to, F64(i) / F64(steps)))
+    .first_where(it => is_dash(tab, it) or is_dash(tab, it.plus(beside)))
+}
+
+test "in any window and at any zoom, a hint brings the loose frame's place into view" {
+  set_time_limit(10m)
+  player = start_aligning(reel: long_389)
+  height = any_view(player.tab)
+  player.tab.click(player.thumbnail(0))
+  player.tab.click("Hint")
+  wait(400ms)
+
+  // The first frame's place is left of the loose one, which covers its fourth side.
+  sight = in_sight(player.tab, height).grown(-1.0)
+  middle = sight.center()
+  side = first_dash(player.tab, point(sight.left, middle.y), middle) else panic("no left side")
+  for edge in [sight.top, sight.bottom] {
+    x = side.x + 30.0
+    expect first_dash(player.tab, point(x, edge), point(x, middle.y)) is not none
+  }
 }

@@ -2,7 +2,7 @@
 import test_tabs { BoundingBox, BrowserTab, css, wait }
 import ../reels { Reel }
 import ../seams { Seams }
-import ./player { resume }
+import ./player { own_cut, resume }
 
 with test_tabs
 
@@ -35,4 +35,15 @@ test "on a phone that's held sideways, all ten verdicts and a whole seam are in 
   set_time_limit(120s)
   tab = resume(Reel { length: :long, number: 389 }, Seams.straight(4)).tab
   expect_verdicts_and_a_seam(tab, 844, 390)
+}
+
+test "the same goes for any low window, with the longest verdicts or with a print to go back to" {
+  set_time_limit(5m)
+  (reel, seams) = own_cut(:long)
+  has_print = each(false, true)
+  tab = resume(if has_print { reel } else { Reel { ..reel, number: 389 } }, seams).tab
+  if has_print { tab.click("Cut it again") }
+  for (width, height) in [(568, 320), (667, 375), (844, 330), (932, 430), (960, 600), (1400, 480)] {
+    expect_verdicts_and_a_seam(tab, width, height)
+  }
 }
