@@ -310,3 +310,42 @@ main {
   .roll b { font-size: 0.72rem; white-space: nowrap }
   .roll small { min-height: 2lh; font-size: 0.68rem; line-height: 1.05 }
 }
+
+/* A low window, such as a phone's on its side, has the roll call beside the seams. */
+
+@media (orientation: landscape) and (max-height: 34rem),
+  (orientation: landscape) and (max-height: 42rem) and (max-width: 73rem) {
+  .room.stage-cutting { grid-template-rows: auto minmax(0, 1fr); height: 100dvh }
+  .stage-cutting > header { grid-template-columns: 1fr auto; padding-block: 0.15rem }
+  .stage-cutting main { grid-template: minmax(0, 1fr) / minmax(0, 1fr) 17.5rem }
+
+  /* The zoom buttons go up beside the title, since the lowest knots would be under them. */
+  .stage-cutting .steps { display: none }
+  .stage-cutting .wall > :not(#sheet) { position: fixed; inset: 0.15rem auto auto min(17rem, 44%) }
+
+  .stage-cutting .bench {
+    grid-template-columns: minmax(0, 1fr);
+    align-content: start;
+    gap: 0.35rem;
+    padding: 0 0.5rem 0.4rem;
+    overflow-y: auto;
+  }
+
+  .stage-cutting hgroup { display: contents }
+  .stage-cutting .bench h2 { font-size: 1.1rem }
+  .stage-cutting .bench .actions { order: 1; justify-content: start; gap: 0 }
+  .stage-cutting .bench p[role="status"] { order: 2; font-size: 0.8rem; line-height: 1.3 }
+
+  .stage-cutting .roll { display: grid; grid-template-columns: 1fr 1fr; gap: 2px }
+
+  .stage-cutting .roll button {
+    grid-template-columns: auto 1fr;
+    place-items: center start;
+    gap: 0 0.4rem;
+    padding: 2px 0 2px 0.35rem;
+    white-space: nowrap;
+  }
+
+  .stage-cutting .roll canvas { grid-row: span 2; width: 1.3rem; height: 1.3rem; margin: 0 }
+  .stage-cutting .roll :is(b, small) { min-height: 0; font-size: 0.75rem; line-height: 1.1 }
+}

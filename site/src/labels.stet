@@ -4,8 +4,8 @@ import ./census { Figure, Span, is_all_visible, is_any_visible }
 import ./family { Relative }
 import ./game { Game }
 import ./geometry { Bounds, Point, point }
-import ./pull { knot_point }
-import ./seams { Seams, knot_count, shows }
+import ./pull { knot_points }
+import ./seams { Seams, shows }
 import ./shapes { whole }
 import ./zoom { Screen, Zoom }
 
@@ -111,8 +111,8 @@ pub fn labels_for(
 ) -> List<Label> {
   var controls: List<Bounds> = [buttons]
   for seam in 0..game.seams.count() {
-    for knot in 0..knot_count {
-      controls.push(around(zoom.to_screen(knot_point(game.seams, seam, knot), screen), knot_radius))
+    for knot in knot_points(game.seams, seam) {
+      controls.push(around(zoom.to_screen(knot, screen), knot_radius))
     }
   }
 

@@ -51,7 +51,7 @@ test "there's room for every label, in the tightest views and however the seams 
     }
 
     for seam in 0..game.seams.count() {
-      for knot in 0..knot_count { game.bend(seam, knot, 280 * (seam + 1) + rng.below(281)) }
+      for knot in 0..9 { game.bend(seam, knot, 280 * (seam + 1) + rng.below(281)) }
     }
   }
 }

@@ -12,6 +12,10 @@ pub fn knot_point(seams: Seams, seam: Int, knot: Knot) -> Point {
   point(F64(seams.knot_column(seam, knot)), F64(knot * knot_gap))
 }
 
+pub fn knot_points(seams: Seams, seam: Int) -> List<Point> {
+  List.filled_by(knot_count, knot => knot_point(seams, seam, knot))
+}
+
 // Takes hold of the nearest seam that's within reach, by the knot that's most nearly level.
 pub fn pull_at(seams: Seams, spot: Point, reach: F64) -> Pull? {
   var found: Pull? = none, nearest = reach

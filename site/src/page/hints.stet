@@ -1,6 +1,9 @@
 // Help for a player who's stuck. It shows the way, and leaves the moves to them.
 import icons { Icon }
+import ../pull { knot_points }
+import ./hands
 import ./session
+import ./viewport
 
 // Whether the loose frame's place is outlined on the sheet.
 pub var is_place_shown = false
@@ -16,7 +19,17 @@ pub live is_on_offer = match session.stage {
 
 pub fn give() {
   if not @is_on_offer { return }
-  if session.stage == :aligning { @is_place_shown = true } else { @seams_shown += 1 }
+  hands.cancel()  // The sheet mustn't move from under another finger.
+  film = session.game.film
+  if session.loose is some(loose) {
+    @is_place_shown = true
+
+    // The frame stays in sight too, or there'd be nothing to drag there.
+    viewport.show_all_of(film.cameras[loose.frame].corners() + [loose.placement.center])
+  } else {
+    viewport.show_all_of(knot_points(film.solution, @seams_shown))
+    @seams_shown += 1
+  }
 }
 
 task forget_place {

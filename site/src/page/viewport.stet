@@ -22,7 +22,7 @@ table working_scale(stage: Stage) -> F64 {
 
 pub var screen = Screen { width: 0.0, height: 0.0 }
 
-// The corner of the screen that has the zoom buttons over it, with a little to spare.
+// The corner of the screen that the zoom buttons may cover, with a little to spare.
 pub live buttons = Bounds {
   left: @screen.width - 120.0,
   top: @screen.height - 48.0,
@@ -86,6 +86,16 @@ pub fn pan(across: F64, down: F64) {
 
 pub fn bring_into_view(spot: Point) {
   if not is_on_screen(spot) { @chosen = Zoom { ..@zoom, center: spot } }
+}
+
+// Brings all of these points into sight, and zooms out only if they won't fit. The page itself may
+// have been scrolled too.
+pub fn show_all_of(points: [Point]) {
+  Window.scroll_into_view("sheet")
+  seen = Bounds.around(points.map(it => on_screen(it))).grown(4.0)
+  if @screen.bounds().contains(seen) and not seen.overlaps(@buttons) { return }
+  wanted = Bounds.around(points).grown(24.0)
+  @chosen = Zoom { center: wanted.center(), scale: min(@zoom.scale, @screen.scale_to_fit(wanted)) }
 }
 
 // The event may be from any element, such as the tray that a frame is being dragged out of.

@@ -3,8 +3,8 @@ import browser
 import ../film { Film }
 import ../garden { picture_bounds }
 import ../geometry { Bounds, Point, point }
-import ../pull { knot_point }
-import ../seams { Seams, knot_count, picture_height, strip_start, strip_width }
+import ../pull { knot_points }
+import ../seams { Seams, picture_height, strip_start, strip_width }
 import ./frames { paint_still }
 import ./pen { apart, clip_to, stroke, trace_line, trace_outline }
 import ./prints { Prints }
@@ -49,7 +49,7 @@ pub fn paint_offcuts(pen: CanvasRenderingContext2D, film: Film, prints: Prints) 
 }
 
 pub fn trace_seam(pen: CanvasRenderingContext2D, seams: Seams, seam: Int) {
-  trace_line(pen, List.filled_by(knot_count, knot => knot_point(seams, seam, knot)))
+  trace_line(pen, knot_points(seams, seam))
 }
 
 pub fn paint_seam(
