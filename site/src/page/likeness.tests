@@ -50,6 +50,14 @@ pub fn difference(a: TestColor, b: TestColor) -> Int {
   max(max((a.r - b.r).abs(), (a.g - b.g).abs()), max((a.b - b.b).abs(), (a.a - b.a).abs()))
 }
 
+// These two strides scatter the steps evenly over a box.
+pub fn scattered(box: Bounds, step: Int) -> Point {
+  point(
+    box.left + box.width() * (F64(step) * 0.7548777 % 1.0),
+    box.top + box.height() * (F64(step) * 0.5698403 % 1.0),
+  )
+}
+
 // Shadows aren't counted, so these only mark where not to look.
 fn shadows_of(people: [Appearance]) -> List<Shape> {
   people.map(it => oval("#00000033", it.mark.spot, 22.0, 7.0))

@@ -7,7 +7,7 @@ import ../reels { Length, Reel }
 import ../roll_call { caption_of }
 import ../seams { Seams }
 import ../shapes { bounds_of }
-import ./likeness { Collage, counted_frame, difference, moments_of }
+import ./likeness { Collage, counted_frame, difference, moments_of, scattered }
 import ./player { Player, own_cut, resume, start_aligning, start_cutting }
 
 with test_tabs
@@ -51,12 +51,7 @@ fn compare_people(player: Player, tolerance: Int, frame_at: fn(Point) -> Int?) {
   for i, it in player.film.appearances {
     var looks = 0
     for step in 0..2000 {
-      // These two strides scatter the steps evenly over the person.
-      spot = point(
-        boxes[i].left + boxes[i].width() * (F64(step) * 0.7548777 % 1.0),
-        boxes[i].top + boxes[i].height() * (F64(step) * 0.5698403 % 1.0),
-      )
-
+      spot = scattered(boxes[i], step)
       frame = frame_at(spot) else continue
       own = moments[it.frame].plain_color(spot, 2.5) else continue
       behind = garden.plain_color(spot, 0.0) else continue
