@@ -6,7 +6,10 @@ import ./page/header { Header }
 import ./page/keys
 import ./page/session
 import ./page/sheet { Wall }
+import ./page/sound { BrowserSpeaker, Speaker }
 import ./page/watching { Watching }
+
+with Speaker = BrowserSpeaker {}
 
 view Page() {
   <div class="room dark stage-{session.stage.name}" on.keydown={keys.press(event)}>

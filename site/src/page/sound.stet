@@ -24,6 +24,21 @@ pub fn play_finish() {
 
 fn play_note(frequency: F64, delay: F64, seconds: F64) {
   if @is_muted { return }
+  Speaker.play(frequency, delay, seconds)
+}
+
+// A test can't hear the browser, so it listens here.
+pub port Speaker {
+  play(frequency: F64, delay: F64, seconds: F64)
+}
+
+pub data BrowserSpeaker {}
+
+pub BrowserSpeaker is Speaker {
+  fn play(self, frequency: F64, delay: F64, seconds: F64) { start_tone(frequency, delay, seconds) }
+}
+
+fn start_tone(frequency: F64, delay: F64, seconds: F64) {
   if @audio is none and window.supports("AudioContext") { @audio = AudioContext() }
   context = @audio else return
   start = context.current_time + delay
