@@ -3,6 +3,7 @@ import ../film { make_film }
 import ../geometry { point }
 import ../reels { Length, Reel }
 import ../seams { Seams }
+import ./caption_reader { read_caption }
 import ./likeness { difference, portrait_of }
 import ./png_reader { read_png }
 import ./player { Player, own_cut, resume, start_aligning, start_cutting }
@@ -50,7 +51,7 @@ test "a whole game makes a print, which names everyone and can be saved" {
 
 fn caption_for(length: Length) -> Text {
   (reel, seams) = own_cut(length)
-  resume(reel, seams).tab.texts(css(".bench .sr-only")).join("|")
+  resume(reel, seams).caption()
 }
 
 // These were read off pictures of the prints. The maker's seams give another order in each.
@@ -89,6 +90,14 @@ test "the saved PNG is the player's finished picture" {
   }
 
   expect compared > looks / 2
+}
+
+test "the caption that's painted on the saved PNG names everyone once, from the left" {
+  set_time_limit(3m)
+  player = start_cutting()
+  player.solve()
+  expect read_caption(read_png(save(player).body), 1004)
+    == "From left: Poppy Mom Grandpa Biscuit Dad and Grandma"
 }
 
 // Which pixels are dark, under the right half of the picture.
