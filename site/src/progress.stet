@@ -65,7 +65,7 @@ spec fn has_bends_of_both(kept: Seams, saved: Seams, before: Seams, after: Seams
 // Saves a move, which has led to `progress` in `film` from the seams `before`.
 //
 // A film that was only watched is forgotten as soon as another is chosen. The rest need no limit,
-// since every film there is comes to about 600 KB.
+// since every film there is comes to about 1 MB, prints and all.
 pub fn Shelf.keep(edit self, progress: Progress, before: Seams, film: Film) {
   require before.count() == progress.seams.count()
   claim @films.last()?.reel == progress.reel and @films.count(it => it.reel == progress.reel) == 1

@@ -4,10 +4,14 @@ import ./film { make_film }
 import ./progress { Progress, Shelf }
 import ./reels { Reel }
 
-// It's none if the save is damaged. That can leave it good JSON, with a film out of the list or two
-// under one name, so the films are counted too.
+// An entry's braces nest only two deep. Looking no deeper than this keeps a rescue quick.
+const deepest = 8
+
+// It's none if the save is damaged. That can leave it good JSON, with no list of films, a film out
+// of the list or two under one name, so the films are counted too.
 pub fn read_shelf(text: Str) -> Shelf? {
   shelf = try json.try_decode<Shelf>(text)
+  if shelf.films.is_empty() and not text.contains("[]") { return none }
   reels = Set.of(shelf.films.map(it => it.reel))
   if reels.size == text.split_text(`"reel"`).list().size - 1 { shelf } else { none }
 }
@@ -24,6 +28,7 @@ fn readable_films(text: Str) -> Map<Reel, Progress> {
   var films = Map<Reel, Progress>(), openings = List<Size>()
   for at, byte in text.bytes {
     if byte == '{' { openings.push(at) }
+    if openings.size > deepest { _ = openings.remove(0) }
     if byte != '}' { continue }
     start = openings.pop() else continue
     found = json.try_decode<Progress>(text[start..at + 1]) else continue

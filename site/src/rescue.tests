@@ -70,3 +70,10 @@ test "a sound entry is rescued from any text, and makes a sound save" (before: S
   rescued = rescue_shelf(before + json.encode(film) + after)
   expect rescued.films == [film] and read_shelf(json.encode(rescued)) == rescued
 }
+
+test "JSON with no list of films is damaged too, and is searched quickly however deep it is" {
+  deep = `{"a":`.repeat(100_000) + "1" + "}".repeat(100_000)
+  for text in ["\{}", `{"films":null}`, "[]", deep] {
+    expect read_shelf(text) is none and films_in(text).is_empty()
+  }
+}
