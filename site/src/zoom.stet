@@ -7,7 +7,9 @@ pub const most_scale = 2.2
 pub data Screen { width: F64, height: F64 }
 pub data Zoom { center: Point, scale: F64 }
 
-pub fn Screen.bounds(self) -> Bounds { Bounds { left: 0.0, top: 0.0, right: @width, bottom: @height } }
+pub fn Screen.bounds(self) -> Bounds {
+  Bounds { left: 0.0, top: 0.0, right: @width, bottom: @height }
+}
 
 pub fn Screen.scale_to_fit(self, bounds: Bounds) -> F64 {
   min(@width / bounds.width(), @height / bounds.height()).clamp(0.01, most_scale)
