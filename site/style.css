@@ -253,6 +253,7 @@ main {
 }
 
 .stage-finished .bench h2 { font-size: 2.2rem }
+.stage-finished .bench .count { margin-top: 0.2rem; font-weight: 600; color: var(--lamp) }
 .stage-finished .actions { justify-content: center }
 
 @keyframes appear { from { opacity: 0 } }

@@ -1,27 +1,25 @@
 // What's kept of a game between visits. The film itself is made again from its reel.
 import json { Json }
-import ./census { has_everyone_once }
 import ./film { Film, make_film }
 import ./game { Game }
+import ./pictures { Pictures, as_print, finishes, pictures_among }
 import ./reels { Reel }
 import ./seams { Seam, Seams, knot_count }
 
 // `set_aside` has the last finished picture, for as long as `seams` aren't one themselves.
-pub data Progress { reel: Reel, pins: List<Bool>, seams: Seams, set_aside: Seams? = none }
+// `pictures` has a cut of each picture that was found, in order. Older saves have only the print.
+pub data Progress {
+  reel: Reel,
+  pins: List<Bool>,
+  seams: Seams,
+  set_aside: Seams? = none,
+  pictures: List<Seams> = [],
+}
 
 Progress is Json
 
 // One frame is pinned from the start.
 fn Progress.is_begun(self) -> Bool { @pins.count(is_pinned => is_pinned) > 1 }
-
-spec fn finishes(seams: Seams, film: Film) -> Bool {
-  seams.count() == film.reel.seam_count()
-    and has_everyone_once(film.figures, film.reel.family_size(), seams)
-}
-
-fn as_print(seams: Seams, film: Film) -> Seams? {
-  if seams.count() == film.reel.seam_count() and film.is_finished_by(seams) { seams } else { none }
-}
 
 // The print, which is the last picture of the film that was finished.
 pub fn Progress.print_of(self, film: Film) -> Seams? {
@@ -29,6 +27,14 @@ pub fn Progress.print_of(self, film: Film) -> Seams? {
   claim if finishes(@seams, film) { result == @seams }
 
   as_print(@seams, film) else as_print(try @set_aside, film)
+}
+
+pub fn Progress.found_in(self, film: Film) -> Pictures {
+  pictures_among(@pictures + listed(@print_of(film)), film)
+}
+
+fn listed(print: Seams?) -> List<Seams> {
+  if print is some(seams) { [seams] } else { [] }
 }
 
 // The films that have been played, with the latest last.
@@ -65,7 +71,7 @@ spec fn has_bends_of_both(kept: Seams, saved: Seams, before: Seams, after: Seams
 // Saves a move, which has led to `progress` in `film` from the seams `before`.
 //
 // A film that was only watched is forgotten as soon as another is chosen. The rest need no limit,
-// since every film there is comes to about 1 MB, prints and all.
+// since every film there is comes to under 2 MB, pictures and all.
 pub fn Shelf.keep(edit self, progress: Progress, before: Seams, film: Film) {
   require before.count() == progress.seams.count()
   claim @films.last()?.reel == progress.reel and @films.count(it => it.reel == progress.reel) == 1
@@ -119,8 +125,18 @@ fn Progress.after_move(self, moved: Progress, before: Seams, film: Film) -> Prog
 
   // Another tab's bends may spoil the picture that this move finished, but it's still the print.
   made = if moved.seams == before { none } else { as_print(moved.seams, film) }
-  set_aside = if as_print(kept, film) is none { made else @print_of(film) } else { none }
-  Progress { reel: moved.reel, pins, seams: kept, set_aside }
+  showing = as_print(kept, film)
+  set_aside = if showing is none { made else @print_of(film) } else { none }
+
+  // Most moves finish nothing, and needn't wait for each picture to be checked.
+  finished = listed(made) + listed(showing)
+  pictures = if finished.is_empty() {
+    @pictures
+  } else {
+    pictures_among(@pictures + listed(@print_of(film)) + finished, film).values()
+  }
+
+  Progress { reel: moved.reel, pins, seams: kept, set_aside, pictures }
 }
 
 // Saved progress is played back through the game's own moves, so it can't break any of its rules.

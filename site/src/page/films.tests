@@ -107,7 +107,8 @@ test "a tab that never heard of a finished picture doesn't overwrite it" {
   player.tab.store(:local, "shelf", json.encode(finished), is_heard: false)
   player.pin(0)
   expect player.heading() == "Everyone, just once."
-  expect player.tab.stored(:local, "shelf") == json.encode(finished)
+  counted = Shelf { films: [Progress { ..finished.films[0], pictures: [seams] }] }
+  expect player.tab.stored(:local, "shelf") == json.encode(counted)
 }
 
 test "when the browser's storage is full, cuts last until the tab is closed" {

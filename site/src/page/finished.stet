@@ -29,6 +29,7 @@ pub view Finished() {
     <hgroup role="status">
       <h2>"Everyone, just once."</h2>
       <p>"It never happened, and here's the proof."</p>
+      <p class="count">{session.collection.count_in_words()}</p>
       <p class="sr-only">{from_left_to_right(session.game)}</p>
     </hgroup>
     <div class="actions">

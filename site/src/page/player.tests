@@ -156,4 +156,6 @@ pub fn Player.saved_seams(self) -> Seams? {
   shelf.progress_in(@film.reel)?.seams
 }
 
+pub fn Player.count(self) -> Text { @tab.texts(css(".bench .count")).join("|") }
+
 pub fn Player.caption(self) -> Text { @tab.texts(css(".bench .sr-only")).join("|") }

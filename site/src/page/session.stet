@@ -4,9 +4,11 @@ import storage
 import extra/undo
 import widgets/toasts
 import ../camera { Placement }
+import ../collection { Collection }
 import ../game { Game, Stage }
 import ../geometry { Point, degree }
 import ../layout { Fit }
+import ../pictures { Pictures, all_pictures }
 import ../reels { Reel, first_reel }
 import ../progress { Progress, Shelf }
 import ../pull { Pull }
@@ -58,6 +60,13 @@ live saved = @shelf.value.progress_in(@reel)
 // The last picture of this film that was finished, in any tab.
 pub live print = @saved?.print_of(@game.film)
 
+// These stand apart from the game, so that a move doesn't set off another search of the film.
+live film = @game.film
+live pictures = all_pictures(@film)
+
+live found = @saved?.found_in(@film) else Pictures()
+pub live collection = Collection(@pictures, @found)
+
 // This tab's progress when it was last in step with the shelf, or none if its film has just opened.
 var shelved: Progress? = none
 
@@ -75,8 +84,8 @@ fn get_in_step() {
 
   // What came from another tab isn't saved again, since that could overwrite its next move.
   if @shelved != @progress {
-    (latest, before, film) = (@progress, (@shelved else @progress).seams, @game.film)
-    @shelf.change(it => it.keep(latest, before, film))
+    (latest, before, played) = (@progress, (@shelved else @progress).seams, @film)
+    @shelf.change(it => it.keep(latest, before, played))
   }
 
   if @saved is some(saved) and (saved.pins, saved.seams) != (@progress.pins, @progress.seams) {

@@ -134,3 +134,19 @@ test "a saved print that doesn't finish its film isn't offered" {
   save_elsewhere(player, straight, each(straight, own_cut(:long).1), true)
   expect not player.tab.is_visible("Back to the print")
 }
+
+test "the print says how many of the film's pictures have been found" {
+  set_time_limit(3m)
+  only = start_cutting()
+  only.solve()
+  expect only.count() == "Found 1 of 1 picture"
+  only.tab.close()
+
+  player = finished_in_an_old_save()
+  expect player.count() == "Found 1 of 2 pictures"
+  player.tab.click("Cut it again")
+  player.finish_with(second_cut)
+  expect player.count() == "Found 2 of 2 pictures"
+  player.tab.reload()
+  expect player.count() == "Found 2 of 2 pictures"
+}

@@ -1,0 +1,14 @@
+// Which of a film's pictures the player has found, and which are left.
+import ./pictures { Pictures }
+
+pub type Collection { pub readonly found: Pictures, pub readonly missing: Pictures }
+
+pub fn Collection.new(all: Pictures, take found: Pictures) -> Collection {
+  Collection { missing: all.filter((picture, _) => not found.has(picture)), found }
+}
+
+pub fn Collection.total(self) -> Int { @found.size + @missing.size }
+
+pub fn Collection.count_in_words(self) -> Text {
+  "Found {@found.size} of {@total().with_noun("picture", "pictures")}"
+}
