@@ -1,5 +1,5 @@
+import ./pictures { all_pictures }
 import ./reels { Length }
-import ./seams { Seams }
 
 fn finished(length: Length, number: Int) -> Progress {
   reel = Reel { length, number }
@@ -7,7 +7,8 @@ fn finished(length: Length, number: Int) -> Progress {
 }
 
 fn cut_again(progress: Progress) -> Progress {
-  Progress { ..progress, seams: Seams.straight(progress.seams.count()), set_aside: progress.seams }
+  seams = Seams.straight(progress.seams.count())
+  Progress { ..progress, seams, set_aside: progress.seams, pictures: [progress.seams] }
 }
 
 // What the page goes by.
@@ -76,4 +77,22 @@ test "JSON with no list of films is damaged too, and is searched quickly however
   for text in ["\{}", `{"films":null}`, "[]", deep] {
     expect read_shelf(text) is none and films_in(text).is_empty()
   }
+}
+
+test "a picture that can't be read costs no other, and comes back if the tab remembers it" {
+  film = make_film(Reel { length: :short, number: 26 })
+  pictures = all_pictures(film).values()
+  saved = Progress { ..cut_again(finished(:short, 26)), set_aside: pictures[2], pictures }
+  shelf = Shelf { films: [saved, finished(:short, 12)] }
+  lost = pictures[each(0..3)]
+  junk = each(`{"list":[[999]]}`, `{"list":[]}`, `{"lost":1}`, `"seams"`, "0")
+  text = json.encode(shelf).replace(json.encode(lost), junk)
+  expect read_shelf(text) is none
+
+  [rescued, other] = rescue_shelf(text).films else panic("both films are rescued")
+  expect rescued.found_in(film).values() == pictures.filter(it => it != lost)
+  expect (rescued.pins, rescued.seams, other) == (saved.pins, saved.seams, shelf.films[1])
+
+  restored = rescue_shelf(text, remembered: shelf).films[0]
+  expect restored.found_in(film).values() == pictures and restored.print_of(film) == pictures[2]
 }

@@ -7,6 +7,7 @@
 //     |      frame 0      |      frame 2      |
 //               |      frame 1      |
 //                 seam 0    seam 1
+import json { Json }
 
 pub const strip_width = 280
 pub const picture_height = 440
@@ -25,6 +26,8 @@ pub type Offset = Int where 0 <= it <= strip_width
 pub type Seam = List<Offset> where it.size == knot_count
 
 pub data Seams { list: List<Seam> } where 1 <= list.size <= most_seams
+
+Seams is Json
 
 // Straight seams down the middle of their strips, which is how every picture starts.
 pub fn Seams.straight(count: Int) -> Seams {

@@ -115,3 +115,18 @@ test "a page that's open when the whole save is ruined puts back the films that 
   tab.store(:local, "shelf", "nonsense")
   expect_both_prints(tab, "nonsense")
 }
+
+test "a damaged picture isn't counted, and the film keeps its other" {
+  set_time_limit(3m)
+  (knots, is_noticed) = each(("[[999]]", true), ("[[1,1,1,1,1,1,1,1,1]]", false))
+  other = "[[110,280,140,130,130,200,280,280,100],[20,170,160,160,160,110,110,110,110]]"
+  for (first, count) in [(knots, "Found 1 of 2 pictures"), (other, "Found 2 of 2 pictures")] {
+    entry = finished(:short, 3)
+    pictures = `,"pictures":[{"list":` + first + `},{"list":` + knots + "}]}"
+    tab = open_with(save_around(entry[..entry.size - 1] + pictures))
+    expect tab.is_visible(notice) == is_noticed
+    tab.visit("/?film=short-3")
+    expect tab.is_visible(count)
+    tab.close()
+  }
+}
