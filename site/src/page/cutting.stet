@@ -14,7 +14,10 @@ live tallies = session.reel.family().map(who => (who, session.game.tally(who)))
 live right_count = @tallies.count(((_, tally)) => tally.is_right())
 live complaints = @tallies.filter_map(((who, tally)) => complaint_about(who, tally))
 
-live advice = if spotlight.who is some(who) {
+// "Find another" can leave the pointer resting on a name, which mustn't hide the news of a repeat.
+live advice = if session.is_repeat and spotlight.chosen is none {
+  "You have this one already."
+} else if spotlight.who is some(who) {
   whereabouts(who, session.game.film.appearances.count(it => it.who == who))
 } else if hints.seams_shown > 0 and not @complaints.is_empty() {
   "The blue dashes are a seam that works. {@complaints[0]}"

@@ -36,6 +36,9 @@ pub view Finished() {
       <button class="primary" disabled={save_picture.running} on.click={save_picture()}>
         <Icon name={icons.download}/>"Save the picture"
       </button>
+      if not session.collection.missing.is_empty() {
+        <button on.click={session.find_another()}><Icon name={icons.search}/>"Find another"</button>
+      }
       <button on.click={films.play_another(session.reel.length)}>
         <Icon name={icons.film}/>"Another film"
       </button>

@@ -115,6 +115,12 @@ pub fn Player.pull(self, seam: Int, knot: Int, offset: Int) {
   @drag(from, point(F64(280 * (seam + 1) + offset), from.y))
 }
 
+pub fn Player.knots(self) -> Seams {
+  Seams {
+    list: List.filled_by(@film.reel.seam_count(), seam => List.filled_by(9, knot => @knot(seam, knot))),
+  }
+}
+
 pub fn Player.roll_call(self) -> List<Text> { @tab.texts(css(".roll li")) }
 
 // Whether there's any of a hint's blue along a line.

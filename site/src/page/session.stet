@@ -8,7 +8,7 @@ import ../collection { Collection }
 import ../game { Game, Stage }
 import ../geometry { Point, degree }
 import ../layout { Fit }
-import ../pictures { Pictures, all_pictures }
+import ../pictures { Pictures, all_pictures, picture_of }
 import ../reels { Reel, first_reel }
 import ../progress { Progress, Shelf }
 import ../pull { Pull }
@@ -43,6 +43,9 @@ pub var last_fit: Fit? = none
 // The seams as they were when the pull that's under way began.
 var before_pull: Seams? = none
 
+// Whether the player is looking for a picture that they haven't found.
+var is_searching = false
+
 var history = undo.History<Seams>.new()
 
 pub live reel = @game.film.reel
@@ -51,8 +54,12 @@ pub live can_undo = @history.can_undo()
 pub live can_redo = @history.can_redo()
 pub live is_straight = @game.seams == Seams.straight(@reel.seam_count())
 
+// Whether a search has only come upon a picture that was found before.
+pub live is_repeat =
+  @is_searching and @game.stage() == :finished and @found.has(picture_of(@game.seams, @film))
+
 // A seam that only passes through the right place in the middle of a pull doesn't end the game.
-pub live stage = if @before_pull is none { @game.stage() } else { Stage.cutting }
+pub live stage = if @before_pull is none and not @is_repeat { @game.stage() } else { Stage.cutting }
 
 live progress = Progress { reel: @reel, pins: @game.layout.pins, seams: @game.seams }
 live saved = @shelf.value.progress_in(@reel)
@@ -81,6 +88,7 @@ task keep_in_step {
 fn get_in_step() {
   @shelf.read_again()
   mend_shelf()
+  had = if @is_searching { @found.size } else { 0 }
 
   // What came from another tab isn't saved again, since that could overwrite its next move.
   if @shelved != @progress {
@@ -94,6 +102,9 @@ fn get_in_step() {
   }
 
   @shelved = @progress
+
+  // It may be another tab that has found the last picture.
+  if @is_searching and (@found.size > had or @collection.missing.is_empty()) { @is_searching = false }
 }
 
 // The slot can't be left to replace the text, since it doesn't save a value that it has already.
@@ -110,6 +121,7 @@ pub fn open(chosen: Reel) {
   @game = readable_shelf().resume(chosen)
   @shelved = none
   @last_fit = none
+  @is_searching = false
   @history.clear()
 }
 
@@ -153,7 +165,7 @@ pub fn end_pull() {
   before = @before_pull.take() else return
   if before == @game.seams { return }
   @history.record(before)
-  if @game.stage() == :finished { sound.play_finish() }
+  if @stage == :finished { sound.play_finish() }
 }
 
 pub fn cancel_pull() {
@@ -176,8 +188,11 @@ pub fn straighten() {
   if @before_pull is none { cut_along(Seams.straight(@reel.seam_count())) }
 }
 
+pub fn find_another() { @is_searching = true }
+
 pub fn go_back_to_print() {
   if @before_pull is not none { return }
+  @is_searching = false
 
   // A tab that's out of date would bring back an older print, which would then replace the last.
   get_in_step()

@@ -1,0 +1,104 @@
+// Looking for another of a film's pictures.
+import test_tabs { css, open_tab }
+import ../film { make_film }
+import ../pictures { all_pictures }
+import ../reels { Reel }
+import ../seams { Seams }
+import ./player { Player, resume, start_cutting }
+
+with test_tabs
+
+const repeat = "You have this one already."
+
+pub const short_20 = Reel { length: :short, number: 20 }
+
+pub const first_of_20 = Seams {
+  list: [
+    [140, 140, 140, 170, 228, 170, 140, 140, 140],
+    [140, 140, 140, 140, 140, 110, 56, 140, 140],
+  ],
+}
+
+fn searching() -> Player {
+  player = resume(short_20, first_of_20)
+  player.tab.click("Find another")
+  player
+}
+
+pub fn make_second_of_20(player: Player) {
+  for (knot, offset) in [(3, 250), (4, 280), (5, 250), (6, 150)] { player.pull(1, knot, offset) }
+}
+
+test "a film with one picture offers no other" {
+  set_time_limit(120s)
+  player = start_cutting()
+  player.solve()
+  expect player.count() == "Found 1 of 1 picture" and not player.tab.is_visible("Find another")
+}
+
+test "a search goes on through a picture that was found before, and ends at a new one" {
+  set_time_limit(3m)
+  player = resume(short_20, Seams.straight(2))
+  player.finish_with(first_of_20)
+  expect player.count() == "Found 1 of 2 pictures"
+  player.tab.click("Find another")
+  expect player.knots() == first_of_20
+  player.pull(1, 3, 250)
+  expect player.status() == repeat and player.knot(1, 3) == 250
+  for (knot, offset) in [(4, 280), (5, 250), (6, 150)] { player.pull(1, knot, offset) }
+  expect player.count() == "Found 2 of 2 pictures" and not player.tab.is_visible("Find another")
+}
+
+test "a repeat becomes the print, and Back to the print, a reload or another film ends the search" {
+  set_time_limit(5m)
+  player = searching()
+  player.pull(1, 3, 250)
+  match each("print", "reload", "film") {
+    "print" => player.tab.click("Back to the print")
+    "reload" => player.tab.reload()
+    else => {
+      player.tab.click("New film")
+      player.tab.back()
+    }
+  }
+
+  expect player.count() == "Found 1 of 2 pictures" and player.saved_seams()?.list[1][3] == 250
+
+  // Outside a search, any finished picture comes up.
+  player.tab.click("Cut it again")
+  player.tab.click("Undo")
+  expect player.heading() == "Everyone, just once."
+}
+
+test "straightening, undoing and watching again don't end a search" {
+  set_time_limit(120s)
+  player = searching()
+  player.tab.click("Straighten")
+  expect player.status() != repeat
+  player.tab.click("Watch again")
+  player.tab.click("Back to the sheet")
+  player.tab.click("Undo")
+  expect player.status() == repeat
+}
+
+test "a new picture ends the search while others are still left, and then counts as a repeat" {
+  set_time_limit(3m)
+  reel = Reel { length: :short, number: 26 }
+  [first, second, _] = all_pictures(make_film(reel)).values() else panic("it has three pictures")
+  player = resume(reel, first)
+  player.tab.click("Find another")
+  player.tab.click("Straighten")
+  player.finish_with(second)
+  expect player.count() == "Found 2 of 3 pictures"
+  player.tab.click("Find another")
+  expect player.status() == repeat and player.tab.count(css(".knot")) == 18
+}
+
+test "a search ends when another tab finds the last picture" {
+  set_time_limit(3m)
+  player = searching()
+  other = Player { ..player, tab: open_tab("/") }
+  other.tab.click("Find another")
+  make_second_of_20(other)
+  expect [player, other].all(it => it.count() == "Found 2 of 2 pictures")
+}
