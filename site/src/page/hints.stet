@@ -8,8 +8,12 @@ import ./viewport
 // Whether the loose frame's place is outlined on the sheet.
 pub var is_place_shown = false
 
-// How many of the maker's own seams are drawn, from the left.
+// The seams that the hints lead to, and how many of them are drawn, from the left.
+live seams = session.collection.hinted(session.game.film)
 pub var seams_shown = 0
+
+// The film isn't searched until a hint is asked for.
+pub live drawn = if @seams_shown > 0 { some(@seams) } else { none }
 
 pub live is_on_offer = match session.stage {
   :aligning => session.loose is not none and not @is_place_shown
@@ -27,7 +31,7 @@ pub fn give() {
     // The frame stays in sight too, or there'd be nothing to drag there.
     viewport.show_all_of(film.cameras[loose.frame].corners() + [loose.placement.center])
   } else {
-    viewport.show_all_of(knot_points(film.solution, @seams_shown))
+    viewport.show_all_of(knot_points(@seams, @seams_shown))
     @seams_shown += 1
   }
 }

@@ -30,7 +30,8 @@ live active_seam = if hands.within_reach is some(:pulling(pull)) {
 pub live scene = (
   (darkroom.prints, viewport.screen, viewport.zoom),
   (session.stage, session.game.layout, projector.time, effects.flash_strength, effects.developed),
-  (session.game.seams, @active_seam, spotlight.who, hints.is_place_shown, hints.seams_shown),
+  (session.game.seams, @active_seam, spotlight.who, hints.is_place_shown),
+  (hints.drawn, hints.seams_shown),
 )
 
 pub fn paint_sheet(canvas: HTMLCanvasElement) {
@@ -99,8 +100,8 @@ fn paint_cutting(pen: CanvasRenderingContext2D, prints: Prints) {
   if @active_seam is some(seam) { paint_ghosts(pen, sightings, seam) }
   if spotlight.who is some(who) { paint_spotlight(pen, game, sightings, who, viewport.pixel) }
   for seam in 0..game.seams.count() {
-    if seam < hints.seams_shown {
-      trace_seam(pen, game.film.solution, seam)
+    if seam < hints.seams_shown and hints.drawn is some(dashes) {
+      trace_seam(pen, dashes, seam)
       stroke_as_hint(pen, viewport.pixel)
     }
 

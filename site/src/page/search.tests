@@ -2,6 +2,7 @@
 import test_tabs { css, open_tab }
 import ../film { make_film }
 import ../pictures { all_pictures }
+import ../pull { knot_point }
 import ../reels { Reel }
 import ../seams { Seams }
 import ./player { Player, resume, start_cutting }
@@ -101,4 +102,27 @@ test "a search ends when another tab finds the last picture" {
   other.tab.click("Find another")
   make_second_of_20(other)
   expect [player, other].all(it => it.count() == "Found 2 of 2 pictures")
+}
+
+fn sees_dashes_of(player: Player, seams: Seams) -> Bool {
+  [(0, 2), (0, 5), (1, 2), (1, 5)].all(((seam, knot)) => {
+    (from, to) = (knot_point(seams, seam, knot), knot_point(seams, seam, knot + 1))
+    player.sees_hint(from.toward(to, 0.3), from.toward(to, 0.7))
+  })
+}
+
+test "the hints draw a picture that's missing, in a search or not, and the maker's if none is" {
+  set_time_limit(5m)
+  film = make_film(Reel { length: :short, number: 3 })
+  [makers, other] = all_pictures(film).values() else panic("it has two pictures")
+  player = resume(film.reel, makers)
+  player.tab.click(each("Find another", "Cut it again"))
+  if player.tab.is_enabled("Straighten") { player.tab.click("Straighten") }
+  for _ in 0..2 { player.tab.click("Hint") }
+  expect sees_dashes_of(player, other) and not sees_dashes_of(player, makers)
+
+  player.finish_with(other)
+  player.tab.click("Cut it again")
+  for _ in 0..2 { player.tab.click("Hint") }
+  expect sees_dashes_of(player, makers) and not sees_dashes_of(player, other)
 }
