@@ -74,3 +74,22 @@ pub fn Pull.follow(edit self, edit seams: Seams, spot: Point) {
 }
 
 fn nearest_knot(y: F64) -> Knot { whole(y / F64(knot_gap)).clamp(0, knot_count - 1) }
+
+// A knot that's let go within this many of the page's pixels of its place on a hint lands there.
+const snap_distance = 6.0
+
+// `scale` is how many of the page's pixels there are to a column.
+pub fn is_near(column: Int, place: Int, scale: F64) -> Bool {
+  F64((column - place).abs()) * scale <= snap_distance
+}
+
+// Where a key's step takes a knot. It stops at its place on a hint, and goes on at the next press.
+pub fn step_from(column: Int, distance: Int, place: Int?) -> Int {
+  claim min(column, column + distance) <= result <= max(column, column + distance)
+  claim result == column + distance or (result == place and result != column)
+  claim if place is some(it) { not (column < it < result or result < it < column) }
+
+  end = column + distance
+  stop = place else return end
+  if min(column, end) < stop < max(column, end) { stop } else { end }
+}

@@ -4,7 +4,8 @@ import extra/gestures
 import ../camera { Placement }
 import ../geometry { Point }
 import ../paint/frames { turn_handles }
-import ../pull { Pull, pull_at }
+import ../pull { Pull, is_near, pull_at }
+import ./hints
 import ./session
 import ./viewport
 
@@ -18,7 +19,7 @@ pub type Grip =
   | carrying(from: Placement)
   | pulling(Pull)
 
-data Hold { pointer: Int, grip: Grip }
+data Hold { pointer: Int, grip: Grip, has_pulled: Bool = false }
 
 var hold: Hold? = none
 var pointers = gestures.Pointers.new()
@@ -92,7 +93,7 @@ fn drag(held: Hold, spot: Point) {
     :pulling(so_far) => {
       var pull = so_far
       session.pull_to(edit pull, spot)
-      @hold = Hold { ..held, grip: :pulling(pull) }
+      @hold = Hold { ..held, grip: :pulling(pull), has_pulled: true }
     }
   }
 }
@@ -107,10 +108,22 @@ pub fn lift(event: PointerEvent) {
     :sliding(_, _) | :turning(_, _) => session.drop_loose()
     // A frame that was only clicked in the tray hasn't been tried anywhere yet.
     :carrying(from) => if session.loose?.placement != from { session.drop_loose() }
-    :pulling(_) => session.end_pull()
+    :pulling(pull) => {
+      if held.has_pulled { snap_to_hint(pull) }
+      session.end_pull()
+    }
   }
 
   @hold = none
+}
+
+// Some pictures leave no room for error. But a print that the player has made is left as it is.
+fn snap_to_hint(pull: Pull) {
+  place = hints.place_of(pull.seam, pull.knot) else return
+  column = session.game.seams.knot_column(pull.seam, pull.knot)
+  if is_near(column, place, viewport.zoom.scale) and not session.would_print {
+    session.bend(pull.seam, pull.knot, place)
+  }
 }
 
 pub fn interrupt(event: PointerEvent) {

@@ -20,6 +20,10 @@ pub view Help(on.close) {
       "The picture is finished when everyone is in it exactly once, and whole. Only what's visible counts, down to a spare elbow. "
       "Every film can be finished, but never with seams that all run straight down."
     </p>
+    <p>
+      "Many films have several pictures, which take somebody from a different frame. Hints lead to one that you haven't found, "
+      "and a knot that's let go beside their dashes lands on them."
+    </p>
     <h3>"Keys"</h3>
     <p>
       "Tab reaches each seam. Up and down choose a knot, and left and right move it, farther with Shift. "

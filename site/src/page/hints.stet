@@ -1,6 +1,7 @@
 // Help for a player who's stuck. It shows the way, and leaves the moves to them.
 import icons { Icon }
 import ../pull { knot_points }
+import ../seams { Knot }
 import ./hands
 import ./session
 import ./viewport
@@ -19,6 +20,11 @@ pub live is_on_offer = match session.stage {
   :aligning => session.loose is not none and not @is_place_shown
   :cutting => @seams_shown < session.reel.seam_count()
   :watching | :finished => false
+}
+
+// The column that a knot has on the dashes, if its seam's are drawn.
+pub fn place_of(seam: Int, knot: Knot) -> Int? {
+  if seam < @seams_shown { @seams.knot_column(seam, knot) } else { none }
 }
 
 pub fn give() {

@@ -1,7 +1,8 @@
 // The knots of the seams. They're elements over the canvas, so that the keyboard can reach them.
-import ../pull { knot_point }
+import ../pull { knot_point, step_from }
 import ../seams { Knot, knot_count, strip_width }
 import ./hands
+import ./hints
 import ./session
 import ./viewport
 
@@ -61,7 +62,8 @@ fn show(seam: Int, knot: Knot) {
 }
 
 fn nudge(seam: Int, knot: Knot, distance: Int) {
-  session.nudge_knot(seam, knot, distance)
+  column = session.game.seams.knot_column(seam, knot)
+  session.move_knot(seam, knot, step_from(column, distance, hints.place_of(seam, knot)))
   show(seam, knot)
 }
 

@@ -58,6 +58,8 @@ pub live is_straight = @game.seams == Seams.straight(@reel.seam_count())
 pub live is_repeat =
   @is_searching and @game.stage() == :finished and @found.has(picture_of(@game.seams, @film))
 
+pub live would_print = @game.stage() == :finished and not @is_repeat
+
 // A seam that only passes through the right place in the middle of a pull doesn't end the game.
 pub live stage = if @before_pull is none and not @is_repeat { @game.stage() } else { Stage.cutting }
 
@@ -165,16 +167,19 @@ pub fn end_pull() {
   before = @before_pull.take() else return
   if before == @game.seams { return }
   @history.record(before)
-  if @stage == :finished { sound.play_finish() }
+  if @would_print { sound.play_finish() }
 }
 
 pub fn cancel_pull() {
   if @before_pull.take() is some(before) { @game.set_seams(before) }
 }
 
-pub fn nudge_knot(seam: Int, knot: Knot, distance: Int) {
+// This is part of the pull that's under way.
+pub fn bend(seam: Int, knot: Knot, column: Int) { @game.bend(seam, knot, column) }
+
+pub fn move_knot(seam: Int, knot: Knot, column: Int) {
   begin_pull()
-  @game.bend(seam, knot, @game.seams.knot_column(seam, knot) + distance)
+  bend(seam, knot, column)
   end_pull()
 }
 
