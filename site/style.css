@@ -267,6 +267,47 @@ main {
 .help h3 { margin: 0.9rem 0 0; color: var(--lamp) }
 .help p { margin: 0.3rem 0 }
 
+/* The album has a leather cover, and paper leaves. */
+
+.album {
+  --ink: #43342a;
+  --pencil: #6b5745;
+  --rule: #43342a2e;
+  --accent: #43342a1a;
+  --secondary: #43342a14;
+  --border: #43342a55;
+  display: grid;
+  grid-template: auto minmax(0, 1fr) / minmax(0, 1fr);
+  gap: 0;
+  width: min(60rem, 100% - 1.5rem);
+  max-width: none;
+  height: calc(100dvh - 1.5rem);
+  max-height: none;
+  margin: auto;
+  padding: 0;
+  border: solid #5d2a26;
+  border-width: 9px 9px 9px 26px;
+  border-radius: 6px 14px 14px 6px;
+  outline: 1px dashed #d9b27c99;
+  outline-offset: -5px;
+  color: var(--ink);
+  background: linear-gradient(to right, #43342a4d, transparent 1.6rem), radial-gradient(#f6edd8 55%, #e8d9b8);
+}
+
+.album > * { margin: 0 }
+.album > header { display: flex; align-items: center; gap: 0.5rem 1rem; padding: 0.8rem 0.8rem 0.7rem 2.2rem; border-bottom: 3px double var(--rule) }
+.album h2 { flex: 1; margin: 0; padding: 0; font: italic 500 1.9rem/1.1 var(--font-heading); outline: none }
+
+#leaves { padding: 0 1.4rem 0 2.2rem; overflow-y: auto; overscroll-behavior: contain }
+#leaves ol { margin: 0; padding: 0; list-style: none }
+.nothing { margin: 3rem 0; font: italic 1.4rem var(--font-heading); text-align: center; color: var(--pencil) }
+
+.entry { display: grid; grid-template-columns: 11rem minmax(0, 1fr); gap: 0.6rem 1rem; margin: 0; padding: 1.3rem 0 }
+.entry + .entry { border-top: 1px solid var(--rule) }
+.entry :is(h3, p) { margin: 0 }
+.entry h3 button { font: italic 500 1.4rem/1.6 var(--font-heading); color: var(--ink); text-decoration: underline var(--border) }
+.entry p { font: italic 1.05rem var(--font-heading); color: var(--pencil) }
+
 /* Smaller screens. The advice keeps its height, so that the sheet doesn't shift during a drag. */
 
 .bench:where(:has(.to-print)) p[role="status"] { min-height: 2lh }

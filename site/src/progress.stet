@@ -19,7 +19,7 @@ pub data Progress {
 Progress is Json
 
 // One frame is pinned from the start.
-fn Progress.is_begun(self) -> Bool { @pins.count(is_pinned => is_pinned) > 1 }
+pub fn Progress.is_begun(self) -> Bool { @pins.count(is_pinned => is_pinned) > 1 }
 
 // The print, which is the last picture of the film that was finished.
 pub fn Progress.print_of(self, film: Film) -> Seams? {

@@ -13,6 +13,8 @@ pub type Number = Int where 1 <= it <= last_number
 
 pub data Reel { length: Length, number: Number }
 
+pub fn Reel.title(self) -> Text { "{@length.title} no. {@number}" }
+
 // A reel is written in a link as "short-112".
 pub fn Reel.code(self) -> Text { "{@length.name}-{@number}" }
 

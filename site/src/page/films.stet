@@ -8,10 +8,14 @@ import ./session
 
 pub fn requested() -> Reel? { Reel.parse(try router.query("film")) }
 
+pub fn play(reel: Reel) {
+  if reel == session.reel { session.reopen() } else { router.push("?film={reel.code()}") }
+}
+
 // Picks any film of this length but the one that's showing.
 pub fn play_another(length: Length) {
   number = (session.reel.number + Random.below(last_number - 1)) % last_number + 1
-  router.push("?film={Reel { length, number }.code()}")
+  play(Reel { length, number })
 }
 
 task follow_address {

@@ -1,6 +1,7 @@
 // The bar along the top.
 import icons { Icon }
 import ../game { Stage }
+import ./album { Album }
 import ./films
 import ./hands
 import ./help { Help }
@@ -44,6 +45,9 @@ pub view Header() {
       >
         <Icon name={icons.film}/><span class="wide-only">"New film"</span>
       </button>
+      <button class="ghost" aria-label="Album" on.click={album.open()}>
+        <Icon name={icons.book_image}/><span class="wide-only">"Album"</span>
+      </button>
       <button
         class="ghost icon"
         aria-label="Mute"
@@ -57,5 +61,6 @@ pub view Header() {
       </button>
     </div>
   </header>
+  if album.is_open { <Album/> }
   if @is_helping { <Help on.close={@is_helping = false}/> }
 }

@@ -2,6 +2,7 @@
 import widgets/shortcuts { Command }
 import ../game { Stage }
 import ../geometry { degree }
+import ./album
 import ./hands
 import ./hints
 import ./session
@@ -74,6 +75,7 @@ fn slide(across: F64, down: F64) {
 }
 
 pub fn press(event: KeyEvent) {
+  if album.is_open { return }  // A key comes here if nothing in the album has the focus.
   chosen = @listener.press(event, @commands) else return
   match chosen {
     :slide(across, down) => slide(across, down)

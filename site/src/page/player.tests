@@ -164,4 +164,11 @@ pub fn Player.saved_seams(self) -> Seams? {
 
 pub fn Player.count(self) -> Text { @tab.texts(css(".bench .count")).join("|") }
 
+// What the album's entries say, once those in sight have been filled in.
+pub fn album_of(tab: BrowserTab) -> List<Text> {
+  if tab.count(css(".album")) == 0 { tab.click("Album") }
+  wait(1s)
+  tab.texts(css(".entry hgroup"))
+}
+
 pub fn Player.caption(self) -> Text { @tab.texts(css(".bench .sr-only")).join("|") }

@@ -25,10 +25,15 @@ live shelf = storage.slot(shelf_key, Shelf {}, from_text: read_shelf)
 // After a save that failed, the slot's value is newer than the text, and has been mended already.
 live is_damaged = @shelf.is_unreadable and not @shelf.has_failed
 
-// The saved films, or as many of them as can be read or are remembered from before the damage.
-fn readable_shelf() -> Shelf {
-  if not @is_damaged { return @shelf.value }
-  rescue_shelf(Storage.get(:local, shelf_key) else "", remembered: @shelf.value)
+// The saved films, as this tab last heard of them.
+pub live heard_shelf = @shelf.value
+
+// The saved films, or as many of them as can be read or are remembered from before the damage. This
+// has what other tabs have saved unheard, and yet brings none of their moves into the game.
+pub fn readable_shelf() -> Shelf {
+  if @shelf.has_failed { return @shelf.value }
+  text = Storage.get(:local, shelf_key) else return @shelf.value
+  read_shelf(text) else rescue_shelf(text, remembered: @shelf.value)
 }
 
 pub var game = first_game(readable_shelf())
@@ -125,6 +130,13 @@ pub fn open(chosen: Reel) {
   @last_fit = none
   @is_searching = false
   @history.clear()
+}
+
+// Choosing the film that's open already makes it the latest, and costs no step to undo.
+pub fn reopen() {
+  @shelved = none
+  get_in_step()
+  if @game.is_begun() { set_watching(false) }
 }
 
 pub fn set_watching(is_watching: Bool) { @game.set_watching(is_watching) }
