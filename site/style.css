@@ -308,6 +308,41 @@ main {
 .entry h3 button { font: italic 500 1.4rem/1.6 var(--font-heading); color: var(--ink); text-decoration: underline var(--border) }
 .entry p { font: italic 1.05rem var(--font-heading); color: var(--pencil) }
 
+.mounts { display: grid; grid-template-columns: repeat(auto-fill, minmax(min(15rem, 100%), 1fr)); align-items: start; gap: 1.1rem 1.4rem }
+
+/* A photo corner holds each corner of a mount. */
+.mount { position: relative; display: block; width: 100%; padding: 6px; border-radius: 0 }
+.mount > span { display: block }
+.mount canvas { display: block; width: 100%; height: 100% }
+.mount:nth-child(odd) { rotate: -0.7deg }
+.mount:nth-child(even) { rotate: 0.6deg }
+button.mount { background: #fffdf7; box-shadow: 0 2px 5px #2a1a2066; cursor: zoom-in }
+button.mount:hover { box-shadow: 0 4px 12px #2a1a2080 }
+button.mount:focus-visible { outline: 3px solid #5d2a26; outline-offset: 6px }
+.mount.is-empty { background: #43342a0f }
+.mount.is-unread { visibility: hidden }
+
+.mount::after {
+  --corner: #3a2a24 14px, transparent 15px;
+  content: "";
+  position: absolute;
+  inset: -3px;
+  background: linear-gradient(135deg, var(--corner)), linear-gradient(225deg, var(--corner)), linear-gradient(45deg, var(--corner)), linear-gradient(315deg, var(--corner));
+}
+
+@media (max-width: 40rem), (max-height: 34rem) {
+  .album { width: 100%; height: 100dvh; border-width: 5px 5px 5px 11px; border-radius: 0; outline: none }
+  .album > header { padding: 0.35rem 0.4rem 0.35rem 1.2rem }
+  .album h2 { font-size: 1.4rem }
+  #leaves { padding: 0 1rem 0 1.2rem }
+}
+
+@media (max-width: 40rem) {
+  .entry { grid-template-columns: minmax(0, 1fr); padding-top: 0.8rem }
+  .entry hgroup { display: grid; grid-template-columns: 1fr auto; gap: 0 }
+  .entry h3 { grid-column: 1 / -1 }
+}
+
 /* Smaller screens. The advice keeps its height, so that the sheet doesn't shift during a drag. */
 
 .bench:where(:has(.to-print)) p[role="status"] { min-height: 2lh }

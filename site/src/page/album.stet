@@ -1,13 +1,13 @@
 // The album, which lists the films that have been begun.
-import browser
 import icons { Icon }
 import worker
 import widgets/dialog
-import ../album { Leaf, films_of, leaf_of, saved_stage, stage_of }
-import ../film { Film, make_film }
+import ../album { films_of, saved_stage, stage_of }
+import ../film { make_film }
 import ../game { Stage }
 import ../progress { Progress }
 import ../reels { Reel }
+import ./entry { Entry }
 import ./films
 import ./hands
 import ./session
@@ -31,13 +31,6 @@ task make_way {
 fn play(reel: Reel) {
   close()
   films.play(reel)
-}
-
-table stage_name(stage: Stage?) -> Str {
-  some(:aligning) => "Lining up"
-  some(:cutting)  => "Cutting"
-  some(:finished) => "Finished"
-  else            => "…"
 }
 
 pub view Album() {
@@ -74,47 +67,11 @@ pub view Album() {
             <Entry
               progress={progress}
               stage={saved_stage(progress) else @stages.get(progress.reel)}
+              on.play={play(progress.reel)}
             />
           }
         </ol>
       }
     </div>
   </dialog.Dialog>
-}
-
-fn develop(progress: Progress) -> (Film, Leaf) {
-  film = make_film(progress.reel)
-  leaf = leaf_of(progress, film)
-  (film, leaf)
-}
-
-// A film is only made once its entry is nearly in sight, and on another core.
-view Entry(progress: Progress, stage: Stage?) {
-  var is_near = false
-  var leaf: Leaf? = none
-
-  fn watch(element: HTMLElement) {
-    IntersectionObserver(
-      changes => @is_near = changes.last()?.is_intersecting == true,
-      root: document.element("div#leaves"),
-      root_margin: "300px",
-    ).observe(element)
-  }
-
-  task fill_in {
-    run while @is_near
-    restart on progress
-
-    saved = copy progress
-    (_, developed) = await worker.run(() => develop(saved)) else develop(saved)
-    @leaf = developed
-  }
-
-  <li class="entry" on.mount={watch(element)}>
-    <hgroup>
-      <h3><button class="link" on.click={play(progress.reel)}>{progress.reel.title()}</button></h3>
-      <p class="stage">{stage_name(@leaf?.stage else stage)}</p>
-      if @leaf is some(leaf) { <p class="count">{leaf.collection.count_in_words()}</p> }
-    </hgroup>
-  </li>
 }

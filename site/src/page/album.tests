@@ -1,5 +1,6 @@
 import json
 import test_tabs { css, open_blank_tab, open_tab }
+import ../film { Film }
 import ../geometry { point }
 import ../progress { Shelf }
 import ../seams { Seams }

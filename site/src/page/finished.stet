@@ -2,7 +2,7 @@
 import browser
 import icons { Icon }
 import widgets/toasts
-import ../paint/pen { new_layer }
+import ../paint/pen { full_sharpness, new_layer }
 import ../paint/portrait { mount_bounds, paint_portrait }
 import ../reels { Length }
 import ../roll_call { from_left_to_right }
@@ -15,8 +15,11 @@ action save_picture() {
 
   prints = darkroom.prints else return
   name = "picnic-{session.reel.code()}.png"
-  portrait =
-    new_layer(mount_bounds(session.reel), pen => paint_portrait(pen, session.game, prints, 1.0))
+  portrait = new_layer(
+    mount_bounds(session.reel),
+    full_sharpness,
+    pen => paint_portrait(pen, session.game, prints, 1.0),
+  )
   if await portrait.canvas.blob("image/png") is some(blob) {
     Files.download(File([blob], name, type: "image/png"))
   } else {

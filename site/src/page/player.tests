@@ -117,7 +117,10 @@ pub fn Player.pull(self, seam: Int, knot: Int, offset: Int) {
 
 pub fn Player.knots(self) -> Seams {
   Seams {
-    list: List.filled_by(@film.reel.seam_count(), seam => List.filled_by(9, knot => @knot(seam, knot))),
+    list: List.filled_by(
+      @film.reel.seam_count(),
+      seam => List.filled_by(9, knot => @knot(seam, knot)),
+    ),
   }
 }
 

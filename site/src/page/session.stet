@@ -111,7 +111,9 @@ fn get_in_step() {
   @shelved = @progress
 
   // It may be another tab that has found the last picture.
-  if @is_searching and (@found.size > had or @collection.missing.is_empty()) { @is_searching = false }
+  if @is_searching and (@found.size > had or @collection.missing.is_empty()) {
+    @is_searching = false
+  }
 }
 
 // The slot can't be left to replace the text, since it doesn't save a value that it has already.

@@ -4,8 +4,8 @@ import math { tau }
 import ../geometry { Bounds, Point }
 import ../shapes { Shape, whole }
 
-// A drawing that's kept for later has this many pixels to a unit.
-pub const sharpness = 2.0
+// A drawing that's kept for later has this many pixels to a unit, unless it's only shown small.
+pub const full_sharpness = 2.0
 
 // A drawing that's kept on a canvas of its own, and the part of the picture that it shows.
 pub data Layer { canvas: HTMLCanvasElement, bounds: Bounds }
@@ -15,15 +15,24 @@ pub fn pen_of(canvas: HTMLCanvasElement) -> CanvasRenderingContext2D {
 }
 
 // The pen that `draw` gets works in the picture's units.
-pub fn new_layer(bounds: Bounds, draw: fn(CanvasRenderingContext2D)) -> Layer {
+pub fn new_layer(bounds: Bounds, sharpness: F64, draw: fn(CanvasRenderingContext2D)) -> Layer {
   canvas = document.create_element("canvas")
+  draw(fitted_pen(canvas, bounds, sharpness))
+  Layer { canvas, bounds }
+}
+
+// Sizes a canvas to hold this part of the picture.
+pub fn fitted_pen(
+  canvas: HTMLCanvasElement,
+  bounds: Bounds,
+  sharpness: F64,
+) -> CanvasRenderingContext2D {
   canvas.width = whole(bounds.width() * sharpness)
   canvas.height = whole(bounds.height() * sharpness)
   pen = pen_of(canvas)
   pen.scale(sharpness, sharpness)
   pen.translate(-bounds.left, -bounds.top)
-  draw(pen)
-  Layer { canvas, bounds }
+  pen
 }
 
 pub fn Layer.paint(self, pen: CanvasRenderingContext2D) {

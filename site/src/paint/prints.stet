@@ -7,7 +7,7 @@ import ../geometry { Bounds }
 import ../reels { Reel }
 import ../shapes { bounds_of, oval }
 import ../staging { Appearance, Mark }
-import ./pen { Layer, fill_bounds, fill_shapes, new_layer }
+import ./pen { Layer, fill_bounds, fill_shapes, full_sharpness, new_layer }
 
 pub const frame_bounds = Bounds {
   left: -frame_width / 2.0,
@@ -20,15 +20,16 @@ pub const frame_bounds = Bounds {
 // is drawn about its own center, as the camera saw it.
 pub data Prints { reel: Reel, garden: Layer, cutouts: List<Layer>, stills: List<Layer> }
 
-pub fn print_film(film: Film) -> Prints {
-  garden = garden_layer(film.reel)
-  stills = List.filled_by(film.cameras.size, frame => still(film, garden, frame))
-  Prints { reel: film.reel, garden, cutouts: film.appearances.map(it => cutout(it)), stills }
+pub fn print_film(film: Film, sharpness: F64 = full_sharpness) -> Prints {
+  garden = garden_layer(film.reel, sharpness)
+  stills = List.filled_by(film.cameras.size, frame => still(film, garden, frame, sharpness))
+  cutouts = film.appearances.map(it => cutout(it, sharpness))
+  Prints { reel: film.reel, garden, cutouts, stills }
 }
 
-fn garden_layer(reel: Reel) -> Layer {
+fn garden_layer(reel: Reel, sharpness: F64) -> Layer {
   bounds = garden_bounds(reel)
-  new_layer(bounds, pen => {
+  new_layer(bounds, sharpness, pen => {
     sky = pen.create_linear_gradient(0, bounds.top, 0, fence_line)
     sky.add_color_stop(0, "#74b4dd")
     sky.add_color_stop(1, "#e6f0dd")
@@ -38,13 +39,13 @@ fn garden_layer(reel: Reel) -> Layer {
   })
 }
 
-fn cutout(appearance: Appearance) -> Layer {
+fn cutout(appearance: Appearance, sharpness: F64) -> Layer {
   shapes = appearance.shapes()
-  new_layer(bounds_of(shapes).grown(1.0), pen => fill_shapes(pen, shapes))
+  new_layer(bounds_of(shapes).grown(1.0), sharpness, pen => fill_shapes(pen, shapes))
 }
 
-fn still(film: Film, garden: Layer, frame: Int) -> Layer {
-  new_layer(frame_bounds, pen => {
+fn still(film: Film, garden: Layer, frame: Int, sharpness: F64) -> Layer {
+  new_layer(frame_bounds, sharpness, pen => {
     look_through(pen, film.cameras[frame])
     garden.paint(pen)
     for appearance in film.appearances {
