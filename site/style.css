@@ -330,6 +330,30 @@ button.mount:focus-visible { outline: 3px solid #5d2a26; outline-offset: 6px }
   background: linear-gradient(135deg, var(--corner)), linear-gradient(225deg, var(--corner)), linear-gradient(45deg, var(--corner)), linear-gradient(315deg, var(--corner));
 }
 
+/* A picture that's shown large takes the whole window, so that a phone has room to zoom in on it. */
+
+.enlargement {
+  display: grid;
+  grid-template: auto minmax(0, 1fr) auto / minmax(0, 1fr);
+  gap: 0.4rem;
+  width: 100%;
+  max-width: none;
+  height: 100dvh;
+  max-height: none;
+  margin: 0;
+  padding: 0.4rem 0.8rem 0.6rem;
+  border: 0;
+  border-radius: 0;
+  background: var(--night);
+}
+
+.enlargement > *, .enlargement p { margin: 0 }
+.enlargement header { display: flex; align-items: center; gap: 0.5rem; min-height: 2.3rem }
+.enlargement h2 { flex: 1; margin: 0; padding: 0; font: italic 500 1.25rem var(--font-heading); outline: none }
+.enlargement :has(> [aria-label="Zoom in"]) { position: fixed; inset: 0.4rem 3.6rem auto auto }
+.enlargement .caption { display: flex; flex-wrap: wrap; align-items: center; gap: 0.5rem 1rem }
+.enlargement p { flex: 1 1 16rem; font: italic 1.05rem/1.25 var(--font-heading) }
+
 @media (max-width: 40rem), (max-height: 34rem) {
   .album { width: 100%; height: 100dvh; border-width: 5px 5px 5px 11px; border-radius: 0; outline: none }
   .album > header { padding: 0.35rem 0.4rem 0.35rem 1.2rem }
@@ -341,6 +365,9 @@ button.mount:focus-visible { outline: 3px solid #5d2a26; outline-offset: 6px }
   .entry { grid-template-columns: minmax(0, 1fr); padding-top: 0.8rem }
   .entry hgroup { display: grid; grid-template-columns: 1fr auto; gap: 0 }
   .entry h3 { grid-column: 1 / -1 }
+  .mounts { grid-template-columns: 1fr 1fr; gap: 0.9rem }
+  .mount { padding: 3px }
+  .mount::after { --corner: #3a2a24 9px, transparent 10px }
 }
 
 /* Smaller screens. The advice keeps its height, so that the sheet doesn't shift during a drag. */
@@ -367,7 +394,7 @@ button.mount:focus-visible { outline: 3px solid #5d2a26; outline-offset: 6px }
 @media (max-width: 40rem) {
   .room > header { gap: 0; padding: 0.4rem 0.3rem 0.2rem 0.9rem }
   .room > header button { padding-inline: 0.5rem }
-  h1 { font-size: 1.15rem }
+  h1 { font-size: 1.15rem; line-height: 1; white-space: normal }
 
   .bench { grid-template-columns: minmax(0, 1fr); gap: 0.5rem; padding: 0.5rem 0.9rem 0.8rem }
   .bench h2 { font-size: 1.2rem }

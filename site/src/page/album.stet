@@ -7,6 +7,8 @@ import ../film { make_film }
 import ../game { Stage }
 import ../progress { Progress }
 import ../reels { Reel }
+import ../seams { Seams }
+import ./enlargement { Enlargement }
 import ./entry { Entry }
 import ./films
 import ./hands
@@ -39,6 +41,8 @@ pub view Album() {
   // The stages that the save alone doesn't tell.
   var stages = Map<Reel, Stage>()
 
+  var enlarged: (Reel, Seams)? = none
+
   task read {
     restart on session.heard_shelf
 
@@ -68,10 +72,14 @@ pub view Album() {
               progress={progress}
               stage={saved_stage(progress) else @stages.get(progress.reel)}
               on.play={play(progress.reel)}
+              on.enlarge={@enlarged = (progress.reel, copy value)}
             />
           }
         </ol>
       }
     </div>
   </dialog.Dialog>
+  if @enlarged is some((reel, seams)) {
+    <Enlargement reel={reel} seams={seams} on.close={@enlarged = none}/>
+  }
 }

@@ -32,7 +32,7 @@ data Negatives { film: Frozen<Film>, prints: Prints }
 
 // A film is only made once its entry is nearly in sight, and on another core. Its canvases go again
 // when it's scrolled away, since a full album's would take gigabytes.
-pub view Entry(progress: Progress, stage: Stage?, on.play) {
+pub view Entry(progress: Progress, stage: Stage?, on.play, on.enlarge: Seams) {
   var is_near = false
   var leaf: Leaf? = none
   var negatives: Negatives? = none
@@ -74,7 +74,11 @@ pub view Entry(progress: Progress, stage: Stage?, on.play) {
     <div class="mounts">
       if @leaf?.collection is some(collection) {
         for i, seams in collection.found.values() key i {
-          <button class="plain mount" aria-label="Picture {i + 1} of {progress.reel.title()}">
+          <button
+            class="plain mount"
+            aria-label="Picture {i + 1} of {progress.reel.title()}"
+            on.click={on.enlarge(seams)}
+          >
             <Opening reel={progress.reel}>
               if @negatives is some(negatives) {
                 <canvas

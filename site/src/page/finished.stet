@@ -2,29 +2,37 @@
 import browser
 import icons { Icon }
 import widgets/toasts
+import ../game { Game }
 import ../paint/pen { full_sharpness, new_layer }
 import ../paint/portrait { mount_bounds, paint_portrait }
+import ../paint/prints { Prints }
 import ../reels { Length }
 import ../roll_call { from_left_to_right }
 import ./darkroom
 import ./films
 import ./session
 
-action save_picture() {
+action save_picture(game: Game, prints: Prints) {
   skip if running
 
-  prints = darkroom.prints else return
-  name = "picnic-{session.reel.code()}.png"
-  portrait = new_layer(
-    mount_bounds(session.reel),
-    full_sharpness,
-    pen => paint_portrait(pen, session.game, prints, 1.0),
-  )
+  reel = game.film.reel
+  portrait =
+    new_layer(mount_bounds(reel), full_sharpness, pen => paint_portrait(pen, game, prints, 1.0))
   if await portrait.canvas.blob("image/png") is some(blob) {
-    Files.download(File([blob], name, type: "image/png"))
+    Files.download(File([blob], "picnic-{reel.code()}.png", type: "image/png"))
   } else {
     toasts.show("This browser couldn't make the picture into a file.", kind: :error)
   }
+}
+
+pub view SaveButton(game: Game, prints: Prints?) {
+  <button
+    class="primary"
+    disabled={save_picture.running}
+    on.click={if prints is some(it) { save_picture(game, it) }}
+  >
+    <Icon name={icons.download}/>"Save the picture"
+  </button>
 }
 
 pub view Finished() {
@@ -36,9 +44,7 @@ pub view Finished() {
       <p class="sr-only">{from_left_to_right(session.game)}</p>
     </hgroup>
     <div class="actions">
-      <button class="primary" disabled={save_picture.running} on.click={save_picture()}>
-        <Icon name={icons.download}/>"Save the picture"
-      </button>
+      <SaveButton game={session.game} prints={darkroom.prints}/>
       if not session.collection.missing.is_empty() {
         <button on.click={session.find_another()}><Icon name={icons.search}/>"Find another"</button>
       }

@@ -10,7 +10,7 @@ import ./player { Player, own_cut, resume, start_aligning, start_cutting }
 
 with test_tabs
 
-fn save(player: Player) -> TestFile {
+pub fn save(player: Player) -> TestFile {
   earlier = player.tab.downloads().size  // A browser's tabs share their downloads.
   player.tab.click("Save the picture")
 

@@ -1,0 +1,50 @@
+// A picture from the album, shown large. It has a game of its own, so looking changes nothing.
+import browser
+import icons { Icon }
+import extra/zoomable { Zoomable }
+import widgets/dialog
+import ../film { make_film }
+import ../game { Game }
+import ../paint/pen { fitted_pen, full_sharpness }
+import ../paint/portrait { mount_bounds, paint_portrait }
+import ../paint/prints { print_film }
+import ../reels { Reel }
+import ../roll_call { from_left_to_right }
+import ../seams { Seams }
+import ./finished { SaveButton }
+
+fn game_of(reel: Reel, seams: Seams) -> Game {
+  var game = Game(make_film(reel))
+  game.set_seams(seams)
+  game
+}
+
+pub view Enlargement(reel: Reel, seams: Seams, on.close) {
+  var game = game_of(reel, seams)
+  var prints = print_film(@game.film)
+
+  <dialog.Dialog class="enlargement" aria-label="A picture of {reel.title()}" on.close={on.close()}>
+    <header>
+      <h2 tabindex="-1" autofocus>{reel.title()}</h2>
+      <button class="ghost icon" aria-label="Back to the album" on.click={on.close()}>
+        <Icon name={icons.x}/>
+      </button>
+    </header>
+    <Zoomable label="The picture" most={4.0} fills={true}>
+      <canvas
+        role="img"
+        aria-label="The finished portrait, with everyone in it once"
+        on.mount={paint_portrait(
+          fitted_pen(element, mount_bounds(reel), full_sharpness),
+          @game,
+          @prints,
+          1.0,
+        )}
+      ></canvas>
+    </Zoomable>
+    <div class="caption">
+      <p>{from_left_to_right(@game)}</p>
+      <SaveButton game={@game} prints={@prints}/>
+    </div>
+  </dialog.Dialog>
+}
