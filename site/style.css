@@ -297,6 +297,10 @@ main {
 .album > * { margin: 0 }
 .album > header { display: flex; align-items: center; gap: 0.5rem 1rem; padding: 0.8rem 0.8rem 0.7rem 2.2rem; border-bottom: 3px double var(--rule) }
 .album h2 { flex: 1; margin: 0; padding: 0; font: italic 500 1.9rem/1.1 var(--font-heading); outline: none }
+.album form { display: grid; grid-template-columns: 6.5rem 6rem auto; gap: 0.2rem 0.4rem; margin: 0 }
+.album form > * { margin: 0 }
+.album form :is(select, input) { width: 100%; min-width: 0; color: var(--ink); background-color: #fffaf0 }
+.album form p { grid-column: 1 / -1; font-size: 0.9rem; color: #8f1d14 }
 
 #leaves { padding: 0 1.4rem 0 2.2rem; overflow-y: auto; overscroll-behavior: contain }
 #leaves ol { margin: 0; padding: 0; list-style: none }
@@ -368,6 +372,11 @@ button.mount:focus-visible { outline: 3px solid #5d2a26; outline-offset: 6px }
   .mounts { grid-template-columns: 1fr 1fr; gap: 0.9rem }
   .mount { padding: 3px }
   .mount::after { --corner: #3a2a24 9px, transparent 10px }
+}
+
+@media (max-width: 33rem) {
+  .album > header { flex-wrap: wrap; gap: 0.2rem }
+  .album form { order: 1; flex-basis: 100%; grid-template-columns: 1fr 1fr auto; padding-right: 0.6rem }
 }
 
 /* Smaller screens. The advice keeps its height, so that the sheet doesn't shift during a drag. */

@@ -11,6 +11,9 @@ pub const last_number = 999
 
 pub type Number = Int where 1 <= it <= last_number
 
+// Reads a number that someone has typed.
+pub fn parse_number(text: Str) -> Number? { Number.of(try text.trim().parse_digits(10)) }
+
 pub data Reel { length: Length, number: Number }
 
 pub fn Reel.title(self) -> Text { "{@length.title} no. {@number}" }

@@ -6,7 +6,7 @@ import ../album { films_of, saved_stage, stage_of }
 import ../film { make_film }
 import ../game { Stage }
 import ../progress { Progress }
-import ../reels { Reel }
+import ../reels { Length, Reel, last_number, parse_number }
 import ../seams { Seams }
 import ./enlargement { Enlargement }
 import ./entry { Entry }
@@ -59,6 +59,7 @@ pub view Album() {
   <dialog.Dialog class="album light" aria-label="Album" on.close={close()}>
     <header>
       <h2 tabindex="-1" autofocus>"Our picnics"</h2>
+      <FilmFinder/>
       <button class="ghost icon" aria-label="Close the album" on.click={close()}>
         <Icon name={icons.x}/>
       </button>
@@ -82,4 +83,35 @@ pub view Album() {
   if @enlarged is some((reel, seams)) {
     <Enlargement reel={reel} seams={seams} on.close={@enlarged = none}/>
   }
+}
+
+view FilmFinder() {
+  var length = session.reel.length
+  var typed = ""
+  var is_refused = false
+
+  fn submit() {
+    number = parse_number(@typed)
+    @is_refused = number is none
+    if number is some(it) { play(Reel { length: @length, number: it }) }
+  }
+
+  <form aria-label="Open any film" on.submit={submit()}>
+    <select aria-label="Length" value={edit @length}>
+      for choice in Length.all {
+        <option value={choice.name}>{choice.title}</option>
+      }
+    </select>
+    <input
+      aria-label="Number"
+      placeholder="Number"
+      inputmode="numeric"
+      autocomplete="off"
+      aria-invalid={@is_refused}
+      value={edit @typed}
+      on.input={@is_refused = false}
+    />
+    <button>"Open"</button>
+    if @is_refused { <p role="alert">"Films are numbered 1 to {last_number}."</p> }
+  </form>
 }

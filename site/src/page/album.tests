@@ -128,3 +128,26 @@ test "an older save's films all get their stage, though only those in sight are 
   tab.focus("Short no. 1")
   expect album_of(tab)[29].starts_with("Short no. 1 Finished Found 1 of")
 }
+
+test "a length and a number open any film, and anything but a number from 1 to 999 is refused" {
+  set_time_limit(3m)
+  tab = open_tab("/")
+  tab.set_frame_rate(5)
+  tab.click("Album")
+  refusal = "Films are numbered 1 to 999."
+  for typed in ["0", "1000", "2.5", ""] {
+    tab.type("Number", typed)
+    expect not tab.is_visible(refusal)
+    tab.click("Open")
+    expect tab.is_visible(refusal) and tab.address() == "/?film=short-112"
+  }
+
+  tab.type("Length", "Long")
+  tab.type("Number", "389")
+  tab.press("enter")
+  expect tab.address() == "/?film=long-389" and tab.count(css(".album")) == 0
+  expect tab.is_visible("Take the frames")
+    and tab.has_text(css(".label"), "Film no. 389 has 5 frames")
+  tab.back()
+  expect tab.address() == "/?film=short-112"
+}
