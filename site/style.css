@@ -363,6 +363,7 @@ button.mount:focus-visible { outline: 3px solid #5d2a26; outline-offset: 6px }
   .album > header { padding: 0.35rem 0.4rem 0.35rem 1.2rem }
   .album h2 { font-size: 1.4rem }
   #leaves { padding: 0 1rem 0 1.2rem }
+  .mounts { grid-template-columns: repeat(auto-fill, minmax(12rem, 1fr)) }
 }
 
 @media (max-width: 40rem) {
@@ -461,4 +462,22 @@ button.mount:focus-visible { outline: 3px solid #5d2a26; outline-offset: 6px }
 
   .stage-cutting .roll canvas { grid-row: span 2; width: 1.3rem; height: 1.3rem; margin: 0 }
   .stage-cutting .roll :is(b, small) { min-height: 0; font-size: 0.75rem; line-height: 1.1 }
+}
+
+/* A print that fills a low window has its caption in the corner where the zoom buttons would be. */
+
+@media (orientation: landscape) and (max-width: 76rem) and (max-height: 50rem) {
+  .stage-finished .wall > :not(#sheet) { inset: 0 0.5rem auto auto }
+}
+
+@media (orientation: landscape) and (max-height: 34rem) {
+  .stage-finished .bench { gap: 0.4rem; min-height: 0; padding-block: 0 0.4rem }
+  .stage-finished .bench hgroup { display: flex; flex-wrap: wrap; justify-content: center; align-items: baseline; gap: 0 0.8rem }
+  .stage-finished .bench h2 { font-size: 1.3rem }
+}
+
+/* The zoom buttons need the room that the words on the header's buttons would take. */
+
+@media (orientation: landscape) and (max-width: 52rem) {
+  .stage-cutting > header .wide-only { display: none }
 }

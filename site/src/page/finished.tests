@@ -1,4 +1,4 @@
-import test_tabs { TestColor, TestFile, css, wait }
+import test_tabs { BoundingBox, TestColor, TestFile, css, wait }
 import ../film { make_film }
 import ../geometry { point }
 import ../reels { Length, Reel }
@@ -141,4 +141,32 @@ test "the picture isn't finished until the knot is let go, in the right place" {
   player.point_at(from)
   player.tab.pointer_up()
   expect player.progress() == "5 of 6 just once"
+}
+
+// The caption runs along the bottom of the print, and ends at the picture's right edge.
+test "the zoom buttons keep off the caption, and the count is in sight on a phone on its side" {
+  set_time_limit(5m)
+  reel = Reel { length: each(:short, :long), number: 389 }
+  player = resume(reel, make_film(reel).solution)
+  tab = player.tab
+  for (width, height) in [
+    (844, 390), (568, 320), (667, 375), (1000, 600), (1200, 620), (1400, 480), (320, 480),
+    (700, 700),
+  ] {
+    tab.resize(width, height)
+    sheet = tab.bounding_box(css("#sheet"))
+    (from, to) =
+      (player.on_screen(point(0.0, 450.0)), player.on_screen(point(2.0 * player.middle().x, 490.0)))
+    caption = BoundingBox {
+      x: sheet.x + from.x,
+      y: sheet.y + from.y,
+      width: to.x - from.x,
+      height: to.y - from.y,
+    }
+
+    buttons = tab.bounding_boxes(css(".wall button"))
+    expect buttons.size == 3 and not buttons.any(it => it.overlaps(caption))
+    count = tab.bounding_box(css(".bench .count"))
+    expect height < 360 or count.y + count.height <= F64(height)
+  }
 }

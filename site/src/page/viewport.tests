@@ -139,3 +139,16 @@ test "all five frames of a long film can be reached on a phone" {
   boxes = tab.bounding_boxes(css(".strip button"))
   expect boxes.size == 5 and boxes.all(box => box.x >= 0.0 and box.x + box.width <= 360.0)
 }
+
+test "in a window of any width, high or low, the header's parts and the zoom buttons keep apart" {
+  set_time_limit(5m)
+  tab = start_cutting().tab
+  height = each(340, 900)
+  for width in (if height < 400 { 561 } else { 321 })..1100 by 16 {
+    tab.resize(width, height)
+    boxes =
+      tab.bounding_boxes(css(".steps, header button, .wall button")).filter(it => it.width > 0.0)
+    expect not tab.overflows_horizontally(css("html"))
+    for i, box in boxes { expect not boxes[..i].any(other => other.overlaps(box)) }
+  }
+}
