@@ -1,5 +1,7 @@
 // Finds a seam that keeps within given limits in each row, or finds that knots can't make one.
-import ./seams { Offset, Row, Seam, knot_count, knot_gap, picture_height, strip_width }
+import ./seams {
+  Offset, Row, Seam, knot_count, knot_gap, picture_height, straight_seam, strip_width,
+}
 
 // Where a seam is, so many rows down from one knot toward the next.
 spec fn offset_between(above: Int, below: Int, down: Int) -> Int {
@@ -20,6 +22,10 @@ pub spec fn Corridor.admits(self, seam: Seam) -> Bool {
 }
 
 pub fn Corridor.new(least: Offset, most: Offset) -> Corridor {
+  claim every seam: Seam {
+    result.admits(seam) == (every row: Row { least <= offset_at(seam, row) <= most })
+  }
+
   Corridor { least: List.filled(picture_height, least), most: List.filled(picture_height, most) }
 }
 
@@ -43,6 +49,12 @@ pub fn Corridor.is_blocked(self) -> Bool {
   }
 
   false
+}
+
+pub fn Corridor.admits_straight(self, offset: Offset) -> Bool {
+  claim result == @admits(straight_seam(offset))
+
+  @least.all(it => it <= offset) and @most.all(it => offset <= it)
 }
 
 // Whether the line from one knot to the next keeps within the limits.
@@ -85,15 +97,32 @@ type Marks = List<Bool> where it.size == strip_width + 1
 // For each knot, the offsets from which a seam can get to the bottom.
 fn Corridor.ways_down(self) -> List<Marks> {
   claim result.size == knot_count
+  claim every seam: Seam {
+    if @admits(seam) { result[0][seam[0]] }
+  }
 
   var ways: List<Marks> = List.filled(knot_count, List.filled(strip_width + 1, true))
-  for knot in reverse 0..knot_count - 1 { ways[knot] = @ways_into(knot, ways[knot + 1]) }
+  for knot in reverse 0..knot_count - 1 {
+    invariant ways.size == knot_count and 0 <= knot < knot_count
+    invariant every seam: Seam {
+      if @admits(seam) { ways[knot][seam[knot]] }
+    }
+
+    ways[knot] = @ways_into(knot, ways[knot + 1])
+  }
 
   ways
 }
 
 fn Corridor.ways_into(self, knot: Int, next: Marks) -> Marks {
   require 0 <= knot < knot_count - 1
+  claim every seam: Seam {
+    if @admits(seam) and next[seam[knot + 1]] { result[seam[knot]] }
+  }
+
+  prove every seam: Seam {
+    if @admits(seam) { @admits_stretch(knot, seam[knot], seam[knot + 1]) }
+  }
 
   List.filled_by(strip_width + 1, above => {
     (from, to) = @reach(knot, above)

@@ -1,8 +1,10 @@
 // Tells one finished picture of a film from another, and finds every one that its knots can make.
 import ./census { Figure, Span, has_everyone_once, is_all_visible, is_any_visible }
-import ./corridor { Corridor }
+import ./corridor { Corridor, offset_at }
 import ./film { Film }
-import ./seams { Seam, Seams, most_seams, straight_seam, strip_width }
+import ./seams { Row, Seam, Seams, most_seams, shows, straight_seam, strip_width }
+
+part proofs/pictures
 
 // Which of a film's figures are in a picture. A figure is one relative in one frame, so this says
 // which frame each relative comes from, and nothing of how the seams run.
@@ -29,8 +31,42 @@ pub fn picture_of(seams: Seams, film: Film) -> Picture {
   film.figures.map(figure => figure.showing(seams) == :whole)
 }
 
+pub spec fn are_pictures_of(pictures: Pictures, film: Film) -> Bool {
+  every picture, seams in pictures { finishes(seams, film) and picture_of(seams, film) == picture }
+}
+
+spec fn comes_from(who: Int, frame: Int, seams: Seams, film: Film) -> Bool {
+  any it in film.figures {
+    it.who == who and it.frame == frame and is_all_visible(it, seams)
+  }
+}
+
+// Two cuts are the same picture just when each relative comes from the same frame in both.
+pub proof fn a_picture_is_who_comes_from_where(a: Seams, b: Seams, film: Film) {
+  claim (picture_of(a, film) == picture_of(b, film)) == (every who: Int {
+    every frame: Int {
+      comes_from(who, frame, a, film) == comes_from(who, frame, b, film)
+    }
+  })
+
+  prove every i, it in film.figures {
+    comes_from(it.who, it.frame, a, film) == picture_of(a, film)[i]
+      and comes_from(it.who, it.frame, b, film) == picture_of(b, film)[i]
+  }
+}
+
 // The pictures that these cuts finish, in the order that they first come, each with its last cut.
 pub fn pictures_among(cuts: [Seams], film: Film) -> Pictures {
+  claim are_pictures_of(result, film)
+  claim every _, cut in result { cuts.has(cut) }
+  claim every cut in cuts {
+    if finishes(cut, film) { result.has(picture_of(cut, film)) }
+  }
+
+  claim if cuts.last() is some(last) and finishes(last, film) {
+    result.get(picture_of(last, film)) == last
+  }
+
   var pictures = Pictures()
   for cut in cuts {
     if as_print(cut, film) is not none { pictures[picture_of(cut, film)] = cut }
@@ -41,7 +77,29 @@ pub fn pictures_among(cuts: [Seams], film: Film) -> Pictures {
 
 // The maker's own picture comes first, and keeps the maker's own seams.
 pub fn all_pictures(film: Film) -> Pictures {
+  claim are_pictures_of(result, film)
+  claim every seams: Seams {
+    if finishes(seams, film) { result.has(picture_of(seams, film)) }
+  }
+
   cuts = search(film.figures, [], Edges(film.reel.seam_count()))
+  prove every seams: Seams {
+    if finishes(seams, film) {
+      any cut in cuts {
+        finishes(cut, film) and picture_of(cut, film) == picture_of(seams, film)
+      }
+    }
+  } by {
+    a_finished_cut_is_tidy(seams, film)
+    prove every cut in cuts {
+      if show_alike(film.figures, cut, seams) {
+        finishes(cut, film) and picture_of(cut, film) == picture_of(seams, film)
+      }
+    } by {
+      cuts_that_show_alike_are_one_picture(cut, seams, film)
+    }
+  }
+
   pictures_among([film.solution] + cuts + [film.solution], film)
 }
 
@@ -51,6 +109,8 @@ type Edges { corridors: List<Corridor> } where 3 <= corridors.size <= most_seams
 
 fn Edges.new(seam_count: Int) -> Edges {
   require 1 <= seam_count <= most_seams
+  claim result.corridors.size == seam_count + 2
+  claim every seams: Seams { result.admit(seams) == (seams.count() == seam_count) }
 
   corridors = List.filled_by(
     seam_count + 2,
@@ -67,6 +127,18 @@ fn Edges.new(seam_count: Int) -> Edges {
 // frame's edges are on either side of its middle, so each has to do its own part.
 fn Edges.settle_span(edit self, frame: Int, span: Span, is_shown: Bool) {
   require 0 <= frame < @corridors.size - 1
+  claim @corridors.size == old @corridors.size
+  claim every seams: Seams {
+    @admit(seams) == ((old self).admit(seams) and is_span_settled(frame, span, is_shown, seams))
+  }
+
+  prove every seams: Seams {
+    if seams.count() == @corridors.size - 2 {
+      is_span_settled(frame, span, is_shown, seams) == edges_settle(frame, span, is_shown, seams)
+    }
+  } by {
+    each_edge_does_its_part(frame, span, is_shown, seams)
+  }
 
   (start, middle) = (frame * strip_width, (frame + 1) * strip_width)
   if is_shown {
@@ -86,19 +158,56 @@ fn Edges.settle_span(edit self, frame: Int, span: Span, is_shown: Bool) {
 
 fn Edges.settle(edit self, figure: Figure, is_shown: Bool) {
   require 0 <= figure.frame < @corridors.size - 1
+  claim @corridors.size == old @corridors.size
+  claim every seams: Seams {
+    @admit(seams) == ((old self).admit(seams) and is_settled(figure, is_shown, seams))
+  }
 
-  for span in figure.silhouette { @settle_span(figure.frame, span, is_shown) }
+  for at, span in figure.silhouette {
+    invariant @corridors.size == old @corridors.size
+    invariant every seams: Seams {
+      @admit(seams)
+        == ((old self).admit(seams)
+          and (every done in figure.silhouette[..at] {
+            is_span_settled(figure.frame, done, is_shown, seams)
+          }))
+    }
+
+    @settle_span(figure.frame, span, is_shown)
+  }
 }
 
 fn Edges.thread(self) -> Seams? {
+  claim if result is some(seams) { @admit(seams) }
+  claim if result is none {
+    every seams: Seams { not @admit(seams) }
+  }
+
+  last = @corridors.size - 1
+  if not @corridors[0].admits_straight(0) or not @corridors[last].admits_straight(strip_width) {
+    return none
+  }
+
   var list = List<Seam>()
-  for corridor in @corridors[1..@corridors.size - 1] { list.push(try corridor.thread()) }
+  for edge in 1..last {
+    invariant list.size == edge - 1 and every i, seam in list { @corridors[i + 1].admits(seam) }
+
+    list.push(try @corridors[edge].thread())
+  }
+
   Seams { list }
 }
 
 // Whether the next figure can be shown, or hidden, with its relative still in the picture once.
 fn is_in_order(figures: [Figure], settled: [Bool], is_shown: Bool) -> Bool {
   require settled.size < figures.size
+  claim every seams: Seams {
+    if is_tidy(figures, seams)
+        and follows(figures, settled, seams)
+        and is_settled(figures[settled.size], is_shown, seams) {
+      result
+    }
+  }
 
   who = figures[settled.size].who
   for i, was_shown in settled {
@@ -110,18 +219,41 @@ fn is_in_order(figures: [Figure], settled: [Bool], is_shown: Bool) -> Bool {
 
 // Tries both ways with each figure after those that are settled, which `edges` show or hide.
 fn search(figures: [Figure], settled: [Bool], edges: Edges) -> List<Seams> {
+  proved require settled.size <= figures.size
+  proved require every figure in figures { 0 <= figure.frame < edges.corridors.size - 1 }
+  proved require every seams: Seams {
+    if edges.admit(seams) { follows(figures, settled, seams) }
+  }
+
+  claim every seams: Seams {
+    if edges.admit(seams) and is_tidy(figures, seams) { has_one_like(result, figures, seams) }
+  }
+
   if edges.corridors.any(it => it.is_blocked()) { return [] }
   if settled.size == figures.size {
     return if edges.thread() is some(seams) { [seams] } else { [] }
   }
 
-  var cuts = List<Seams>()
-  for is_shown in [true, false] {
-    if not is_in_order(figures, settled, is_shown) { continue }
-    var narrowed = edges
-    narrowed.settle(figures[settled.size], is_shown)
-    cuts.append(search(figures, settled + [is_shown], narrowed))
+  search_with(figures, settled, edges, true) + search_with(figures, settled, edges, false)
+}
+
+fn search_with(figures: [Figure], settled: [Bool], edges: Edges, is_shown: Bool) -> List<Seams> {
+  proved require settled.size < figures.size
+  proved require every figure in figures { 0 <= figure.frame < edges.corridors.size - 1 }
+  proved require every seams: Seams {
+    if edges.admit(seams) { follows(figures, settled, seams) }
   }
 
-  cuts
+  claim every seams: Seams {
+    if edges.admit(seams)
+        and is_tidy(figures, seams)
+        and is_settled(figures[settled.size], is_shown, seams) {
+      has_one_like(result, figures, seams)
+    }
+  }
+
+  if not is_in_order(figures, settled, is_shown) { return [] }
+  var narrowed = edges
+  narrowed.settle(figures[settled.size], is_shown)
+  search(figures, settled + [is_shown], narrowed)
 }
