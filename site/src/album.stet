@@ -8,6 +8,9 @@ import ./seams { Seams }
 
 // The last to be opened or played comes first.
 pub fn films_of(shelf: Shelf) -> List<Progress> {
+  claim every it: Progress { result.has(it) == (shelf.films.has(it) and it.is_begun()) }
+  claim if shelf.films.last() is some(last) and last.is_begun() { result.first() == last }
+
   shelf.films.filter(it => it.is_begun()).reversed()
 }
 

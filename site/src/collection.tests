@@ -1,5 +1,5 @@
 import ./film { make_film }
-import ./pictures { all_pictures, picture_of }
+import ./pictures { all_pictures }
 import ./reels { Reel }
 
 test "following the hints finds every picture in turn, starting with the maker's" {

@@ -35,6 +35,21 @@ pub spec fn are_pictures_of(pictures: Pictures, film: Film) -> Bool {
   every picture, seams in pictures { finishes(seams, film) and picture_of(seams, film) == picture }
 }
 
+pub spec fn are_all_pictures_of(pictures: Pictures, film: Film) -> Bool {
+  are_pictures_of(pictures, film)
+    and (every seams: Seams {
+      not finishes(seams, film) or pictures.has(picture_of(seams, film))
+    })
+}
+
+pub spec fn makes(seams: Seams, picture: Picture, film: Film) -> Bool {
+  finishes(seams, film) and picture_of(seams, film) == picture
+}
+
+pub spec fn is_among(picture: Picture, cuts: [Seams], film: Film) -> Bool {
+  any cut in cuts { makes(cut, picture, film) }
+}
+
 spec fn comes_from(who: Int, frame: Int, seams: Seams, film: Film) -> Bool {
   any it in film.figures {
     it.who == who and it.frame == frame and is_all_visible(it, seams)
@@ -59,10 +74,7 @@ pub proof fn a_picture_is_who_comes_from_where(a: Seams, b: Seams, film: Film) {
 pub fn pictures_among(cuts: [Seams], film: Film) -> Pictures {
   claim are_pictures_of(result, film)
   claim every _, cut in result { cuts.has(cut) }
-  claim every cut in cuts {
-    if finishes(cut, film) { result.has(picture_of(cut, film)) }
-  }
-
+  claim every picture: Picture { result.has(picture) == is_among(picture, cuts, film) }
   claim if cuts.last() is some(last) and finishes(last, film) {
     result.get(picture_of(last, film)) == last
   }
@@ -75,12 +87,17 @@ pub fn pictures_among(cuts: [Seams], film: Film) -> Pictures {
   pictures
 }
 
+pub fn one_cut_of_each(cuts: [Seams], film: Film) -> List<Seams> {
+  claim every picture: Picture {
+    is_among(picture, result, film) == is_among(picture, cuts, film)
+  }
+
+  pictures_among(cuts, film).values()
+}
+
 // The maker's own picture comes first, and keeps the maker's own seams.
 pub fn all_pictures(film: Film) -> Pictures {
-  claim are_pictures_of(result, film)
-  claim every seams: Seams {
-    if finishes(seams, film) { result.has(picture_of(seams, film)) }
-  }
+  claim are_all_pictures_of(result, film)
 
   cuts = search(film.figures, [], Edges(film.reel.seam_count()))
   prove every seams: Seams {

@@ -2,7 +2,10 @@
 import json { Json }
 import ./film { Film, make_film }
 import ./game { Game }
-import ./pictures { Pictures, as_print, finishes, pictures_among }
+import ./pictures {
+  Picture, Pictures, are_pictures_of, as_print, finishes, is_among, makes, one_cut_of_each,
+  picture_of, pictures_among,
+}
 import ./reels { Reel }
 import ./seams { Seam, Seams, knot_count }
 
@@ -29,7 +32,18 @@ pub fn Progress.print_of(self, film: Film) -> Seams? {
   as_print(@seams, film) else as_print(try @set_aside, film)
 }
 
+// A saved picture that doesn't finish the film counts for nothing, and costs no other.
+spec fn Progress.has_found(self, picture: Picture, film: Film) -> Bool {
+  is_among(picture, @pictures, film)
+    or (@print_of(film) is some(print) and makes(print, picture, film))
+}
+
 pub fn Progress.found_in(self, film: Film) -> Pictures {
+  claim are_pictures_of(result, film)
+  claim every _, cut in result { @pictures.has(cut) or @print_of(film) == cut }
+  claim every picture: Picture { result.has(picture) == @has_found(picture, film) }
+  claim if @print_of(film) is some(print) { result.get(picture_of(print, film)) == print }
+
   pictures_among(@pictures + listed(@print_of(film)), film)
 }
 
@@ -68,6 +82,21 @@ spec fn has_bends_of_both(kept: Seams, saved: Seams, before: Seams, after: Seams
     })
 }
 
+spec fn has_pictures_of_both(
+  kept: Progress,
+  saved: Progress,
+  before: Seams,
+  after: Seams,
+  film: Film,
+) -> Bool {
+  every picture: Picture {
+    kept.has_found(picture, film)
+      == (saved.has_found(picture, film)
+        or (after != before and makes(after, picture, film))
+        or makes(kept.seams, picture, film))
+  }
+}
+
 // Saves a move, which has led to `progress` in `film` from the seams `before`.
 //
 // A film that was only watched is forgotten as soon as another is chosen. The rest need no limit,
@@ -96,6 +125,10 @@ pub fn Shelf.keep(edit self, progress: Progress, before: Seams, film: Film) {
   // No move, from any tab, leaves a film that was once finished without a print.
   claim if saved.print_of(film) is not none { @films.last()?.print_of(film) is not none }
 
+  // No picture is ever lost, and none is gained but by finishing it, in just those two ways.
+  claim @films.last() is some(kept)
+    and has_pictures_of_both(kept, saved, before, progress.seams, film)
+
   // Saving one film never costs the player their work on another.
   claim every other in old @films {
     other.reel == progress.reel
@@ -113,6 +146,7 @@ pub fn Shelf.keep(edit self, progress: Progress, before: Seams, film: Film) {
 
 fn Progress.after_move(self, moved: Progress, before: Seams, film: Film) -> Progress {
   require before.count() == moved.seams.count()
+  claim has_pictures_of_both(result, self, before, moved.seams, film)
 
   seams = if @seams.count() == before.count() { @seams } else { moved.seams }
   list: List<Seam> = List.filled_by(before.count(), seam => List.filled_by(knot_count, knot => {
@@ -133,7 +167,7 @@ fn Progress.after_move(self, moved: Progress, before: Seams, film: Film) -> Prog
   pictures = if finished.is_empty() {
     @pictures
   } else {
-    pictures_among(@pictures + listed(@print_of(film)) + finished, film).values()
+    one_cut_of_each(@pictures + listed(@print_of(film)) + finished, film)
   }
 
   Progress { reel: moved.reel, pins, seams: kept, set_aside, pictures }
