@@ -94,9 +94,19 @@ fn Corridor.reach(self, knot: Int, above: Offset) -> (Int, Int) {
 // A mark for each offset that a knot can have.
 type Marks = List<Bool> where it.size == strip_width + 1
 
+// Whether a seam can go on from each of this knot's marks to one of the next knot's.
+spec fn Corridor.leads_into(self, knot: Int, marks: Marks, next: Marks) -> Bool {
+  require 0 <= knot < knot_count - 1
+
+  every above: Offset {
+    not marks[above] or (any below: Offset { next[below] and @admits_stretch(knot, above, below) })
+  }
+}
+
 // For each knot, the offsets from which a seam can get to the bottom.
 fn Corridor.ways_down(self) -> List<Marks> {
   claim result.size == knot_count
+  claim every knot in 0..knot_count - 1 { @leads_into(knot, result[knot], result[knot + 1]) }
   claim every seam: Seam {
     if @admits(seam) { result[0][seam[0]] }
   }
@@ -104,6 +114,10 @@ fn Corridor.ways_down(self) -> List<Marks> {
   var ways: List<Marks> = List.filled(knot_count, List.filled(strip_width + 1, true))
   for knot in reverse 0..knot_count - 1 {
     invariant ways.size == knot_count and 0 <= knot < knot_count
+    invariant every lower in knot..knot_count - 1 {
+      @leads_into(lower, ways[lower], ways[lower + 1])
+    }
+
     invariant every seam: Seam {
       if @admits(seam) { ways[knot][seam[knot]] }
     }
@@ -116,6 +130,7 @@ fn Corridor.ways_down(self) -> List<Marks> {
 
 fn Corridor.ways_into(self, knot: Int, next: Marks) -> Marks {
   require 0 <= knot < knot_count - 1
+  claim @leads_into(knot, result, next)
   claim every seam: Seam {
     if @admits(seam) and next[seam[knot + 1]] { result[seam[knot]] }
   }
@@ -142,7 +157,7 @@ pub fn Corridor.thread(self) -> Seam? {
   var offsets: List<Offset> = [try middle_mark(ways[0], 0, strip_width + 1)]
   for knot in 0..knot_count - 1 {
     (from, to) = @reach(knot, offsets[knot])
-    offsets.push(middle_mark(ways[knot + 1], from, to) else panic("a way down leads to another"))
+    offsets.push(try middle_mark(ways[knot + 1], from, to))
   }
 
   offsets
