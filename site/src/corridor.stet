@@ -113,11 +113,6 @@ fn Corridor.ways_down(self) -> List<Marks> {
 
   var ways: List<Marks> = List.filled(knot_count, List.filled(strip_width + 1, true))
   for knot in reverse 0..knot_count - 1 {
-    invariant ways.size == knot_count and 0 <= knot < knot_count
-    invariant every lower in knot..knot_count - 1 {
-      @leads_into(lower, ways[lower], ways[lower + 1])
-    }
-
     invariant every seam: Seam {
       if @admits(seam) { ways[knot][seam[knot]] }
     }
@@ -133,10 +128,6 @@ fn Corridor.ways_into(self, knot: Int, next: Marks) -> Marks {
   claim @leads_into(knot, result, next)
   claim every seam: Seam {
     if @admits(seam) and next[seam[knot + 1]] { result[seam[knot]] }
-  }
-
-  prove every seam: Seam {
-    if @admits(seam) { @admits_stretch(knot, seam[knot], seam[knot + 1]) }
   }
 
   List.filled_by(strip_width + 1, above => {

@@ -180,18 +180,7 @@ fn Edges.settle(edit self, figure: Figure, is_shown: Bool) {
     @admit(seams) == ((old self).admit(seams) and is_settled(figure, is_shown, seams))
   }
 
-  for at, span in figure.silhouette {
-    invariant @corridors.size == old @corridors.size
-    invariant every seams: Seams {
-      @admit(seams)
-        == ((old self).admit(seams)
-          and (every done in figure.silhouette[..at] {
-            is_span_settled(figure.frame, done, is_shown, seams)
-          }))
-    }
-
-    @settle_span(figure.frame, span, is_shown)
-  }
+  for span in figure.silhouette { @settle_span(figure.frame, span, is_shown) }
 }
 
 fn Edges.thread(self) -> Seams? {
@@ -206,11 +195,7 @@ fn Edges.thread(self) -> Seams? {
   }
 
   var list = List<Seam>()
-  for edge in 1..last {
-    invariant list.size == edge - 1 and every i, seam in list { @corridors[i + 1].admits(seam) }
-
-    list.push(try @corridors[edge].thread())
-  }
+  for edge in 1..last { list.push(try @corridors[edge].thread()) }
 
   Seams { list }
 }

@@ -64,14 +64,16 @@ proof fn each_edge_does_its_part(frame: Int, span: Span, is_shown: Bool, seams: 
   require 0 <= frame <= seams.count()
   claim is_span_settled(frame, span, is_shown, seams) == edges_settle(frame, span, is_shown, seams)
 
+  // The band runs from one edge to the other, and has the frame's middle in it.
   (left, right) = seams.band(frame, span.row)
   prove left == frame * strip_width + offset_at(edge_of(seams, frame), span.row)
   prove right == (frame + 1) * strip_width + offset_at(edge_of(seams, frame + 1), span.row)
   prove left <= (frame + 1) * strip_width <= right
+
+  // So a band that has any columns can't get past a span that's astride the middle.
   first = max(left, span.from)
   prove if first < min(right, span.to) { shows(seams, frame, first, span.row) }
   prove shows(seams, frame, span.from, span.row) == (left <= span.from < right)
-  prove shows(seams, frame, span.to - 1, span.row) == (left <= span.to - 1 < right)
 }
 
 proof fn a_finished_cut_is_tidy(seams: Seams, film: Film) {
