@@ -81,7 +81,7 @@ pub view Album() {
     </div>
   </dialog.Dialog>
   if @enlarged is some((reel, seams)) {
-    <Enlargement reel={reel} seams={seams} on.close={@enlarged = none}/>
+    <Enlargement reel={reel} seams={seams} saved={@begun?.first_where(it => it.reel == reel)} on.close={@enlarged = none}/>
   }
 }
 

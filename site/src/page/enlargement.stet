@@ -8,9 +8,12 @@ import ../game { Game }
 import ../paint/pen { fitted_pen, full_sharpness }
 import ../paint/portrait { mount_bounds, paint_portrait }
 import ../paint/prints { print_film }
+import ../pictures { Pictures }
+import ../progress { Progress }
 import ../reels { Reel }
 import ../roll_call { from_left_to_right }
 import ../seams { Seams }
+import ../stamp { stamp_of }
 import ./finished { SaveButton }
 
 fn game_of(reel: Reel, seams: Seams) -> Game {
@@ -19,9 +22,11 @@ fn game_of(reel: Reel, seams: Seams) -> Game {
   game
 }
 
-pub view Enlargement(reel: Reel, seams: Seams, on.close) {
+// `saved` is what the album has of the film, which may change while this is open.
+pub view Enlargement(reel: Reel, seams: Seams, saved: Progress?, on.close) {
   var game = game_of(reel, seams)
   var prints = print_film(@game.film)
+  live stamp = stamp_of(@game, saved?.found_in(@game.film) else Pictures())
 
   <dialog.Dialog class="enlargement" aria-label="A picture of {reel.title()}" on.close={on.close()}>
     <header>
@@ -33,7 +38,7 @@ pub view Enlargement(reel: Reel, seams: Seams, on.close) {
     <Zoomable label="The picture" most={4.0} fills={true}>
       <canvas
         role="img"
-        aria-label="The finished portrait, with everyone in it once"
+        aria-label="The finished portrait, with everyone in it once, stamped {@stamp.words()}"
         on.mount={paint_portrait(
           fitted_pen(element, mount_bounds(reel), full_sharpness),
           @game,
@@ -44,7 +49,7 @@ pub view Enlargement(reel: Reel, seams: Seams, on.close) {
     </Zoomable>
     <div class="caption">
       <p>{from_left_to_right(@game)}</p>
-      <SaveButton game={@game} prints={@prints}/>
+      <SaveButton game={@game} prints={@prints} stamp={@stamp}/>
     </div>
   </dialog.Dialog>
 }

@@ -32,7 +32,7 @@ test "an older save's print is in the album, to be shown large and saved, which 
   tab.click("Picture 1 of Short no. 3")
   expect caption_in(tab) == "From left: Grandma, Mom, Biscuit, Dad, Poppy and Grandpa"
   file = save(player)
-  expect file.name == "picnic-short-3.png" and file.body == want.body
+  expect file.name == "picnic-short-3-1.png" and file.body == want.body
 
   tab.click("Back to the album")
   tab.click("Close the album")

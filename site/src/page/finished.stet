@@ -8,28 +8,29 @@ import ../paint/portrait { mount_bounds, paint_portrait }
 import ../paint/prints { Prints }
 import ../reels { Length }
 import ../roll_call { from_left_to_right }
+import ../stamp { Stamp }
 import ./darkroom
 import ./films
 import ./session
 
-action save_picture(game: Game, prints: Prints) {
+action save_picture(game: Game, prints: Prints, stamp: Stamp) {
   skip if running
 
   reel = game.film.reel
   portrait =
     new_layer(mount_bounds(reel), full_sharpness, pen => paint_portrait(pen, game, prints, 1.0))
   if await portrait.canvas.blob("image/png") is some(blob) {
-    Files.download(File([blob], "picnic-{reel.code()}.png", type: "image/png"))
+    Files.download(File([blob], stamp.file_name(), type: "image/png"))
   } else {
     toasts.show("This browser couldn't make the picture into a file.", kind: :error)
   }
 }
 
-pub view SaveButton(game: Game, prints: Prints?) {
+pub view SaveButton(game: Game, prints: Prints?, stamp: Stamp) {
   <button
     class="primary"
     disabled={save_picture.running}
-    on.click={if prints is some(it) { save_picture(game, it) }}
+    on.click={if prints is some(it) { save_picture(game, it, stamp) }}
   >
     <Icon name={icons.download}/>"Save the picture"
   </button>
@@ -44,7 +45,9 @@ pub view Finished() {
       <p class="sr-only">{from_left_to_right(session.game)}</p>
     </hgroup>
     <div class="actions">
-      <SaveButton game={session.game} prints={darkroom.prints}/>
+      if session.stamp is some(stamp) {
+        <SaveButton game={session.game} prints={darkroom.prints} stamp={stamp}/>
+      }
       if not session.collection.missing.is_empty() {
         <button on.click={session.find_another()}><Icon name={icons.search}/>"Find another"</button>
       }

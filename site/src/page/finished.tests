@@ -35,7 +35,7 @@ test "a whole game makes a print, which names everyone and can be saved" {
   expect player.color_at(point(560.0, -12.0)).b == 247  // This is the print's border.
 
   file = save(player)
-  expect file.name == "picnic-short-112.png"
+  expect file.name == "picnic-short-112-1.png"
   expect (file.body.be32(16), file.body.be32(20)) == (some(2336), some(1048))
 
   player.tab.click("Cut it again")

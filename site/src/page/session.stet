@@ -14,6 +14,7 @@ import ../progress { Progress, Shelf }
 import ../pull { Pull }
 import ../rescue { read_shelf, rescue_shelf }
 import ../seams { Knot, Seams }
+import ../stamp { stamp_of }
 import ./effects
 import ./films
 import ./sound
@@ -80,6 +81,9 @@ live pictures = all_pictures(@film)
 
 live found = @saved?.found_in(@film) else Pictures()
 pub live collection = Collection(@pictures, @found)
+
+// There's a stamp just while the print is up.
+pub live stamp = if @stage == :finished { some(stamp_of(@game, @found)) } else { none }
 
 // This tab's progress when it was last in step with the shelf, or none if its film has just opened.
 var shelved: Progress? = none

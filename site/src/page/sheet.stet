@@ -60,6 +60,8 @@ pub view Wall() {
 }
 
 view Sheet() {
+  live stamped = if session.stamp is some(stamp) { ", stamped {stamp.words()}" } else { "" }
+
   task repaint {
     restart on painter.scene
 
@@ -78,7 +80,11 @@ view Sheet() {
     on.pointerleave={hands.leave()}
     on.wheel={roll_wheel(event)}
   >
-    <canvas id="picture" role="img" aria-label={description(session.stage)}></canvas>
+    <canvas
+      id="picture"
+      role="img"
+      aria-label="{description(session.stage)}{@stamped}"
+    ></canvas>
     if session.stage == :cutting { <Labels/><Knots/> }
   </div>
 }

@@ -1,0 +1,157 @@
+// The stamp on the print, on the album's large picture and in the saved file.
+import json
+import test_tabs { BrowserTab, css, open_blank_tab, open_tab, role, wait }
+import ../film { make_film }
+import ../pictures { all_pictures }
+import ../progress { Progress, Shelf }
+import ../reels { Reel }
+import ../seams { Seams }
+import ./finished { save }
+import ./player { Player, album_of, resume, start_cutting }
+
+with test_tabs
+
+const short_55 = Reel { length: :short, number: 55 }
+
+const first_of_55 = Seams {
+  list: [[140, 140, 140, 0, 0, 120, 120, 90, 140], [140, 140, 140, 140, 120, 140, 180, 280, 180]],
+}
+
+fn make_second_of_55(player: Player) {
+  for (knot, offset) in [(3, 140), (4, 110), (6, 160), (7, 200)] { player.pull(0, knot, offset) }
+}
+
+// What a screen reader is told of a canvas's stamp.
+fn spoken_stamp(tab: BrowserTab, canvas: Str) -> Text? {
+  label = tab.attribute(css("{canvas}[role=img]"), "aria-label") else panic("it has no label")
+  label.cut_text(", stamped ").1.map(it => "{it}")
+}
+
+fn expect_print(player: Player, words: Str?) {
+  expect spoken_stamp(player.tab, "#picture") == words
+}
+
+fn expect_large(player: Player, words: Str) {
+  expect spoken_stamp(player.tab, ".enlargement canvas") == words
+}
+
+fn expect_file(player: Player, name: Str) { expect save(player).name == name }
+
+test "the first film's print is stamped, and so is its file" {
+  set_time_limit(3m)
+  player = start_cutting()
+  expect_print(player, none)
+  player.solve()
+  expect_print(player, "SHORT 112-1")
+  expect_file(player, "picnic-short-112-1.png")
+}
+
+test "two pictures of a film are stamped with their places in the album, which they keep" {
+  set_time_limit(10m)
+  player = resume(short_55, Seams.straight(2))
+  tab = player.tab
+  player.finish_with(first_of_55)
+  expect_print(player, "SHORT 55-1")
+  tab.click("Find another")
+  expect player.progress() == "6 of 6 just once"
+  expect_print(player, none)
+  make_second_of_55(player)
+  expect_print(player, "SHORT 55-2")
+  expect_file(player, "picnic-short-55-2.png")
+
+  expect album_of(tab) == ["Short no. 55 Finished Found 2 of 2 pictures"]
+  for number in [2, 1] {
+    tab.click("Picture {number} of Short no. 55")
+    expect_large(player, "SHORT 55-{number}")
+    expect_file(player, "picnic-short-55-{number}.png")
+    tab.click("Back to the album")
+  }
+
+  tab.click("Close the album")
+  expect_print(player, "SHORT 55-2")
+
+  tab.click("Cut it again")
+  var again = first_of_55
+  again.list[0][0] = 100
+  player.finish_with(again)
+  for _ in 0..2 {
+    expect player.count() == "Found 2 of 2 pictures" and player.saved_seams() == again
+    expect_print(player, "SHORT 55-1")
+    tab.reload()
+  }
+}
+
+// This is written out, so that it stays what the page saved before it had an album.
+const old_long_389 = `{"films":[{"reel":{"length":"long","number":389},"pins":[true,true,true,true,true],"seams":{"list":[`
+  + `[140,140,170,190,180,140,180,140,140],[140,140,140,120,130,130,130,160,140],`
+  + `[140,140,120,120,130,170,180,170,140],[140,140,140,140,130,80,130,140,140]]}}]}`
+
+fn open_with(shelf: Str, reel: Reel) -> Player {
+  tab = open_blank_tab()
+  tab.store(:local, "shelf", shelf)
+  tab.visit("/")
+  tab.set_frame_rate(5)
+  Player { tab, film: make_film(reel) }
+}
+
+test "an older save's print is stamped, but only while it's up" {
+  set_time_limit(3m)
+  player = open_with(old_long_389, Reel { length: :long, number: 389 })
+  expect_print(player, "LONG 389-1")
+  player.tab.resize(844, 390)
+  player.tab.click("Cut it again")
+  expect_print(player, none)
+  player.tab.click("Back to the print")
+  expect_print(player, "LONG 389-1")
+}
+
+// A save with these pictures of a film, the last of which is showing.
+fn shelf_with(reel: Reel, pictures: List<Seams>) -> Text {
+  pins = List.filled(reel.length.frame_count, true)
+  seams = pictures[pictures.size - 1]
+  json.encode(Shelf { films: [Progress { reel, pins, seams, pictures }] })
+}
+
+const short_26 = Reel { length: :short, number: 26 }
+
+test "a picture goes after one that another tab found first, though this tab hadn't heard" {
+  set_time_limit(3m)
+  [first, second, third] = all_pictures(make_film(short_26)).values() else panic("it has three")
+  var nearly = copy third
+  nearly.list[0][6] = 280 - third.list[0][6]
+  progress = Progress { reel: short_26, pins: [true, true, true], seams: nearly, pictures: [first] }
+  player = open_with(json.encode(Shelf { films: [progress] }), short_26)
+  unheard = Shelf { films: [Progress { ..progress, pictures: [first, second] }] }
+  player.tab.store(:local, "shelf", json.encode(unheard), is_heard: false)
+  player.pull(0, 6, third.list[0][6])
+  expect player.count() == "Found 3 of 3 pictures"
+  expect_print(player, "SHORT 26-3")
+}
+
+test "the stamps follow the album when damage takes an earlier picture out of it" {
+  set_time_limit(3m)
+  [first, second, _] = all_pictures(make_film(short_26)).values() else panic("it has three")
+  player = open_with(shelf_with(short_26, [first, second]), short_26)
+  _ = album_of(player.tab)
+  player.tab.click("Picture 2 of Short no. 26")
+  expect_large(player, "SHORT 26-2")
+  player.tab.store(:local, "shelf", shelf_with(short_26, [Seams.straight(2), second]))
+  expect_large(player, "SHORT 26-1")
+  expect_file(player, "picnic-short-26-1.png")
+  player.tab.click("Back to the album")
+  expect album_of(player.tab) == ["Short no. 26 Finished Found 1 of 3 pictures"]
+  player.tab.click("Close the album")
+  expect_print(player, "SHORT 26-1")
+}
+
+test "with no room to save a picture, its stamp still agrees with the album" {
+  set_time_limit(3m)
+  player = resume(short_55, first_of_55)
+  player.tab.set_storage_full(true)
+  player.tab.click("Find another")
+  make_second_of_55(player)
+  expect_print(player, "SHORT 55-2")
+  _ = album_of(player.tab)
+  player.tab.click("Picture 2 of Short no. 55")
+  expect_large(player, "SHORT 55-2")
+}
