@@ -1,6 +1,5 @@
 import ./film { make_film }
 import ./pictures { all_pictures }
-import ./seams { Seams }
 
 test "a stamp's words and its file's name have the film's length and number, then the picture's" {
   stamps = [

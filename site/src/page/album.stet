@@ -81,7 +81,12 @@ pub view Album() {
     </div>
   </dialog.Dialog>
   if @enlarged is some((reel, seams)) {
-    <Enlargement reel={reel} seams={seams} saved={@begun?.first_where(it => it.reel == reel)} on.close={@enlarged = none}/>
+    <Enlargement
+      reel={reel}
+      seams={seams}
+      saved={@begun?.first_where(it => it.reel == reel)}
+      on.close={@enlarged = none}
+    />
   }
 }
 

@@ -37,12 +37,14 @@ pub view Enlargement(reel: Reel, seams: Seams, saved: Progress?, on.close) {
     </header>
     <Zoomable label="The picture" most={4.0} fills={true}>
       <canvas
+        key={@stamp.number}
         role="img"
         aria-label="The finished portrait, with everyone in it once, stamped {@stamp.words()}"
         on.mount={paint_portrait(
           fitted_pen(element, mount_bounds(reel), full_sharpness),
           @game,
           @prints,
+          @stamp,
           1.0,
         )}
       ></canvas>

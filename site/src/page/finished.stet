@@ -17,8 +17,11 @@ action save_picture(game: Game, prints: Prints, stamp: Stamp) {
   skip if running
 
   reel = game.film.reel
-  portrait =
-    new_layer(mount_bounds(reel), full_sharpness, pen => paint_portrait(pen, game, prints, 1.0))
+  portrait = new_layer(
+    mount_bounds(reel),
+    full_sharpness,
+    pen => paint_portrait(pen, game, prints, stamp, 1.0),
+  )
   if await portrait.canvas.blob("image/png") is some(blob) {
     Files.download(File([blob], stamp.file_name(), type: "image/png"))
   } else {

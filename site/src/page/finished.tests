@@ -7,6 +7,7 @@ import ./caption_reader { read_caption }
 import ./likeness { difference, portrait_of }
 import ./png_reader { read_png }
 import ./player { Player, own_cut, resume, start_aligning, start_cutting }
+import ./stamp_reader { is_under_stamp }
 
 with test_tabs
 
@@ -83,7 +84,9 @@ test "the saved PNG is the player's finished picture" {
   for row in 2..438 by 7 {
     for column in 2 + row % 6..seams.picture_width() - 2 by 6 {
       looks += 1
-      want = portrait.plain_color(point(F64(column) + 0.25, F64(row) + 0.25), 2.0) else continue
+      spot = point(F64(column) + 0.25, F64(row) + 0.25)
+      if is_under_stamp(player.film, "{reel.length.name} 3-1", spot) { continue }
+      want = portrait.plain_color(spot, 2.0) else continue
       expect difference(picture.color_at(2 * column + 48, 2 * row + 48), want) <= 8
       compared += 1
     }

@@ -31,7 +31,7 @@ pub live scene = (
   (darkroom.prints, viewport.screen, viewport.zoom),
   (session.stage, session.game.layout, projector.time, effects.flash_strength, effects.developed),
   (session.game.seams, @active_seam, spotlight.who, hints.is_place_shown),
-  (hints.drawn, hints.seams_shown),
+  (hints.drawn, hints.seams_shown, session.stamp),
 )
 
 pub fn paint_sheet(canvas: HTMLCanvasElement) {
@@ -112,13 +112,14 @@ fn paint_cutting(pen: CanvasRenderingContext2D, prints: Prints) {
 // The offcuts and the seams fade away as the print develops.
 fn paint_finished(pen: CanvasRenderingContext2D, prints: Prints) {
   game = session.game
+  stamp = session.stamp else panic("a print always has a stamp")
   remaining = 1.0 - effects.developed
   apart(pen, () => {
     pen.global_alpha = remaining
     paint_offcuts(pen, game.film, prints)
   })
 
-  paint_portrait(pen, game, prints, effects.developed)
+  paint_portrait(pen, game, prints, stamp, effects.developed)
   apart(pen, () => {
     pen.global_alpha = remaining
     for seam in 0..game.seams.count() { paint_seam(pen, game.seams, seam, false, viewport.pixel) }

@@ -80,11 +80,7 @@ view Sheet() {
     on.pointerleave={hands.leave()}
     on.wheel={roll_wheel(event)}
   >
-    <canvas
-      id="picture"
-      role="img"
-      aria-label="{description(session.stage)}{@stamped}"
-    ></canvas>
+    <canvas id="picture" role="img" aria-label="{description(session.stage)}{@stamped}"></canvas>
     if session.stage == :cutting { <Labels/><Knots/> }
   </div>
 }

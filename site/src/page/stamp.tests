@@ -2,12 +2,16 @@
 import json
 import test_tabs { BrowserTab, css, open_blank_tab, open_tab, role, wait }
 import ../film { make_film }
+import ../geometry { point }
 import ../pictures { all_pictures }
 import ../progress { Progress, Shelf }
 import ../reels { Reel }
 import ../seams { Seams }
+import ../shapes { whole }
 import ./finished { save }
 import ./player { Player, album_of, resume, start_cutting }
+import ./png_reader { read_png }
+import ./stamp_reader { is_stamped, is_unstamped }
 
 with test_tabs
 
@@ -27,23 +31,55 @@ fn spoken_stamp(tab: BrowserTab, canvas: Str) -> Text? {
   label.cut_text(", stamped ").1.map(it => "{it}")
 }
 
-fn expect_print(player: Player, words: Str?) {
+fn expect_print(player: Player, words: Str) {
+  wait(2s)
   expect spoken_stamp(player.tab, "#picture") == words
+  expect is_stamped(player.film, words, spot => player.color_at(spot))
 }
 
+fn expect_no_stamp(player: Player) {
+  player.point_at(point(50.0, 50.0))  // On the roll call, it would dim the picture.
+  wait(2s)
+  expect spoken_stamp(player.tab, "#picture") is none
+  expect is_unstamped(player.film, player.knots(), spot => player.color_at(spot))
+}
+
+// The large picture has a border of 24 cells.
 fn expect_large(player: Player, words: Str) {
+  canvas = css(".enlargement canvas")
+  scale = player.tab.bounding_box(canvas).width / (2.0 * player.middle().x + 48.0)
   expect spoken_stamp(player.tab, ".enlargement canvas") == words
+  expect is_stamped(player.film, words, spot => {
+    player.tab.color_at(canvas, (spot.x + 24.0) * scale, (spot.y + 24.0) * scale)
+  })
 }
 
-fn expect_file(player: Player, name: Str) { expect save(player).name == name }
+// So has the file, at two pixels to a cell.
+fn expect_file(player: Player, name: Str, words: Str) {
+  file = save(player)
+  picture = read_png(file.body)
+  expect file.name == name
+  expect is_stamped(player.film, words, spot => {
+    picture.color_at(2 * whole(spot.x) + 48, 2 * whole(spot.y) + 48)
+  })
+}
+
+fn expect_small_without_stamp(player: Player, place: Int, seams: Seams) {
+  canvas = css(".mount:nth-child({place}) canvas")
+  box = player.tab.bounding_box(canvas)
+  expect is_unstamped(player.film, seams, spot => {
+    across = spot.x / F64(seams.picture_width())
+    player.tab.color_at(canvas, across * box.width, spot.y / 440.0 * box.height)
+  })
+}
 
 test "the first film's print is stamped, and so is its file" {
   set_time_limit(3m)
   player = start_cutting()
-  expect_print(player, none)
+  expect_no_stamp(player)
   player.solve()
   expect_print(player, "SHORT 112-1")
-  expect_file(player, "picnic-short-112-1.png")
+  expect_file(player, "picnic-short-112-1.png", "SHORT 112-1")
 }
 
 test "two pictures of a film are stamped with their places in the album, which they keep" {
@@ -54,16 +90,18 @@ test "two pictures of a film are stamped with their places in the album, which t
   expect_print(player, "SHORT 55-1")
   tab.click("Find another")
   expect player.progress() == "6 of 6 just once"
-  expect_print(player, none)
+  expect_no_stamp(player)
   make_second_of_55(player)
   expect_print(player, "SHORT 55-2")
-  expect_file(player, "picnic-short-55-2.png")
+  expect_file(player, "picnic-short-55-2.png", "SHORT 55-2")
 
   expect album_of(tab) == ["Short no. 55 Finished Found 2 of 2 pictures"]
+  expect_small_without_stamp(player, 1, first_of_55)
+  expect_small_without_stamp(player, 2, player.saved_seams() else panic("the film is saved"))
   for number in [2, 1] {
     tab.click("Picture {number} of Short no. 55")
     expect_large(player, "SHORT 55-{number}")
-    expect_file(player, "picnic-short-55-{number}.png")
+    expect_file(player, "picnic-short-55-{number}.png", "SHORT 55-{number}")
     tab.click("Back to the album")
   }
 
@@ -98,9 +136,8 @@ test "an older save's print is stamped, but only while it's up" {
   set_time_limit(3m)
   player = open_with(old_long_389, Reel { length: :long, number: 389 })
   expect_print(player, "LONG 389-1")
-  player.tab.resize(844, 390)
   player.tab.click("Cut it again")
-  expect_print(player, none)
+  expect_no_stamp(player)
   player.tab.click("Back to the print")
   expect_print(player, "LONG 389-1")
 }
@@ -137,7 +174,7 @@ test "the stamps follow the album when damage takes an earlier picture out of it
   expect_large(player, "SHORT 26-2")
   player.tab.store(:local, "shelf", shelf_with(short_26, [Seams.straight(2), second]))
   expect_large(player, "SHORT 26-1")
-  expect_file(player, "picnic-short-26-1.png")
+  expect_file(player, "picnic-short-26-1.png", "SHORT 26-1")
   player.tab.click("Back to the album")
   expect album_of(player.tab) == ["Short no. 26 Finished Found 1 of 3 pictures"]
   player.tab.click("Close the album")

@@ -1,10 +1,12 @@
-// The finished picture, as a print with a white border and a caption.
+// The finished picture, as a print with a white border, a caption and a stamp.
 import browser
 import ../game { Game }
 import ../garden { picture_bounds }
 import ../geometry { Bounds }
 import ../reels { Reel }
 import ../roll_call { from_left_to_right }
+import ../stamp { Stamp }
+import ./burn { paint_stamp }
 import ./panorama { paint_panorama }
 import ./pen { apart, fill_bounds }
 import ./prints { Prints }
@@ -16,8 +18,15 @@ pub fn mount_bounds(reel: Reel) -> Bounds {
   Bounds { ..picture.grown(24.0), bottom: picture.bottom + 60.0 }
 }
 
-// As `developed` goes from 0 to 1, the border appears and the frames' exposures even out.
-pub fn paint_portrait(pen: CanvasRenderingContext2D, game: Game, prints: Prints, developed: F64) {
+// As `developed` goes from 0 to 1, the border and the stamp appear, and the frames' exposures even
+// out.
+pub fn paint_portrait(
+  pen: CanvasRenderingContext2D,
+  game: Game,
+  prints: Prints,
+  stamp: Stamp,
+  developed: F64,
+) {
   apart(pen, () => {
     pen.global_alpha = developed
     paint_mount(pen, game.film.reel)
@@ -25,6 +34,7 @@ pub fn paint_portrait(pen: CanvasRenderingContext2D, game: Game, prints: Prints,
   })
 
   paint_panorama(pen, game.film, prints, game.seams, cast: 1.0 - developed)
+  paint_stamp(pen, stamp, developed)
 }
 
 fn paint_mount(pen: CanvasRenderingContext2D, reel: Reel) {
