@@ -1,6 +1,6 @@
 // The stamp on the print, on the album's large picture and in the saved file.
 import json
-import test_tabs { BrowserTab, css, open_blank_tab, open_tab, role, wait }
+import test_tabs { BoundingBox, BrowserTab, css, open_blank_tab, open_tab, role, wait }
 import ../film { make_film }
 import ../geometry { point }
 import ../pictures { all_pictures }
@@ -191,4 +191,72 @@ test "with no room to save a picture, its stamp still agrees with the album" {
   _ = album_of(player.tab)
   player.tab.click("Picture 2 of Short no. 55")
   expect_large(player, "SHORT 55-2")
+}
+
+// Biscuit and Mom stand behind the first two. The last is a film's sixteenth picture, and between
+// them they have the digits that the other tests haven't.
+test "a stamp can be read over whoever is there, and is the same in all three places" {
+  set_time_limit(5m)
+  (code, words) =
+    each(("medium-763", "MEDIUM 763-1"), ("short-704", "SHORT 704-1"), ("long-565", "LONG 565-16"))
+
+  film = make_film(Reel.parse(code) else panic("not a film"))
+  pictures = if code == "long-565" { all_pictures(film).values() } else { [film.solution] }
+  player = open_with(shelf_with(film.reel, pictures), film.reel)
+  expect_print(player, words)
+  _ = album_of(player.tab)
+  player.tab.click("Picture {pictures.size} of {film.reel.title()}")
+  expect_large(player, words)
+  expect_file(player, "picnic-{code}-{pictures.size}.png", words)
+}
+
+test "the stamp zooms with the print" {
+  set_time_limit(3m)
+  player = resume(short_55, first_of_55)
+  tab = player.tab
+  wait(2s)
+  scale = 2.0 * player.on_screen(point(0.0, 0.0)).distance_to(player.on_screen(point(1.0, 0.0)))
+  tab.click("Zoom in")
+  tab.scroll_by(css("#sheet"), 5000.0, 5000.0)
+
+  // That has brought the corner of the sheet, with its pegs' margin, to the corner of the screen.
+  sheet = tab.bounding_box(css("#sheet"))
+  expect is_stamped(player.film, "SHORT 55-1", spot => {
+    away = point(1240.0, 560.0).minus(spot)
+    tab.color_at(css("#picture"), sheet.width - away.x * scale, sheet.height - away.y * scale)
+  })
+}
+
+test "all of the stamp is in sight and clear of the zoom buttons, in a window of any shape" {
+  set_time_limit(5m)
+  player = if each(true, false) {
+    open_with(old_long_389, Reel { length: :long, number: 389 })
+  } else {
+    resume(short_55, first_of_55)
+  }
+
+  (tab, right) = (player.tab, 2.0 * player.middle().x)
+  for (width, height) in [
+    (844, 390), (568, 320), (667, 375), (1000, 600), (1230, 620), (1400, 480), (320, 480),
+    (390, 800), (700, 700), (1280, 800),
+  ] {
+    tab.resize(width, height)
+    sheet = tab.bounding_box(css("#sheet"))
+    (from, to) =
+      (player.on_screen(point(right - 270.0, 395.0)), player.on_screen(point(right - 18.0, 439.0)))
+    stamp = BoundingBox {
+      x: sheet.x + from.x,
+      y: sheet.y + from.y,
+      width: to.x - from.x,
+      height: to.y - from.y,
+    }
+
+    expect stamp.x + stamp.width <= F64(width) and stamp.y + stamp.height <= F64(height)
+    expect not tab.bounding_boxes(css(".wall button, .bench")).any(it => it.overlaps(stamp))
+
+    // The dash is the last letter but one, and its middle is warmer than the lawn at any size.
+    wait(2s)
+    dash = player.color_at(point(right - 56.0, 417.0))
+    expect dash.r > dash.g + 30
+  }
 }
