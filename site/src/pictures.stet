@@ -70,9 +70,31 @@ pub proof fn a_picture_is_who_comes_from_where(a: Seams, b: Seams, film: Film) {
   }
 }
 
+// The pictures that these cuts finish, each where it first comes.
+pub spec fn order_of(cuts: [Seams], film: Film) -> [Picture] {
+  last = cuts.last() else return []
+  earlier = order_of(cuts[..cuts.size - 1], film)
+  is_new = finishes(last, film) and not earlier.has(picture_of(last, film))
+  if is_new { earlier + [picture_of(last, film)] } else { earlier }
+}
+
+// Every picture in `before` has the same place in `after`.
+pub spec fn keeps_places(before: [Picture], after: [Picture]) -> Bool {
+  before.size <= after.size and (every i, picture in before { after[i] == picture })
+}
+
+pub proof fn later_cuts_move_no_picture(cuts: [Seams], later: [Seams], film: Film) {
+  claim keeps_places(order_of(cuts, film), order_of(cuts + later, film))
+
+  if later.size > 0 {
+    later_cuts_move_no_picture(cuts, later[..later.size - 1], film)
+  }
+}
+
 // The pictures that these cuts finish, in the order that they first come, each with its last cut.
 pub fn pictures_among(cuts: [Seams], film: Film) -> Pictures {
   claim are_pictures_of(result, film)
+  claim result.keys() == order_of(cuts, film)
   claim every _, cut in result { cuts.has(cut) }
   claim every picture: Picture { result.has(picture) == is_among(picture, cuts, film) }
   claim if cuts.last() is some(last) and finishes(last, film) {
@@ -80,8 +102,17 @@ pub fn pictures_among(cuts: [Seams], film: Film) -> Pictures {
   }
 
   var pictures = Pictures()
-  for cut in cuts {
+  for at, cut in cuts {
+    invariant pictures.keys() == order_of(cuts[..at], film)
+
+    proof one_more_cut(cuts, at, film)
+    spec before = pictures.keys()
+    spec picture = picture_of(cut, film)
+    prove pictures.has(picture) == before.has(picture)
+    prove before.has(picture) == order_of(cuts[..at], film).has(picture)
     if as_print(cut, film) is not none { pictures[picture_of(cut, film)] = cut }
+    prove pictures.keys()
+      == if finishes(cut, film) and not before.has(picture) { before + [picture] } else { before }
   }
 
   pictures
@@ -92,7 +123,11 @@ pub fn one_cut_of_each(cuts: [Seams], film: Film) -> List<Seams> {
     is_among(picture, result, film) == is_among(picture, cuts, film)
   }
 
-  pictures_among(cuts, film).values()
+  claim order_of(result, film) == order_of(cuts, film)
+
+  pictures = pictures_among(cuts, film)
+  proof pictures_are_in_their_own_order(pictures, pictures.size, film)
+  pictures.values()
 }
 
 // The maker's own picture comes first, and keeps the maker's own seams.

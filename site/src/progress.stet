@@ -4,7 +4,7 @@ import ./film { Film, make_film }
 import ./game { Game }
 import ./pictures {
   Picture, Pictures, are_pictures_of, as_print, finishes, is_among, makes, one_cut_of_each,
-  picture_of, pictures_among,
+  picture_of, pictures_among, keeps_places, order_of, later_cuts_move_no_picture,
 }
 import ./reels { Reel }
 import ./seams { Seam, Seams, knot_count }
@@ -38,7 +38,12 @@ spec fn Progress.has_found(self, picture: Picture, film: Film) -> Bool {
     or (@print_of(film) is some(print) and makes(print, picture, film))
 }
 
+spec fn Progress.order_found(self, film: Film) -> [Picture] {
+  order_of(@pictures + listed(@print_of(film)), film)
+}
+
 pub fn Progress.found_in(self, film: Film) -> Pictures {
+  claim result.keys() == @order_found(film)
   claim are_pictures_of(result, film)
   claim every _, cut in result { @pictures.has(cut) or @print_of(film) == cut }
   claim every picture: Picture { result.has(picture) == @has_found(picture, film) }
@@ -129,6 +134,10 @@ pub fn Shelf.keep(edit self, progress: Progress, before: Seams, film: Film) {
   claim @films.last() is some(kept)
     and has_pictures_of_both(kept, saved, before, progress.seams, film)
 
+  // No picture changes its place in the album, so a stamp that has been sent to someone stays true.
+  claim @films.last() is some(kept)
+    and keeps_places(saved.order_found(film), kept.order_found(film))
+
   // Saving one film never costs the player their work on another.
   claim every other in old @films {
     other.reel == progress.reel
@@ -147,6 +156,7 @@ pub fn Shelf.keep(edit self, progress: Progress, before: Seams, film: Film) {
 fn Progress.after_move(self, moved: Progress, before: Seams, film: Film) -> Progress {
   require before.count() == moved.seams.count()
   claim has_pictures_of_both(result, self, before, moved.seams, film)
+  claim keeps_places(@order_found(film), result.order_found(film))
 
   seams = if @seams.count() == before.count() { @seams } else { moved.seams }
   list: List<Seam> = List.filled_by(before.count(), seam => List.filled_by(knot_count, knot => {
@@ -164,12 +174,14 @@ fn Progress.after_move(self, moved: Progress, before: Seams, film: Film) -> Prog
 
   // Most moves finish nothing, and needn't wait for each picture to be checked.
   finished = listed(made) + listed(showing)
+  proof later_cuts_move_no_picture(@pictures + listed(@print_of(film)), finished, film)
   pictures = if finished.is_empty() {
     @pictures
   } else {
     one_cut_of_each(@pictures + listed(@print_of(film)) + finished, film)
   }
 
+  proof later_cuts_move_no_picture(pictures, listed(showing else set_aside), film)
   Progress { reel: moved.reel, pins, seams: kept, set_aside, pictures }
 }
 

@@ -8,30 +8,30 @@ import ./likeness { difference, portrait_of }
 
 // Each letter is looked at in five rows of three places. A "?" is too near an edge to tell.
 table pattern_of(letter: Char) -> Str {
-  '0' => "### #.# #.# #.# ###"
-  '1' => ".#. .#. .#. .#. .#."
-  '2' => "### ..# ### #.. ###"
-  '3' => "### ..# ?## ..# ###"
-  '4' => "#.# #.# ### ..# ..#"
-  '5' => "### #.. ### ..# ###"
-  '6' => "### #.. ### #.# ###"
-  '7' => "### ..# ..# ..# ..#"
-  '8' => "### #.# ### #.# ###"
-  '9' => "### #.# ### ..# ###"
-  '-' => "... ... ### ... ..."
-  'D' => "##. #.# #.# #.# ##."
-  'E' => "### #.. ##? #.. ###"
-  'G' => "?#? #.? ### #.# ?##"
-  'H' => "#.# #.# ### #.# #.#"
-  'I' => "?#? .#. .#. .#. ?#?"
-  'L' => "#.. #.. #.. #.. ###"
-  'M' => "#.# #?# ### #.# #.#"
-  'N' => "#.# #?# ### #?# #.#"
-  'O' => "?#? #.# #.# #.# ?#?"
-  'R' => "##? #.# ##? #?? #.#"
-  'S' => "?#? #.? ?#? ?.# ?#?"
-  'T' => "### .#. .#. .#. .#."
-  'U' => "#.# #.# #.# #.# ?#?"
+  '0'  => "### #.# #.# #.# ###"
+  '1'  => ".#. .#. .#. .#. .#."
+  '2'  => "### ..# ### #.. ###"
+  '3'  => "### ..# ?## ..# ###"
+  '4'  => "#.# #.# ### ..# ..#"
+  '5'  => "### #.. ### ..# ###"
+  '6'  => "### #.. ### #.# ###"
+  '7'  => "### ..# ..# ..# ..#"
+  '8'  => "### #.# ### #.# ###"
+  '9'  => "### #.# ### ..# ###"
+  '-'  => "... ... ### ... ..."
+  'D'  => "##. #.# #.# #.# ##."
+  'E'  => "### #.. ##? #.. ###"
+  'G'  => "?#? #.? ### #.# ?##"
+  'H'  => "#.# #.# ### #.# #.#"
+  'I'  => "?#? .#. .#. .#. ?#?"
+  'L'  => "#.. #.. #.. #.. ###"
+  'M'  => "#.# #?# ### #.# #.#"
+  'N'  => "#.# #?# ### #?# #.#"
+  'O'  => "?#? #.# #.# #.# ?#?"
+  'R'  => "##? #.# ##? #?? #.#"
+  'S'  => "?#? #.? ?#? ?.# ?#?"
+  'T'  => "### .#. .#. .#. .#."
+  'U'  => "#.# #.# #.# #.# ?#?"
   else => "... ... ... ... ..."
 }
 
@@ -55,7 +55,8 @@ pub fn is_stamped(film: Film, words: Str, color_at: fn(Point) -> TestColor) -> B
   true
 }
 
-// Whether there's just the picnic where the end of a stamp would be. This allows for a frame's cast.
+// Whether there's just the picnic where the end of a stamp would be. This allows for a frame's
+// cast.
 pub fn is_unstamped(film: Film, seams: Seams, color_at: fn(Point) -> TestColor) -> Bool {
   portrait = portrait_of(film, seams)
   var compared = 0

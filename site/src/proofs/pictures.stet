@@ -1,4 +1,4 @@
-// Shows that the search for a film's pictures misses none.
+// Shows that the search for a film's pictures misses none, and that pictures keep their order.
 part of pictures
 
 spec fn edge_of(seams: Seams, edge: Int) -> Seam {
@@ -89,4 +89,49 @@ proof fn a_finished_cut_is_tidy(seams: Seams, film: Film) {
 proof fn cuts_that_show_alike_are_one_picture(cut: Seams, seams: Seams, film: Film) {
   require finishes(seams, film) and show_alike(film.figures, cut, seams)
   claim finishes(cut, film) and picture_of(cut, film) == picture_of(seams, film)
+}
+
+proof fn one_more_cut(cuts: [Seams], at: Int, film: Film) {
+  require 0 <= at < cuts.size
+
+  spec earlier = order_of(cuts[..at], film)
+  spec picture = picture_of(cuts[at], film)
+  claim if finishes(cuts[at], film) and not earlier.has(picture) {
+    identical(order_of(cuts[..at + 1], film), earlier + [picture])
+  } else {
+    identical(order_of(cuts[..at + 1], film), earlier)
+  }
+
+  prove identical(cuts[..at + 1][..at], cuts[..at])
+  prove identical(cuts[..at + 1].last(), some(cuts[at]))
+  prove identical(order_of(cuts[..at + 1][..at], film), earlier)
+  spec longer = cuts[..at + 1]
+  prove longer.size - 1 == at
+  prove identical(order_of(longer[..longer.size - 1], film), earlier)
+  prove if not finishes(cuts[at], film) { identical(order_of(longer, film), earlier) } by {
+    unfold order_of(longer, film) 1
+  }
+
+  prove if earlier.has(picture) { identical(order_of(longer, film), earlier) } by {
+    unfold order_of(longer, film) 1
+  }
+
+  prove if finishes(cuts[at], film) and not earlier.has(picture) {
+    identical(order_of(longer, film), earlier + [picture])
+  } by {
+    unfold order_of(longer, film) 1
+  }
+}
+
+proof fn pictures_are_in_their_own_order(pictures: Pictures, count: Int, film: Film) {
+  require are_pictures_of(pictures, film) and 0 <= count <= pictures.size
+  claim order_of(pictures.values()[..count], film) == pictures.keys()[..count]
+
+  if count == 0 { return }
+  pictures_are_in_their_own_order(pictures, count - 1, film)
+  (keys, cuts) = (pictures.keys(), pictures.values())
+  prove makes(cuts[count - 1], keys[count - 1], film)
+  prove not keys[..count - 1].has(keys[count - 1])
+  one_more_cut(cuts, count - 1, film)
+  prove keys[..count] == keys[..count - 1] + [keys[count - 1]]
 }
