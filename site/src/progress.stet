@@ -181,7 +181,6 @@ fn Progress.after_move(self, moved: Progress, before: Seams, film: Film) -> Prog
     one_cut_of_each(@pictures + listed(@print_of(film)) + finished, film)
   }
 
-  proof later_cuts_move_no_picture(pictures, listed(showing else set_aside), film)
   Progress { reel: moved.reel, pins, seams: kept, set_aside, pictures }
 }
 

@@ -91,6 +91,7 @@ proof fn cuts_that_show_alike_are_one_picture(cut: Seams, seams: Seams, film: Fi
   claim finishes(cut, film) and picture_of(cut, film) == picture_of(seams, film)
 }
 
+// A cut adds nothing if it's unfinished or a repeat, and otherwise its picture goes last.
 proof fn one_more_cut(cuts: [Seams], at: Int, film: Film) {
   require 0 <= at < cuts.size
 
@@ -129,9 +130,5 @@ proof fn pictures_are_in_their_own_order(pictures: Pictures, count: Int, film: F
 
   if count == 0 { return }
   pictures_are_in_their_own_order(pictures, count - 1, film)
-  (keys, cuts) = (pictures.keys(), pictures.values())
-  prove makes(cuts[count - 1], keys[count - 1], film)
-  prove not keys[..count - 1].has(keys[count - 1])
-  one_more_cut(cuts, count - 1, film)
-  prove keys[..count] == keys[..count - 1] + [keys[count - 1]]
+  one_more_cut(pictures.values(), count - 1, film)
 }
