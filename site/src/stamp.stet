@@ -31,7 +31,8 @@ pub proof fn a_stamp_names_one_picture(a: Game, b: Game, found: Pictures) {
     == (picture_of(a.seams, a.film) == picture_of(b.seams, b.film))
 }
 
-// Saving one picture never replaces another's file.
-pub proof fn a_file_name_tells_its_stamp(a: Stamp, b: Stamp) {
+// Two stamps never read alike, and their files never have one name.
+pub proof fn stamps_can_be_told_apart(a: Stamp, b: Stamp) {
+  claim (a.words() == b.words()) == (a == b)
   claim (a.file_name() == b.file_name()) == (a == b)
 }
