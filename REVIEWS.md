@@ -86,3 +86,77 @@ I saw each of these. README.md names the first three.
 
 I didn't try another browser, a real phone or screen reader, a killed browser, or two saves within
 milliseconds.
+
+## 2027-01-09, at 80e543d
+
+This second review looked where the first didn't. I played the released page in Chromium, and found
+four more bugs. The first loses work, though it takes bad luck, and the rest are small. The code
+hasn't changed since the first review, so its three still stand.
+
+### Bugs
+
+**1. Opening another film in a second tab can take back a picture that has just been found.**
+
+- *Input:* Have short-26 cut as A above, but with the first seam's fifth knot at 90, and give that
+  knot the focus. Open `?film=long-565` in a background tab. Up to a tenth of a second later, while
+  that loads, press the left arrow in the first tab, which finishes the picture. Do nothing in the
+  second.
+- *Right answer:* The print stays, with "Found 1 of 3 pictures", as it does if the key comes 150 ms
+  later. README.md says that "no work on a film is lost by playing other films", and that a picture
+  is "kept for good". It excepts only "two tabs that save within a few milliseconds".
+- *What it did:* The print came up, and went away by itself, with no notice. The knot was back at
+  90, Undo was off, there was no "Back to the print", and a reload didn't bring the picture back. I
+  saw that 13 times. The two saves were up to 120 ms apart, and up to 237 ms with the second tab's
+  CPU slowed four times.
+
+**2. Once the site's data has been cleared, a print isn't counted, and "Find another" is dead.**
+
+- *Input:* Finish short-26 with A. With the print up, clear the site's data, and press "Find
+  another". I used DevTools' `Storage.clearDataForOrigin`. `localStorage.clear()` in another tab
+  does the same to short-112.
+- *Right answer:* Either the film starts afresh, or the print that's still up counts as found.
+  README.md says that "whatever makes a print finds its picture", that a stamp agrees with the
+  album, and that "Find another" starts a search.
+- *What it did:* The print stayed, stamped "SHORT 26-1", above "Found 0 of 3 pictures". The album
+  said "Nothing here yet", and "Find another" did nothing. After "Cut it again" there was no "Back
+  to the print".
+
+**3. In a small square window, the zoom buttons cover the caption.**
+
+- *Input:* Finish short-26 with A, in a window of 500x500, and don't zoom.
+- *Right answer:* README.md says that "the zoom buttons keep off the print's caption".
+- *What it did:* The + button hid "Biscuit", and the next lay over "and Grandpa". By measurement,
+  they also touch the caption at 480x480 and 480x500.
+
+**4. On coming back to a film, the advice miscounts the pinned frames.**
+
+- *Input:* Open long-3 from a save that has four of its frames pinned.
+- *Right answer:* Words that agree with the sheet, and with the heading's "4 of 5 pinned".
+- *What it did:* Just under that heading, it said "One frame is pinned already".
+
+### For the owner to decide
+
+- **A killed browser loses a picture that was shown as found.** README.md names this gap. I finished
+  short-26, and killed Chromium 1 and then 8 seconds later. Both times it came back at the cutting
+  stage, with no notice. After 70 seconds the picture was kept. A PNG that was saved in that time
+  has a stamp that another picture could then get. Is that acceptable?
+
+### Tried, and found sound
+
+- The proved rules that the count is complete and that no straight seams finish a film. A separate
+  search of all 2,997 films' silhouettes found just as many pictures in each, and no straight cut.
+- About 3,200 random steps by mouse, keys and touch, in 15 sizes of window, with pinches, cancelled
+  touches, resizing, Back, and going between films of different lengths. Nothing panicked. While
+  cutting, the roll call and the labels matched a separate count, and no label was under another or
+  a knot. On films with one picture, each hint was in sight.
+- Lining up four films by touch and hints, on phones upright and on their side. Turning the phone,
+  going Back and opening the album, each with a finger still on a knot.
+- The print of a film of each length in 374 windows. Only bug 3 showed, and no stamp was covered.
+- The PNGs from the print and from the album are the same bytes, on a film of each length, up to
+  "LONG 565-16".
+- Blocked storage, which the page reports, a worker's script that won't load, odd numbers in the
+  album's form, and a reload straight after the finishing move.
+- 150 new films and 60 large pictures in a row, with little growth in memory, and the movies of 180
+  films from end to end, for panics.
+
+I didn't try another browser, a real phone or a screen reader.
