@@ -4,7 +4,7 @@ import ../geometry { point }
 import ../reels { Length, Reel }
 import ../seams { Seams }
 import ./caption_reader { read_caption }
-import ./likeness { difference, portrait_of }
+import ./likeness { Collage, difference, people_in, portrait_of }
 import ./png_reader { read_png }
 import ./player { Player, own_cut, resume, start_aligning, start_cutting }
 import ./stamp_reader { is_under_stamp }
@@ -67,11 +67,19 @@ test "the caption goes by the player's own picture" {
 
 const paper = TestColor { r: 255, g: 253, b: 247, a: 255 }
 
+fn makers_cut(reel: Reel) -> (Reel, Seams) { (reel, make_film(reel).solution) }
+
 // The file has two pixels to a cell, and a border of 24 cells. It's saved before the print on the
 // sheet has developed, which mustn't matter.
 test "the saved PNG is the player's finished picture" {
   set_time_limit(5m)
-  (reel, seams) = own_cut(each(:short, :medium, :long))
+  ((reel, seams), shift) = each(
+    (own_cut(:short), 0),
+    (own_cut(:medium), 0),
+    (own_cut(:long), 0),
+    (makers_cut(Reel { length: :short, number: 282 }), 232),
+  )
+
   player = resume(reel, seams)
   picture = read_png(save(player).body)
   expect (picture.width, picture.height) == (2 * (seams.picture_width() + 48), 1048)
@@ -79,14 +87,18 @@ test "the saved PNG is the player's finished picture" {
     expect [20, 500, 1040].all(y => picture.color_at(x, y) == paper)
   }
 
-  portrait = portrait_of(player.film, seams)
+  words = "{reel.length.name} {reel.number}-1"
+  (portrait, people) = (portrait_of(player.film, seams), Collage(people_in(player.film, seams)))
   var looks = 0, compared = 0
   for row in 2..438 by 7 {
     for column in 2 + row % 6..seams.picture_width() - 2 by 6 {
       looks += 1
       spot = point(F64(column) + 0.25, F64(row) + 0.25)
-      if is_under_stamp(player.film, "{reel.length.name} 3-1", spot) { continue }
       want = portrait.plain_color(spot, 2.0) else continue
+
+      // The stamp may cover the garden, but nobody who's in it.
+      is_stamped = is_under_stamp(player.film, words, spot.moved(F64(shift), 0.0))
+      if is_stamped and people.plain_color(spot, 0.0) is none { continue }
       expect difference(picture.color_at(2 * column + 48, 2 * row + 48), want) <= 8
       compared += 1
     }

@@ -72,14 +72,19 @@ pub fn moments_of(film: Film) -> List<Collage> {
   })
 }
 
-// One unbroken garden, with just the people whom these seams count as whole.
-pub fn portrait_of(film: Film, seams: Seams) -> Collage {
-  var shapes = garden_of(film.reel)
+// The people whom these seams count as whole.
+pub fn people_in(film: Film, seams: Seams) -> List<Shape> {
+  var shapes = List<Shape>()
   for i, it in film.appearances {
     if film.figures[i].showing(seams) == :whole { shapes.append(it.shapes()) }
   }
 
-  Collage(shapes + shadows_of(film.appearances))
+  shapes
+}
+
+// One unbroken garden, with just those people.
+pub fn portrait_of(film: Film, seams: Seams) -> Collage {
+  Collage(garden_of(film.reel) + people_in(film, seams) + shadows_of(film.appearances))
 }
 
 // The frame whose people are counted at a point, or none if that's near a seam or off the picture.

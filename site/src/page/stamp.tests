@@ -31,10 +31,10 @@ fn spoken_stamp(tab: BrowserTab, canvas: Str) -> Text? {
   label.cut_text(", stamped ").1.map(it => "{it}")
 }
 
-fn expect_print(player: Player, words: Str) {
+fn expect_print(player: Player, words: Str, shift: Int = 0) {
   wait(2s)
   expect spoken_stamp(player.tab, "#picture") == words
-  expect is_stamped(player.film, words, spot => player.color_at(spot))
+  expect is_stamped(player.film, words, shift, spot => player.color_at(spot))
 }
 
 fn expect_no_stamp(player: Player) {
@@ -45,21 +45,21 @@ fn expect_no_stamp(player: Player) {
 }
 
 // The large picture has a border of 24 cells.
-fn expect_large(player: Player, words: Str) {
+fn expect_large(player: Player, words: Str, shift: Int = 0) {
   canvas = css(".enlargement canvas")
   scale = player.tab.bounding_box(canvas).width / (2.0 * player.middle().x + 48.0)
   expect spoken_stamp(player.tab, ".enlargement canvas") == words
-  expect is_stamped(player.film, words, spot => {
+  expect is_stamped(player.film, words, shift, spot => {
     player.tab.color_at(canvas, (spot.x + 24.0) * scale, (spot.y + 24.0) * scale)
   })
 }
 
 // So has the file, at two pixels to a cell.
-fn expect_file(player: Player, name: Str, words: Str) {
+fn expect_file(player: Player, name: Str, words: Str, shift: Int = 0) {
   file = save(player)
   picture = read_png(file.body)
   expect file.name == name
-  expect is_stamped(player.film, words, spot => {
+  expect is_stamped(player.film, words, shift, spot => {
     picture.color_at(2 * whole(spot.x) + 48, 2 * whole(spot.y) + 48)
   })
 }
@@ -210,6 +210,41 @@ test "a stamp can be read over whoever is there, and is the same in all three pl
   expect_file(player, "picnic-{code}-{pictures.size}.png", words)
 }
 
+test "the stamp ends just left of Biscuit, whose legs are in its usual place" {
+  set_time_limit(3m)
+  player = resume(Reel { length: :short, number: 282 }, Seams {
+    list: [[227, 227, 61, 61, 61, 245, 245, 58, 58], [41, 41, 41, 216, 216, 97, 97, 204, 204]],
+  })
+
+  expect_print(player, "SHORT 282-1", shift: 232)
+  expect_file(player, "picnic-short-282-1.png", "SHORT 282-1", shift: 232)
+  _ = album_of(player.tab)
+  player.tab.click("Picture 1 of Short no. 282")
+  expect_large(player, "SHORT 282-1", shift: 232)
+}
+
+test "each picture of a film has its own place for the stamp, which may be past the middle" {
+  set_time_limit(5m)
+  player = resume(Reel { length: :short, number: 333 }, Seams {
+    list: [[97, 97, 97, 210, 210, 210, 63, 63, 208], [97, 97, 97, 245, 245, 245, 58, 58, 58]],
+  })
+
+  expect_print(player, "SHORT 333-1", shift: 606)
+  player.tab.click("Find another")
+  player.tab.click("Straighten")
+  player.finish_with(Seams {
+    list: [
+      [140, 140, 140, 256, 277, 272, 276, 274, 272],
+      [140, 140, 140, 86, 79, 72, 172, 185, 175],
+    ],
+  })
+
+  expect_print(player, "SHORT 333-2", shift: 151)
+  _ = album_of(player.tab)
+  player.tab.click("Picture 1 of Short no. 333")
+  expect_large(player, "SHORT 333-1", shift: 606)
+}
+
 test "the stamp zooms with the print" {
   set_time_limit(3m)
   player = resume(short_55, first_of_55)
@@ -221,7 +256,7 @@ test "the stamp zooms with the print" {
 
   // That has brought the corner of the sheet, with its pegs' margin, to the corner of the screen.
   sheet = tab.bounding_box(css("#sheet"))
-  expect is_stamped(player.film, "SHORT 55-1", spot => {
+  expect is_stamped(player.film, "SHORT 55-1", 0, spot => {
     away = point(1240.0, 560.0).minus(spot)
     tab.color_at(css("#picture"), sheet.width - away.x * scale, sheet.height - away.y * scale)
   })

@@ -43,12 +43,13 @@ fn place_of(film: Film, after: Int, place: Int) -> Point {
 
 fn is_glowing(color: TestColor) -> Bool { color.r >= 245 and 110 < color.g < 190 and color.b < 90 }
 
-// Whether the stamp has these words, and nothing before them.
-pub fn is_stamped(film: Film, words: Str, color_at: fn(Point) -> TestColor) -> Bool {
+// Whether the stamp has these words, and nothing before them, `shift` cells left of its usual place.
+pub fn is_stamped(film: Film, words: Str, shift: Int, color_at: fn(Point) -> TestColor) -> Bool {
   for after, letter in " {words}".bytes.reversed() {
     for place, mark in pattern_of(Char(letter)).bytes {
       if mark is ' ' | '?' { continue }
-      if is_glowing(color_at(place_of(film, after, place))) != (mark == '#') { return false }
+      spot = place_of(film, after, place).moved(-F64(shift), 0.0)
+      if is_glowing(color_at(spot)) != (mark == '#') { return false }
     }
   }
 
