@@ -1,18 +1,27 @@
 // The stamp's letters, and where they go. They're drawn from lines, as a camera's were, so they
 // have the same shape and size whatever fonts a browser has.
-import ./garden { picture_bounds }
+import ./census { Figure, is_any_visible }
+import ./game { Game }
 import ./geometry { Point, point }
+import ./seams { Seams, picture_height }
 import ./stamp { Stamp }
 
 // A letter is 4 steps wide and 8 tall. With the thickness of its lines, that's a sixteenth of the
 // picture's height.
-const step = 3.0
+const step = 3
 pub const thickness = 3.6
-const advance = 22.0
+const advance = 22
 
-// The stamp keeps this near the bottom so that it covers little more than people's feet.
-const bottom_margin = 11.0
-const right_margin = 28.0
+// No paint is farther than this from the middle of a line.
+pub const glow = 9
+
+// The stamp takes up a strip of these rows, glow included, from one to just before the other.
+// They're near the bottom, where there are fewest people.
+const strip_bottom = picture_height - 2
+const strip_top = strip_bottom - 8 * step - 2 * glow
+
+// The strip never comes nearer than this to the photograph's right edge.
+const right_margin = 19
 
 // Each pair of digits is a corner, in steps across and then down, and a comma lifts the pen. The
 // letters' corners are cut off, which tells S from 5 and O from 0.
@@ -53,18 +62,45 @@ fn letter_lines(letter: Char, origin: Point) -> List<List<Point>> {
     .map(
       line => line.words()
         .list()
-        .map(corner => origin.moved(step * F64(corner[0] - '0'), step * F64(corner[1] - '0')))
+        .map(corner => origin.moved(F64(step * (corner[0] - '0')), F64(step * (corner[1] - '0'))))
     )
 }
 
-// The lines of the whole stamp, in the picture's units.
-pub fn stamp_lines(stamp: Stamp) -> List<List<Point>> {
-  (picture, words) = (picture_bounds(stamp.reel), stamp.words())
-  last =
-    point(picture.right - right_margin - 4.0 * step, picture.bottom - bottom_margin - 8.0 * step)
+fn strip_width_of(words: Str) -> Int { advance * (words.size - 1) + 4 * step + 2 * glow }
+
+// Whether a strip in these columns would touch a cell of anyone who's in the picture.
+spec fn touches_someone(left: Int, right: Int, figures: [Figure], seams: Seams) -> Bool {
+  any figure in figures {
+    is_any_visible(figure, seams)
+      and (any span in figure.silhouette {
+        strip_top <= span.row < strip_bottom and span.from < right and left < span.to
+      })
+  }
+}
+
+// The first column of a strip this wide. It has the first place that's clear, going left from the
+// corner, and it's none only if the photograph has no such place.
+fn place_strip(width: Size, figures: [Figure], seams: Seams) -> Int? {
+  spec corner = seams.picture_width() - right_margin - width
+  claim if result is some(left) { not touches_someone(left, left + width, figures, seams) }
+  claim if result is some(left) { 0 <= left <= corner }
+  claim every passed in (result else -1) + 1..=corner {
+    touches_someone(passed, passed + width, figures, seams)
+  }
+
+  seams.picture_width() - right_margin - width
+}
+
+// The lines of the whole stamp on a finished game's picture, in the picture's units.
+pub fn stamp_lines(stamp: Stamp, game: Game) -> List<List<Point>> {
+  words = stamp.words()
+  left = place_strip(strip_width_of(words), game.film.figures, game.seams)
+    else panic("every picture has room for its stamp")
+
   var lines = List<List<Point>>()
   for i, letter in words.bytes {
-    lines.append(letter_lines(Char(letter), last.moved(-advance * F64(words.size - 1 - i), 0.0)))
+    origin = point(F64(left + glow + advance * i), F64(strip_top + glow))
+    lines.append(letter_lines(Char(letter), origin))
   }
 
   lines

@@ -212,9 +212,12 @@ test "a stamp can be read over whoever is there, and is the same in all three pl
 
 test "the stamp ends just left of Biscuit, whose legs are in its usual place" {
   set_time_limit(3m)
-  player = resume(Reel { length: :short, number: 282 }, Seams {
-    list: [[227, 227, 61, 61, 61, 245, 245, 58, 58], [41, 41, 41, 216, 216, 97, 97, 204, 204]],
-  })
+  player = resume(
+    Reel { length: :short, number: 282 },
+    Seams {
+      list: [[227, 227, 61, 61, 61, 245, 245, 58, 58], [41, 41, 41, 216, 216, 97, 97, 204, 204]],
+    },
+  )
 
   expect_print(player, "SHORT 282-1", shift: 232)
   expect_file(player, "picnic-short-282-1.png", "SHORT 282-1", shift: 232)
@@ -225,9 +228,12 @@ test "the stamp ends just left of Biscuit, whose legs are in its usual place" {
 
 test "each picture of a film has its own place for the stamp, which may be past the middle" {
   set_time_limit(5m)
-  player = resume(Reel { length: :short, number: 333 }, Seams {
-    list: [[97, 97, 97, 210, 210, 210, 63, 63, 208], [97, 97, 97, 245, 245, 245, 58, 58, 58]],
-  })
+  player = resume(
+    Reel { length: :short, number: 333 },
+    Seams {
+      list: [[97, 97, 97, 210, 210, 210, 63, 63, 208], [97, 97, 97, 245, 245, 245, 58, 58, 58]],
+    },
+  )
 
   expect_print(player, "SHORT 333-1", shift: 606)
   player.tab.click("Find another")

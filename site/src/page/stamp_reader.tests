@@ -43,7 +43,8 @@ fn place_of(film: Film, after: Int, place: Int) -> Point {
 
 fn is_glowing(color: TestColor) -> Bool { color.r >= 245 and 110 < color.g < 190 and color.b < 90 }
 
-// Whether the stamp has these words, and nothing before them, `shift` cells left of its usual place.
+// Whether the stamp has these words, and nothing before them, `shift` cells left of its usual
+// place.
 pub fn is_stamped(film: Film, words: Str, shift: Int, color_at: fn(Point) -> TestColor) -> Bool {
   for after, letter in " {words}".bytes.reversed() {
     for place, mark in pattern_of(Char(letter)).bytes {

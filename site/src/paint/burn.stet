@@ -1,6 +1,7 @@
 // Burns a stamp into the photograph.
 import browser
-import ../lettering { stamp_lines, thickness }
+import ../game { Game }
+import ../lettering { glow, stamp_lines, thickness }
 import ../stamp { Stamp }
 import ./pen { apart, stroke }
 
@@ -19,12 +20,14 @@ const coats: List<(Literal, F64)> = [
   ("#ffb84a", thickness - 1.6),
 ]
 
-pub fn paint_stamp(pen: CanvasRenderingContext2D, stamp: Stamp, strength: F64) {
+expect coats.all(((_, width)) => width / 2.0 <= F64(glow))
+
+pub fn paint_stamp(pen: CanvasRenderingContext2D, stamp: Stamp, game: Game, strength: F64) {
   apart(pen, () => {
     pen.global_alpha = strength
     pen.line_cap = :round
     pen.begin_path()
-    for line in stamp_lines(stamp) {
+    for line in stamp_lines(stamp, game) {
       for i, corner in line {
         if i == 0 { pen.move_to(corner.x, corner.y) } else { pen.line_to(corner.x, corner.y) }
       }

@@ -34,7 +34,7 @@ pub fn paint_portrait(
   })
 
   paint_panorama(pen, game.film, prints, game.seams, cast: 1.0 - developed)
-  paint_stamp(pen, stamp, developed)
+  paint_stamp(pen, stamp, game, developed)
 }
 
 fn paint_mount(pen: CanvasRenderingContext2D, reel: Reel) {
