@@ -1,6 +1,6 @@
 // The stamp's letters, and where they go. They're drawn from lines, as a camera's were, so they
 // have the same shape and size whatever fonts a browser has.
-import ./census { Figure, is_any_visible }
+import ./census { Figure, Span, is_any_visible }
 import ./game { Game }
 import ./geometry { Point, point }
 import ./seams { Seams, picture_height }
@@ -88,7 +88,23 @@ fn place_strip(width: Size, figures: [Figure], seams: Seams) -> Int? {
     touches_someone(passed, passed + width, figures, seams)
   }
 
-  seams.picture_width() - right_margin - width
+  legs = spans_in_strip_rows(figures, seams)
+  for left in reverse 0..=seams.picture_width() - right_margin - width {
+    if not legs.any(span => span.from < left + width and left < span.to) { return left }
+  }
+
+  none
+}
+
+fn spans_in_strip_rows(figures: [Figure], seams: Seams) -> List<Span> {
+  claim every span: Span {
+    result.has(span)
+      == (strip_top <= span.row < strip_bottom
+        and (any it in figures { is_any_visible(it, seams) and it.silhouette.has(span) }))
+  }
+
+  people = figures.filter(it => it.showing(seams) != :hidden)
+  people.flat_map(it => it.silhouette).filter(span => strip_top <= span.row < strip_bottom)
 }
 
 // The lines of the whole stamp on a finished game's picture, in the picture's units.

@@ -7,7 +7,7 @@ import ./caption_reader { read_caption }
 import ./likeness { Collage, difference, people_in, portrait_of }
 import ./png_reader { read_png }
 import ./player { Player, own_cut, resume, start_aligning, start_cutting }
-import ./stamp_reader { is_under_stamp }
+import ./stamp_reader { clear_shift, is_under_stamp }
 
 with test_tabs
 
@@ -73,13 +73,8 @@ fn makers_cut(reel: Reel) -> (Reel, Seams) { (reel, make_film(reel).solution) }
 // sheet has developed, which mustn't matter.
 test "the saved PNG is the player's finished picture" {
   set_time_limit(5m)
-  ((reel, seams), shift) = each(
-    (own_cut(:short), 0),
-    (own_cut(:medium), 0),
-    (own_cut(:long), 0),
-    (makers_cut(Reel { length: :short, number: 282 }), 232),
-  )
-
+  biscuit_in_the_corner = makers_cut(Reel { length: :short, number: 282 })
+  (reel, seams) = each(own_cut(:short), own_cut(:medium), own_cut(:long), biscuit_in_the_corner)
   player = resume(reel, seams)
   picture = read_png(save(player).body)
   expect (picture.width, picture.height) == (2 * (seams.picture_width() + 48), 1048)
@@ -88,6 +83,7 @@ test "the saved PNG is the player's finished picture" {
   }
 
   words = "{reel.length.name} {reel.number}-1"
+  shift = clear_shift(player.film, seams, words)
   (portrait, people) = (portrait_of(player.film, seams), Collage(people_in(player.film, seams)))
   var looks = 0, compared = 0
   for row in 2..438 by 7 {

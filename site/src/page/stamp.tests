@@ -11,7 +11,7 @@ import ../shapes { whole }
 import ./finished { save }
 import ./player { Player, album_of, resume, start_cutting }
 import ./png_reader { read_png }
-import ./stamp_reader { is_stamped, is_unstamped }
+import ./stamp_reader { clear_shift, is_stamped, is_unstamped }
 
 with test_tabs
 
@@ -193,9 +193,9 @@ test "with no room to save a picture, its stamp still agrees with the album" {
   expect_large(player, "SHORT 55-2")
 }
 
-// Biscuit and Mom stand behind the first two. The last is a film's sixteenth picture, and between
-// them they have the digits that the other tests haven't.
-test "a stamp can be read over whoever is there, and is the same in all three places" {
+// Biscuit and Mom stand in the corner of the first two. The last is a film's sixteenth picture, and
+// between them they have the digits that the other tests haven't.
+test "a stamp can be read beside whoever is there, and is the same in all three places" {
   set_time_limit(5m)
   (code, words) =
     each(("medium-763", "MEDIUM 763-1"), ("short-704", "SHORT 704-1"), ("long-565", "LONG 565-16"))
@@ -203,11 +203,13 @@ test "a stamp can be read over whoever is there, and is the same in all three pl
   film = make_film(Reel.parse(code) else panic("not a film"))
   pictures = if code == "long-565" { all_pictures(film).values() } else { [film.solution] }
   player = open_with(shelf_with(film.reel, pictures), film.reel)
-  expect_print(player, words)
+  shift = clear_shift(film, pictures[pictures.size - 1], words)
+  expect shift > 0 or code == "long-565"
+  expect_print(player, words, shift: shift)
   _ = album_of(player.tab)
   player.tab.click("Picture {pictures.size} of {film.reel.title()}")
-  expect_large(player, words)
-  expect_file(player, "picnic-{code}-{pictures.size}.png", words)
+  expect_large(player, words, shift: shift)
+  expect_file(player, "picnic-{code}-{pictures.size}.png", words, shift: shift)
 }
 
 test "the stamp ends just left of Biscuit, whose legs are in its usual place" {

@@ -79,3 +79,19 @@ pub fn is_under_stamp(film: Film, words: Str, spot: Point) -> Bool {
   (first, last) = (place_of(film, words.size - 1, 0), place_of(film, 0, 18))
   first.x - 10.0 <= spot.x <= last.x + 10.0 and first.y - 10.0 <= spot.y <= last.y + 10.0
 }
+
+// How far left of its usual place a stamp has to go, for its glow to touch nobody.
+pub fn clear_shift(film: Film, seams: Seams, words: Str) -> Int {
+  (first, last) = (place_of(film, words.size - 1, 0), place_of(film, 0, 18))
+  cells = film.figures.filter(it => it.showing(seams) == :whole).flat_map(it => it.silhouette)
+  var shift = 0
+  while cells.any(
+    it => first.y - 9.0 <= F64(it.row) < last.y + 9.0
+      and first.x - 9.0 < F64(it.to + shift)
+      and F64(it.from + shift) < last.x + 9.0
+  ) {
+    shift += 1
+  }
+
+  shift
+}
