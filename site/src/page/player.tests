@@ -71,11 +71,43 @@ pub fn start_cutting() -> Player { resume(first_reel, Seams.straight(2)) }
 // Opens a film with its frames pinned, and these seams cut.
 pub fn resume(reel: Reel, seams: Seams) -> Player {
   tab = open_blank_tab()
-  progress = Progress { reel, pins: List.filled(reel.length.frame_count, true), seams }
-  tab.store(:local, "shelf", json.encode(Shelf { films: [progress] }))
+  tab.store(:local, "shelf", json.encode(Shelf { films: [all_pinned(reel, seams)] }))
   tab.visit("/")
   tab.set_frame_rate(5)
   Player { tab, film: make_film(reel) }
+}
+
+pub const short_26 = Reel { length: :short, number: 26 }
+
+// These make its three pictures.
+pub const cut_a = Seams {
+  list: [[245, 245, 245, 62, 62, 62, 234, 234, 234], [196, 196, 58, 58, 188, 188, 91, 91, 91]],
+}
+
+pub const cut_b = Seams {
+  list: [[140, 140, 140, 66, 43, 50, 60, 61, 140], [140, 140, 140, 133, 79, 77, 219, 218, 132]],
+}
+
+pub const cut_c = Seams {
+  list: [[140, 140, 140, 118, 138, 133, 60, 61, 140], [140, 140, 26, 6, 7, 77, 219, 218, 132]],
+}
+
+// Opens a film in a new tab, with whatever the browser has saved.
+pub fn open_film(reel: Reel, browser: Str = "tab") -> Player {
+  tab = open_tab("/?film={reel.code()}", browser: browser)
+  tab.set_frame_rate(5)
+  Player { tab, film: make_film(reel) }
+}
+
+pub fn all_pinned(reel: Reel, seams: Seams) -> Progress {
+  Progress { reel, pins: List.filled(reel.length.frame_count, true), seams }
+}
+
+// Saves these films, as if on an earlier visit.
+pub fn save_earlier(films: List<Progress>) {
+  tab = open_blank_tab()
+  tab.store(:local, "shelf", json.encode(Shelf { films }))
+  tab.close()
 }
 
 // A finished picture of film no. 3 that isn't the maker's. It takes some people from other frames.
@@ -172,6 +204,11 @@ pub fn album_of(tab: BrowserTab) -> List<Text> {
   if tab.count(css(".album")) == 0 { tab.click("Album") }
   wait(1s)
   tab.texts(css(".entry hgroup"))
+}
+
+pub fn Player.stamp(self) -> Text? {
+  label = @tab.attribute(css("#picture"), "aria-label") else panic("it has no label")
+  label.cut_text(", stamped ").1.map(it => "{it}")
 }
 
 pub fn Player.caption(self) -> Text { @tab.texts(css(".bench .sr-only")).join("|") }

@@ -9,7 +9,7 @@ import ../reels { Reel }
 import ../seams { Seams }
 import ../shapes { whole }
 import ./finished { save }
-import ./player { Player, album_of, resume, start_cutting }
+import ./player { Player, album_of, resume, short_26, start_cutting }
 import ./png_reader { read_png }
 import ./stamp_reader { clear_shift, is_stamped, is_unstamped }
 
@@ -148,8 +148,6 @@ fn shelf_with(reel: Reel, pictures: List<Seams>) -> Text {
   seams = pictures[pictures.size - 1]
   json.encode(Shelf { films: [Progress { reel, pins, seams, pictures }] })
 }
-
-const short_26 = Reel { length: :short, number: 26 }
 
 test "a picture goes after one that another tab found first, though this tab hadn't heard" {
   set_time_limit(3m)
