@@ -1,8 +1,9 @@
 // What becomes of moves that are made while the browser's storage is full.
-import test_tabs
+import random
+import test_tabs { css }
 import ../reels { first_reel }
 import ../seams { Seams }
-import ./player { album_of, all_pinned, cut_a, cut_b, open_film, save_earlier, short_26 }
+import ./player { Player, album_of, all_pinned, cut_a, cut_b, open_film, save_earlier, short_26 }
 
 with test_tabs
 
@@ -26,4 +27,36 @@ test "a tab that once failed to save goes on saving, and keeps what another tab 
     "Short no. 26 Finished Found 2 of 3 pictures",
     "Short no. 112 Finished Found 1 of 1 picture",
   ]
+}
+
+// Each tab bends a seam of its own, in either of two films, so no move takes back another.
+test "however the room comes and goes, a move saves all that its tab has done, or else says so" {
+  set_time_limit(10m)
+  var rng = random.new(each(0..4))
+  reels = [first_reel, short_26]
+  save_earlier(reels.map(reel => all_pinned(reel, Seams.straight(2))))
+  players = reels.map(reel => open_film(reel))
+  var made = List.filled(2, Seams.straight(2))
+  var saved = copy made
+  for _ in 0..12 {
+    (seam, film, knot, is_full) = (rng.below(2), rng.below(2), rng.below(9), rng.chance(0.5))
+    player = Player { ..players[film], tab: players[seam].tab }
+    for it in players { it.tab.set_storage_full(is_full) }
+    if player.tab.address() != "/?film={reels[film].code()}" {
+      player.tab.click("Album")
+      player.tab.click(reels[film].title())
+    }
+
+    if player.tab.is_visible(notice) { player.tab.click("Dismiss") }
+    player.tab.press_in(css("#knot-{seam}-{knot}"), "left")
+    made[film].list[seam][knot] -= 4
+    if not is_full {
+      for each_film in 0..2 { saved[each_film].list[seam] = made[each_film].list[seam] }
+    }
+
+    expect player.tab.is_visible(notice) == is_full
+    expect players.map(it => it.saved_seams()) == saved.map(it => some(it))
+    expect player.knots().list[seam] == made[film].list[seam]
+    expect player.knots().list[1 - seam] == saved[film].list[1 - seam]
+  }
 }
