@@ -59,7 +59,7 @@ fn listed(print: Seams?) -> List<Seams> {
 // The films that have been played, with the latest last.
 pub data Shelf { films: List<Progress> = [] }
 
-Shelf is Json
+Shelf is Json { is_saved = true }
 
 pub fn Shelf.progress_in(self, reel: Reel) -> Progress? {
   claim (result is none) == (every it in @films { it.reel != reel })
@@ -148,9 +148,29 @@ pub fn Shelf.keep(edit self, progress: Progress, before: Seams, film: Film) {
   claim @films[..@films.size - 1]
     == (old @films).filter(it => it.reel != progress.reel and it.is_begun())
 
-  latest = (@progress_in(progress.reel) else progress).after_move(progress, before, film)
-  @films.retain(it => it.reel != progress.reel and it.is_begun())
+  @put_last((@progress_in(progress.reel) else progress).after_move(progress, before, film))
+}
+
+pub fn Shelf.put_last(edit self, take latest: Progress) {
+  @films.retain(it => it.reel != latest.reel and it.is_begun())
   @films.push(latest)
+}
+
+fn with_bends(saved: Seams, before: Seams, after: Seams) -> Seams {
+  require before.count() == after.count()
+  claim has_bends_of_both(result, saved, before, after)
+
+  seams = if saved.count() == before.count() { saved } else { after }
+  list: List<Seam> = List.filled_by(before.count(), seam => List.filled_by(knot_count, knot => {
+    offset = after.list[seam][knot]
+    if offset == before.list[seam][knot] { seams.list[seam][knot] } else { offset }
+  }))
+
+  Seams { list }
+}
+
+fn Progress.with_pins(self, pins: [Bool]) -> List<Bool> {
+  List.filled_by(pins.size, frame => pins[frame] or @pins.get(frame) == true)
 }
 
 fn Progress.after_move(self, moved: Progress, before: Seams, film: Film) -> Progress {
@@ -158,14 +178,7 @@ fn Progress.after_move(self, moved: Progress, before: Seams, film: Film) -> Prog
   claim has_pictures_of_both(result, self, before, moved.seams, film)
   claim keeps_places(@order_found(film), result.order_found(film))
 
-  seams = if @seams.count() == before.count() { @seams } else { moved.seams }
-  list: List<Seam> = List.filled_by(before.count(), seam => List.filled_by(knot_count, knot => {
-    offset = moved.seams.list[seam][knot]
-    if offset == before.list[seam][knot] { seams.list[seam][knot] } else { offset }
-  }))
-
-  pins = List.filled_by(moved.pins.size, frame => moved.pins[frame] or @pins.get(frame) == true)
-  kept = Seams { list }
+  kept = with_bends(@seams, before, moved.seams)
 
   // Another tab's bends may spoil the picture that this move finished, but it's still the print.
   made = if moved.seams == before { none } else { as_print(moved.seams, film) }
@@ -181,7 +194,42 @@ fn Progress.after_move(self, moved: Progress, before: Seams, film: Film) -> Prog
     one_cut_of_each(@pictures + listed(@print_of(film)) + finished, film)
   }
 
-  Progress { reel: moved.reel, pins, seams: kept, set_aside, pictures }
+  Progress { reel: moved.reel, pins: @with_pins(moved.pins), seams: kept, set_aside, pictures }
+}
+
+fn Progress.cuts(self, film: Film) -> List<Seams> { @pictures + listed(@print_of(film)) }
+
+// This is what another tab has saved, and `unsaved` is what this one couldn't. Both went on from
+// `base`. The other's moves came later, so it has the last word on a knot that both have bent.
+pub fn Progress.joined_with(self, unsaved: Progress, base: Progress, film: Film) -> Progress {
+  claim result.reel == unsaved.reel and has_pins_of_both(result, self, unsaved)
+  claim if base.seams.count() == @seams.count() {
+    has_bends_of_both(result.seams, unsaved.seams, base.seams, @seams)
+  }
+
+  claim every picture: Picture {
+    result.has_found(picture, film)
+      == (@has_found(picture, film)
+        or unsaved.has_found(picture, film)
+        or makes(result.seams, picture, film))
+  }
+
+  claim keeps_places(@order_found(film), result.order_found(film))
+
+  seams = if base.seams.count() == @seams.count() {
+    with_bends(unsaved.seams, base.seams, @seams)
+  } else {
+    unsaved.seams
+  }
+
+  showing = as_print(seams, film)
+  last = if @print_of(film) == base.print_of(film) { unsaved } else { self }
+  set_aside = if showing is none { last.print_of(film) } else { none }
+  made_since = @pictures.filter(it => not base.pictures.has(it))
+  later = unsaved.cuts(film) + made_since + listed(showing)
+  proof later_cuts_move_no_picture(@cuts(film), later, film)
+  pictures = one_cut_of_each(@cuts(film) + later, film)
+  Progress { reel: unsaved.reel, pins: @with_pins(unsaved.pins), seams, set_aside, pictures }
 }
 
 // Saved progress is played back through the game's own moves, so it can't break any of its rules.

@@ -12,6 +12,7 @@ import ./enlargement { Enlargement }
 import ./entry { Entry }
 import ./films
 import ./hands
+import ./saves
 import ./session
 
 pub var is_open = false
@@ -44,9 +45,9 @@ pub view Album() {
   var enlarged: (Reel, Seams)? = none
 
   task read {
-    restart on session.heard_shelf
+    restart on saves.shelf
 
-    saved = films_of(session.readable_shelf())
+    saved = films_of(saves.latest_shelf())
     @begun = saved
     @stages.clear()
     for progress in saved {

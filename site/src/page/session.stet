@@ -1,8 +1,5 @@
 // The game that's being played, and the moves that the page can make in it.
-import json
-import storage
 import extra/undo
-import widgets/toasts
 import ../camera { Placement }
 import ../collection { Collection }
 import ../game { Game, Stage }
@@ -12,32 +9,14 @@ import ../pictures { Pictures, all_pictures, picture_of }
 import ../reels { Reel, first_reel }
 import ../progress { Progress, Shelf }
 import ../pull { Pull }
-import ../rescue { read_shelf, rescue_shelf }
 import ../seams { Knot, Seams }
 import ../stamp { stamp_of }
 import ./effects
 import ./films
+import ./saves
 import ./sound
 
-const shelf_key = "shelf"
-
-live shelf = storage.slot(shelf_key, Shelf {}, from_text: read_shelf)
-
-// After a save that failed, the slot's value is newer than the text, and has been mended already.
-live is_damaged = @shelf.is_unreadable and not @shelf.has_failed
-
-// The saved films, as this tab last heard of them.
-pub live heard_shelf = @shelf.value
-
-// The saved films, or as many of them as can be read or are remembered from before the damage. This
-// has what other tabs have saved unheard, and yet brings none of their moves into the game.
-pub fn readable_shelf() -> Shelf {
-  if @shelf.has_failed { return @shelf.value }
-  text = Storage.get(:local, shelf_key) else return @shelf.value
-  read_shelf(text) else rescue_shelf(text, remembered: @shelf.value)
-}
-
-pub var game = first_game(readable_shelf())
+pub var game = first_game(saves.latest_shelf())
 
 fn first_game(played: Shelf) -> Game {
   played.resume(films.requested() else played.films.last()?.reel else first_reel)
@@ -70,7 +49,7 @@ pub live would_print = @game.stage() == :finished and not @is_repeat
 pub live stage = if @before_pull is none and not @is_repeat { @game.stage() } else { Stage.cutting }
 
 live progress = Progress { reel: @reel, pins: @game.layout.pins, seams: @game.seams }
-live saved = @shelf.value.progress_in(@reel)
+live saved = saves.shelf.progress_in(@reel)
 
 // The last picture of this film that was finished, in any tab.
 pub live print = @saved?.print_of(@game.film)
@@ -91,20 +70,18 @@ var shelved: Progress? = none
 // Saves this tab's moves, and takes in any other tab's. Both wait until a pull has been let go.
 task keep_in_step {
   run while @before_pull is none
-  restart on @progress, @saved, @is_damaged
+  restart on @progress, @saved
 
   get_in_step()
 }
 
 fn get_in_step() {
-  @shelf.read_again()
-  mend_shelf()
+  saves.catch_up()
   had = if @is_searching { @found.size } else { 0 }
 
   // What came from another tab isn't saved again, since that could overwrite its next move.
   if @shelved != @progress {
-    (latest, before, played) = (@progress, (@shelved else @progress).seams, @film)
-    @shelf.change(it => it.keep(latest, before, played))
+    saves.save_move(@progress, (@shelved else @progress).seams, @film)
   }
 
   if @saved is some(saved) and (saved.pins, saved.seams) != (@progress.pins, @progress.seams) {
@@ -120,18 +97,8 @@ fn get_in_step() {
   }
 }
 
-// The slot can't be left to replace the text, since it doesn't save a value that it has already.
-fn mend_shelf() {
-  if not @is_damaged { return }
-  mended = readable_shelf()
-  is_saved = Storage.set(:local, "{shelf_key}.unread", Storage.get(:local, shelf_key))
-    and Storage.set(:local, shelf_key, json.encode(mended))
-  if is_saved { @shelf.read_again() } else { @shelf.set(mended) }
-  toasts.show("Some saved work couldn't be read.", kind: :warning, duration: 0s)
-}
-
 pub fn open(chosen: Reel) {
-  @game = readable_shelf().resume(chosen)
+  @game = saves.latest_shelf().resume(chosen)
   @shelved = none
   @last_fit = none
   @is_searching = false
