@@ -1,9 +1,9 @@
 // A tab that's busy, as while it loads, goes on seeing the storage as it was. What it writes then
 // lands on top of whatever the others have saved in the meantime.
 import test_tabs { BrowserTab, css, open_blank_tab }
-import ../reels { Reel }
+import ../reels { Reel, first_reel }
 import ../seams { Seams }
-import ./player { Player, all_pinned, cut_a, open_film, save_earlier, short_26 }
+import ./player { Player, album_of, all_pinned, cut_a, cut_b, open_film, save_earlier, short_26 }
 
 with test_tabs
 
@@ -51,4 +51,61 @@ test "a picture that's finished while another tab loads stays up, and is saved" 
   expect player.count() == "Found 1 of 3 pictures"
   player.tab.reload()
   expect player.count() == "Found 1 of 3 pictures"
+}
+
+fn two_films() -> Player {
+  save_earlier([all_pinned(first_reel, Seams.straight(2)), all_pinned(short_26, nearly_a())])
+  open_film(short_26)
+}
+
+// The first tab has gone by then, so it can't put anything right.
+fn land_after_closing(writes: Map<Text, Text?>, player: Player) -> Player {
+  player.tab.close()
+  blank = open_blank_tab()
+  land(writes, blank)
+  blank.close()
+  open_film(player.film.reel)
+}
+
+test "a tab that only looks undoes no move, whichever film it opens and whatever save it finds" {
+  set_time_limit(10m)
+  player = two_films()
+  if each(false, true) {
+    sound = player.tab.stored(:local, "shelf") else panic("there's a save")
+    player.tab.store(:local, "shelf", "{sound}x", is_heard: false)
+  }
+
+  writes = writes_of(player.tab, each(short_26, first_reel, long_565), busy => {
+    busy.tab.click("New film")
+    _ = album_of(busy.tab)
+    busy.tab.click("Short no. 112")
+  })
+
+  player.tab.press_in(css("#knot-1-0"), "left")
+  moved = player.knots()
+  expect moved != nearly_a() and land_after_closing(writes, player).knots() == moved
+}
+
+test "no move in a busy tab costs a picture, in any film, even if the tab that found it has gone" {
+  set_time_limit(10m)
+  (reel, is_finished) = each((first_reel, false), (short_26, false), (short_26, true))
+  player = two_films()
+  writes = writes_of(player.tab, reel, busy => {
+    busy.tab.press_in(css("#knot-1-0"), "left")
+    if not is_finished { return }
+    busy.tab.click("Straighten")
+    busy.finish_with(cut_b)
+  })
+
+  player.tab.press_in(css(last_knot), "left")
+  after = if each(false, true) {
+    land_after_closing(writes, player)
+  } else {
+    land(writes, player.tab)
+    player
+  }
+
+  if reel == first_reel { expect after.stamp() == "SHORT 26-1" }
+  count = "Found {if is_finished { 2 } else { 1 }} of 3 pictures"
+  expect album_of(after.tab).any(it => it.ends_with(count))
 }

@@ -39,6 +39,9 @@ pub fn latest_shelf() -> Shelf {
 }
 
 pub fn catch_up() {
+  // This may be seeing the storage as it was a moment ago, and would undo another tab's move.
+  claim before Storage.set(_, key, _) { key != shelf_key }
+
   if is_behind() { @reading = read(@reading.shelf) }
   if not @reading.is_damaged or @noticed == @reading.text { return }
   toasts.show("Some saved work couldn't be read.", kind: :warning, duration: 0s)
