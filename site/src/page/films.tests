@@ -176,3 +176,12 @@ test "saved progress that has been damaged is ignored" {
   tab.visit("/")
   expect tab.address() == "/?film=short-112" and tab.is_visible("Take the frames")
 }
+
+test "the next visit opens the film that was last opened or played, in any tab" {
+  set_time_limit(3m)
+  player = start_cutting()
+  open_tab("/?film=long-7").close()
+  expect open_tab("/").address() == "/?film=long-7"
+  player.pull(0, 4, 60)
+  expect open_tab("/").address() == "/?film=short-112"
+}

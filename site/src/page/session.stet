@@ -80,7 +80,9 @@ fn get_in_step() {
   had = if @is_searching { @found.size } else { 0 }
 
   // What came from another tab isn't saved again, since that could overwrite its next move.
-  if @shelved != @progress {
+  if @shelved is none and not saves.has_unsaved() {
+    saves.save_visit(@reel)
+  } else if @shelved != @progress {
     saves.save_move(@progress, (@shelved else @progress).seams, @film)
   }
 
