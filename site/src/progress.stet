@@ -2,6 +2,7 @@
 import json { Json }
 import ./film { Film, make_film }
 import ./game { Game }
+import ./layout { Layout }
 import ./pictures {
   Picture, Pictures, are_pictures_of, as_print, finishes, is_among, makes, one_cut_of_each,
   picture_of, pictures_among, keeps_places, order_of, later_cuts_move_no_picture,
@@ -33,12 +34,12 @@ pub fn Progress.print_of(self, film: Film) -> Seams? {
 }
 
 // A saved picture that doesn't finish the film counts for nothing, and costs no other.
-spec fn Progress.has_found(self, picture: Picture, film: Film) -> Bool {
+pub spec fn Progress.has_found(self, picture: Picture, film: Film) -> Bool {
   is_among(picture, @pictures, film)
     or (@print_of(film) is some(print) and makes(print, picture, film))
 }
 
-spec fn Progress.order_found(self, film: Film) -> [Picture] {
+pub spec fn Progress.order_found(self, film: Film) -> [Picture] {
   order_of(@pictures + listed(@print_of(film)), film)
 }
 
@@ -66,6 +67,15 @@ pub fn Shelf.progress_in(self, reel: Reel) -> Progress? {
   claim if result is some(found) { found.reel == reel and @films.has(found) }
 
   @films.first_where(it => it.reel == reel)
+}
+
+// A film that has never been saved is as it starts.
+pub fn Shelf.progress_of(self, reel: Reel) -> Progress {
+  @progress_in(reel) else Progress {
+    reel,
+    pins: Layout(reel.length.frame_count).pins,
+    seams: Seams.straight(reel.seam_count()),
+  }
 }
 
 spec fn has_pins_of_both(kept: Progress, saved: Progress, progress: Progress) -> Bool {

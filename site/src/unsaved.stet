@@ -1,10 +1,9 @@
 // The moves that a tab has made and the browser couldn't save.
 import ./film { Film }
 import ./progress { Progress, Shelf }
-import ./seams { Seams }
 
 // What those moves have led to in one film, from `base`, which is what was saved of it then.
-pub data Unsaved { film: Frozen<Film>, base: Progress?, latest: Progress }
+pub data Unsaved { film: Frozen<Film>, base: Progress, latest: Progress }
 
 // The shelf as the tab would save it now, whatever other tabs have saved in the meantime.
 pub fn with_unsaved(stored: Shelf, unsaved: [Unsaved]) -> Shelf {
@@ -23,9 +22,7 @@ pub fn with_unsaved(stored: Shelf, unsaved: [Unsaved]) -> Shelf {
 }
 
 fn Unsaved.on_top_of(self, saved: Progress?) -> Progress {
-  if saved == @base { return @latest }
   theirs = saved else return @latest
-  reel = @latest.reel
-  untouched = Progress { reel, pins: [], seams: Seams.straight(reel.seam_count()) }
-  theirs.joined_with(@latest, @base else untouched, @film)
+  if theirs == @base { return @latest }
+  theirs.joined_with(@latest, @base, @film)
 }

@@ -1,6 +1,7 @@
 import ./film { make_film }
 import ./pictures { all_pictures, picture_of }
 import ./reels { Reel }
+import ./seams { Seams }
 
 const reel = Reel { length: :short, number: 26 }
 
@@ -28,7 +29,7 @@ test "unsaved pictures go after those that another tab has saved since, whose pr
   base = if earlier is some(goal) { after(Shelf {}, [goals[goal]], film) } else { Shelf {} }
   latest = after(base, mine.map(goal => goals[goal]), film).films[0]
   stored = after(base, [Seams.straight(2), goals[theirs]], film)
-  unsaved = Unsaved { film: Frozen.of(film), base: base.films.first(), latest }
+  unsaved = Unsaved { film: Frozen.of(film), base: base.progress_of(reel), latest }
 
   [joined] = with_unsaved(stored, [unsaved]).films else panic("there's one film")
   order = Set.of([earlier, some(theirs), some(mine[0]), some(mine[1])].filter_map(it => it))

@@ -1,10 +1,8 @@
 // The films that have been opened since the last move was saved. They're kept apart from the shelf,
 // so that a tab which only looks has no need to write that.
 import json { Json }
-import ./layout { Layout }
 import ./progress { Progress, Shelf }
 import ./reels { Reel }
-import ./seams { Seams }
 
 // The latest is last. `after` was last on the shelf, which tells whether a move has come since.
 pub data Visits { after: Progress?, reels: List<Reel> = [] }
@@ -32,9 +30,5 @@ pub fn bring_forward(edit shelf: Shelf, reel: Reel) {
     other.reel == reel or not other.is_begun() or shelf.films.has(other)
   }
 
-  shelf.put_last(shelf.progress_in(reel) else Progress {
-    reel,
-    pins: Layout(reel.length.frame_count).pins,
-    seams: Seams.straight(reel.seam_count()),
-  })
+  shelf.put_last(shelf.progress_of(reel))
 }

@@ -1,6 +1,6 @@
 // A tab that's busy, as while it loads, goes on seeing the storage as it was. What it writes then
 // lands on top of whatever the others have saved in the meantime.
-import test_tabs { BrowserTab, css, open_blank_tab }
+import test_tabs { BrowserTab, css, open_blank_tab, wait }
 import ../reels { Reel, first_reel }
 import ../seams { Seams }
 import ./player { Player, album_of, all_pinned, cut_a, cut_b, open_film, save_earlier, short_26 }
@@ -108,4 +108,18 @@ test "no move in a busy tab costs a picture, in any film, even if the tab that f
   if reel == first_reel { expect after.stamp() == "SHORT 26-1" }
   count = "Found {if is_finished { 2 } else { 1 }} of 3 pictures"
   expect album_of(after.tab).any(it => it.ends_with(count))
+}
+
+test "a picture that was put back goes on the shelf with the next move, so its receipt can go" {
+  set_time_limit(3m)
+  player = two_films()
+  writes = writes_of(player.tab, first_reel, busy => busy.tab.press_in(css("#knot-1-0"), "left"))
+  player.tab.press_in(css(last_knot), "left")
+  land(writes, player.tab)
+  wait(2h)
+  player.tab.click("Cut it again")
+  expect player.tab.stored_keys(:local) == ["shelf"]
+  player.tab.reload()
+  player.tab.click("Back to the print")
+  expect player.stamp() == "SHORT 26-1" and player.count() == "Found 1 of 3 pictures"
 }

@@ -7,6 +7,7 @@ import storage
 import widgets/toasts
 import ../film { Film }
 import ../progress { Progress, Shelf }
+import ../receipts { Receipt, receipts_for, restore_pictures }
 import ../reels { Reel }
 import ../rescue { read_shelf, rescue_shelf }
 import ../seams { Seams }
@@ -19,6 +20,10 @@ const unread_key = "shelf.unread"
 // The notes' keys all begin alike.
 const notes_prefix = "shelf/"
 const visits_key = "shelf/visits"
+const receipts_prefix = "shelf/receipts/"
+
+// No tab is busy for this long, so by then every tab has seen the picture.
+const receipt_life = 1h
 
 // This stands in for a damaged shelf, for as long as that's the one under `unread_key`.
 const mended_key = "shelf/mended"
@@ -60,8 +65,18 @@ fn read(remembered: Shelf) -> Reading {
   (text, notes) = (Storage.get(:local, shelf_key), read_notes())
   var (stored, condition) = films_in(text, notes, remembered)
   visits = visits_since(stored, json.try_decode<Visits>(notes.get(visits_key) else ""))
+
+  // Receipts answer for what another tab has overwritten. A picture that's damaged just goes.
+  if condition == :sound {
+    restore_pictures(edit stored, notes.keys().filter_map(key => receipt_in(notes, key)))
+  }
+
   for reel in visits.reels { bring_forward(edit stored, reel) }
   Reading { text, notes, condition, visits, shelf: stored }
+}
+
+fn receipt_in(notes: Map<Text, Text>, key: Str) -> Receipt? {
+  if key.starts_with(receipts_prefix) { json.try_decode<Receipt>(try notes.get(key)) } else { none }
 }
 
 // The saved films, or as many of them as can be read or are remembered from before the damage.
@@ -129,7 +144,7 @@ pub fn save_move(progress: Progress, before: Seams, film: Frozen<Film>) {
   moved.keep(progress, before, film)
   latest = moved.films.last() else panic("the film has just been kept")
   @unsaved.retain(it => it.latest.reel != latest.reel and it.latest.is_begun())
-  @unsaved.push(Unsaved { film, base: @reading.shelf.progress_in(latest.reel), latest })
+  @unsaved.push(Unsaved { film, base: @reading.shelf.progress_of(latest.reel), latest })
   report(write_shelf(moved))
 }
 
@@ -138,12 +153,29 @@ fn write_shelf(take moved: Shelf) -> Bool {
   if @reading.condition == :damaged and not keep_unread() { return false }
   text = json.encode(moved)
   if not Storage.set(:local, shelf_key, text) { return false }
-  for key in [visits_key, mended_key] { _ = Storage.set(:local, key, none) }
+  renew_notes(moved)
   visits = visits_since(moved, none)
   @reading = Reading { text, notes: read_notes(), condition: :sound, visits, shelf: moved }
   @unsaved.clear()
   @noticed = none
   true
+}
+
+// The shelf that has just been written has all that the notes said, and only its newest pictures
+// still need one. With no room for a receipt, the picture is saved all the same.
+fn renew_notes(written: Shelf) {
+  now = Clock.now()
+  for key, _ in @reading.notes {
+    is_fresh = receipt_in(@reading.notes, key) is some(it) and now - it.at < receipt_life
+    if not is_fresh or @reading.condition != :sound { _ = Storage.set(:local, key, none) }
+  }
+
+  for it in @unsaved {
+    reel = it.latest.reel
+    for receipt in receipts_for(written.progress_of(reel), @reading.shelf.progress_of(reel), now) {
+      _ = Storage.set(:local, receipts_prefix + receipt.name(it.film), json.encode(receipt))
+    }
+  }
 }
 
 fn report(is_saved: Bool) {
