@@ -21,10 +21,15 @@ window.resets = 0;
 addEventListener("contextlost", () => resets++, true);
 """
 
+SAVE_BUTTON = "[...document.querySelectorAll('button.primary')].at(-1)"
+REFUSAL = "This browser couldn't make the picture into a file."
+
 FINISHED_112 = {
     "reel": {"length": "short", "number": 112},
     "pins": [True, True, True],
-    "seams": {"list": [[199, 199, 199, 84, 84, 239, 239, 239, 38], [217, 217, 43, 43, 43, 245, 245, 245, 92]]},
+    "seams": {
+        "list": [[199, 199, 199, 84, 84, 239, 239, 239, 38], [217, 217, 43, 43, 43, 245, 245, 245, 92]],
+    },
 }
 
 
@@ -77,12 +82,43 @@ def save(tab):
     return take_file(tab)
 
 
-def check_print(tab):
+def expect_sound_files(tab, file):
+    """Saves as the canvases are lost, as they come back blank, and once they've been painted."""
+    for event in ["contextlost", "contextrestored"]:
+        before = canvases(tab)
+        tab.run(f"addEventListener('{event}', () => {SAVE_BUTTON}.click(), {{ capture: true, once: true }})")
+        reset_graphics(tab)
+        wait_for("a file or a refusal", lambda: saved_files(tab) or tab.shows(REFUSAL))
+        if not tab.shows(REFUSAL):
+            assert are_alike(file, take_file(tab)), f"a bad file was saved at {event}"
+        wait_for("the picture to come back", lambda: are_alike(before, canvases(tab)))
+        tab.run("document.querySelector('.toast button')?.click()")
+        wait_for("the refusal to go", lambda: not tab.shows(REFUSAL))
+        assert not saved_files(tab), "a file was refused, and yet saved"
+    assert are_alike(file, save(tab)), "the file has changed"
+
+
+def check_finished_film(tab):
     tab.visit("/?film=short-112")
     settled_canvases(tab, 1)
     file = save(tab)
-    expect_recovery(tab, "the print", 1)
-    assert are_alike(file, save(tab)), "the file has changed"
+    expect_sound_files(tab, file)
+    tab.click("Album")
+    expect_recovery(tab, "the album", 2)
+    tab.click("Picture 1 of Short no. 112")
+    settled_canvases(tab, 3)
+    expect_sound_files(tab, file)
+    for label in ["Back to the album", "Close the album", "Cut it again"]:
+        tab.click(label)
+    expect_recovery(tab, "the seams and the roll call", 7)
+
+
+def check_new_film(tab):
+    tab.visit("/?film=short-26")
+    tab.click("Pause")
+    expect_recovery(tab, "the paused film", 1)
+    tab.click("Take the frames")
+    expect_recovery(tab, "the frames and their strip", 4)
 
 
 def main():
@@ -98,7 +134,8 @@ def main():
         tab.call("Page.addScriptToEvaluateOnNewDocument", source=HELPERS)
         tab.visit("/licenses.txt")
         tab.run(f"localStorage.shelf = {json.dumps(json.dumps({'films': [FINISHED_112]}))}")
-        check_print(tab)
+        check_finished_film(tab)
+        check_new_film(tab)
 
 
 main()
