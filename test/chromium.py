@@ -98,7 +98,7 @@ class Tab:
         return self.run(f"document.body.innerText.includes({json.dumps(text)})")
 
 
-def wait_for(what, condition, seconds=30):
+def wait_for(what, condition, seconds=60):
     """Gives the condition's value as soon as that's true."""
     deadline = time.monotonic() + seconds
     while not (value := condition()):

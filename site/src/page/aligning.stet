@@ -102,7 +102,7 @@ view Thumbnail(frame: Int, letter: Str, is_pinned: Bool) {
     <canvas
       width="256"
       height="208"
-      key={darkroom.prints?.reel.seed() else 0}
+      key={darkroom.edition}
       on.mount={paint_thumbnail(element, frame)}
     ></canvas>
     if is_pinned { <Icon name={icons.pin}/> }

@@ -7,13 +7,14 @@ import ../film { make_film }
 import ../game { Game }
 import ../paint/pen { fitted_pen, full_sharpness }
 import ../paint/portrait { mount_bounds, paint_portrait }
-import ../paint/prints { print_film }
+import ../paint/prints { Prints, print_film }
 import ../pictures { Pictures }
 import ../progress { Progress }
 import ../reels { Reel }
 import ../roll_call { from_left_to_right }
 import ../seams { Seams }
 import ../stamp { stamp_of }
+import ./darkroom
 import ./finished { SaveButton }
 
 fn game_of(reel: Reel, seams: Seams) -> Game {
@@ -25,8 +26,20 @@ fn game_of(reel: Reel, seams: Seams) -> Game {
 // `saved` is what the album has of the film, which may change while this is open.
 pub view Enlargement(reel: Reel, seams: Seams, saved: Progress?, on.close) {
   var game = game_of(reel, seams)
-  var prints = print_film(@game.film)
+  var prints: Prints? = none
   live stamp = stamp_of(@game, saved?.found_in(@game.film) else Pictures())
+
+  fn paint(canvas: HTMLCanvasElement) {
+    fresh = print_film(@game.film)
+    paint_portrait(
+      fitted_pen(canvas, mount_bounds(reel), full_sharpness),
+      @game,
+      fresh,
+      @stamp,
+      1.0,
+    )
+    @prints = fresh
+  }
 
   <dialog.Dialog class="enlargement" aria-label="A picture of {reel.title()}" on.close={on.close()}>
     <header>
@@ -37,16 +50,10 @@ pub view Enlargement(reel: Reel, seams: Seams, saved: Progress?, on.close) {
     </header>
     <Zoomable label="The picture" most={4.0} fills={true}>
       <canvas
-        key={@stamp.number}
+        key={"{@stamp.number} {darkroom.edition}"}
         role="img"
         aria-label="The finished portrait, with everyone in it once, stamped {@stamp.words()}"
-        on.mount={paint_portrait(
-          fitted_pen(element, mount_bounds(reel), full_sharpness),
-          @game,
-          @prints,
-          @stamp,
-          1.0,
-        )}
+        on.mount={paint(element)}
       ></canvas>
     </Zoomable>
     <div class="caption">

@@ -11,6 +11,7 @@ import ../paint/prints { Prints, print_film }
 import ../progress { Progress }
 import ../reels { Reel }
 import ../seams { Seams }
+import ./darkroom
 
 const small_sharpness = 0.5
 
@@ -28,7 +29,7 @@ fn develop(progress: Progress) -> (Film, Leaf) {
 }
 
 // What it takes to paint a film's pictures.
-data Negatives { film: Frozen<Film>, prints: Prints }
+data Negatives { film: Frozen<Film>, prints: Prints, edition: Int }
 
 // A film is only made once its entry is nearly in sight, and on another core. Its canvases go again
 // when it's scrolled away, since a full album's would take gigabytes.
@@ -47,7 +48,7 @@ pub view Entry(progress: Progress, stage: Stage?, on.play, on.enlarge: Seams) {
 
   task fill_in {
     run while @is_near
-    restart on progress
+    restart on progress, darkroom.edition
 
     saved = copy progress
     (film, developed) = await worker.run(() => develop(saved)) else develop(saved)
@@ -56,6 +57,7 @@ pub view Entry(progress: Progress, stage: Stage?, on.play, on.enlarge: Seams) {
     @negatives = Negatives {
       prints: print_film(film, sharpness: small_sharpness),
       film: Frozen.of(film),
+      edition: darkroom.edition,
     }
   }
 
@@ -82,7 +84,7 @@ pub view Entry(progress: Progress, stage: Stage?, on.play, on.enlarge: Seams) {
             <Opening reel={progress.reel}>
               if @negatives is some(negatives) {
                 <canvas
-                  key={"{seams.list}"}
+                  key={"{seams.list} {negatives.edition}"}
                   on.mount={paint_small(element, negatives, seams)}
                 ></canvas>
               }

@@ -22,7 +22,10 @@ action save_picture(game: Game, prints: Prints, stamp: Stamp) {
     full_sharpness,
     pen => paint_portrait(pen, game, prints, stamp, 1.0),
   )
-  if await portrait.canvas.blob("image/png") is some(blob) {
+  png = await portrait.canvas.blob("image/png")
+
+  // Each of these is painted only once, so paint that's there now was there for the file.
+  if png is some(blob) and not portrait.is_wiped() and not prints.stills.any(it => it.is_wiped()) {
     Files.download(File([blob], stamp.file_name(), type: "image/png"))
   } else {
     toasts.show("This browser couldn't make the picture into a file.", kind: :error)

@@ -39,6 +39,13 @@ pub fn Layer.paint(self, pen: CanvasRenderingContext2D) {
   pen.draw_image(@canvas, @bounds.left, @bounds.top, @bounds.width(), @bounds.height())
 }
 
+// Whether a layer that was painted all over has lost its paint, as when the browser's graphics are
+// reset. This looks at a pixel, since the browser may not have said so yet. It's at the top, where
+// a frame has only sky.
+pub fn Layer.is_wiped(self) -> Bool {
+  pen_of(@canvas).get_image_data(@canvas.width / 2, 2, 1, 1).data.list()[3] == 0
+}
+
 // Undoes whatever `draw` does to the pen's clip, transform and styles.
 pub fn apart(pen: CanvasRenderingContext2D, draw: fn()) {
   pen.save()
