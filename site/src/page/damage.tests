@@ -2,8 +2,11 @@
 import json
 import test_tabs { BrowserTab, css, open_blank_tab }
 import ../film { make_film }
+import ../progress { Progress }
 import ../reels { Length, Reel }
-import ./player { start_aligning }
+import ./player {
+  all_pinned, cut_a, cut_b, cut_c, open_film, save_earlier, short_26, start_aligning,
+}
 
 with test_tabs
 
@@ -129,4 +132,44 @@ test "a damaged picture isn't counted, and the film keeps its other" {
     expect tab.is_visible(count)
     tab.close()
   }
+}
+
+// Damages a save that has short-26 finished with its third picture, with the page closed.
+fn spoil_three_pictures(is_just_played: Bool, spoil: fn(Str) -> Text) {
+  if is_just_played {
+    save_earlier([all_pinned(short_26, cut_a)])
+    player = open_film(short_26)
+    for cut in [cut_b, cut_c] {
+      player.tab.click("Cut it again")
+      player.finish_with(cut)
+    }
+
+    player.tab.close()
+  } else {
+    save_earlier([Progress { ..all_pinned(short_26, cut_c), pictures: [cut_a, cut_b, cut_c] }])
+  }
+
+  tab = open_blank_tab()
+  tab.store(:local, "shelf", spoil(tab.stored(:local, "shelf") else panic("there's a save")))
+  tab.close()
+}
+
+test "one bad character in a saved picture costs just that picture" {
+  set_time_limit(5m)
+  (is_just_played, spoiled) = each((false, "[[x45"), (false, "[245"), (true, "[[x45"))
+  spoil_three_pictures(is_just_played, save => save.replace("[[245", spoiled))
+  player = open_film(short_26)
+  for is_first_visit in [true, false] {
+    expect player.tab.is_visible(notice) == is_first_visit
+    expect player.count() == "Found 2 of 3 pictures" and player.stamp() == "SHORT 26-2"
+    player.tab.reload()
+  }
+}
+
+test "a save that's cut short in its last picture still has it, if the film's seams make it" {
+  set_time_limit(3m)
+  spoil_three_pictures(false, save => "{save[..save.size - 20]}")
+  player = open_film(short_26)
+  expect player.tab.is_visible(notice)
+  expect player.count() == "Found 3 of 3 pictures" and player.stamp() == "SHORT 26-3"
 }
