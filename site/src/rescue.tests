@@ -45,12 +45,63 @@ test "whatever is dropped from one entry, or put into it, every other film keeps
   }
 }
 
-test "a save that's cut short keeps the films that were written out in full" {
-  films = three_films()
+// It has been cut again, so its second picture is saved twice, once as the print.
+fn with_three_pictures() -> Progress {
+  pictures = all_pictures(make_film(Reel { length: :short, number: 26 })).values()
+  Progress { ..cut_again(finished(:short, 26)), set_aside: pictures[1], pictures }
+}
+
+// Where each of these comes in a save, from its first character to just past its last.
+fn places_of(parts: [Text], text: Str) -> List<(Int, Int)> {
+  var places = List<(Int, Int)>()
+  for part in parts {
+    from = places.last()?.1 else 0
+    start = from + (text[from..].find_bytes(part) else panic("it's all in the save"))
+    places.push((start, start + part.size))
+  }
+
+  places
+}
+
+test "whatever is dropped from one picture, or put into it, nothing else is lost" {
+  set_time_limit(5m)
+  saved = with_three_pictures()
+  shelf = Shelf { films: [finished(:short, 11), saved, finished(:short, 12)] }
+  text = json.encode(shelf)
+  damaged = each(0..4)
+  cuts = [saved.pictures[1]] + saved.pictures
+  (start, end) = places_of(cuts.map(it => json.encode(it)), text)[damaged]
+  intact = saved.pictures.filter(it => damaged == 0 or it != cuts[damaged])
+  for from in start..end {
+    for to in [from, from + 1, end] {
+      for junk in ["", "x", "{", "}", "[", "]", `"`, `\`, ",", ":", "2", "é", "}]", "]]}]}"] {
+        [before, kept, after] =
+          films_in(text[..from] + junk + text[to..]) else panic("a film was lost")
+        expect (before, after) == (shelf.films[0], shelf.films[2])
+        expect (kept.reel, kept.pins, kept.seams) == (saved.reel, saved.pins, saved.seams)
+        expect damaged == 0 or kept.set_aside == saved.set_aside
+        expect kept.pictures.filter(it => intact.has(it)) == intact and kept.pictures.size <= 3
+      }
+    }
+  }
+}
+
+test "a save that's cut short keeps each film and each picture that was written out in full" {
+  films = three_films() + [with_three_pictures()]
   text = json.encode(Shelf { films })
   for size in 0..text.size {
-    expect read_shelf(text[..size]) is none
-    expect films_in(text[..size]) == films.filter(it => text[..size].contains(json.encode(it)))
+    var want = List<Progress>()
+    for film in films {
+      start = text.find_bytes(json.encode(film)) else panic("every film is in the save")
+      cuts = [film.seams] + [film.set_aside].filter_map(it => it) + film.pictures
+      places = places_of(cuts.map(it => json.encode(it)), text[start..])
+      written = places.count(((_, end)) => start + end <= size)
+      if written == 0 { break }
+      set_aside = if written > 1 { film.set_aside } else { none }
+      want.push(Progress { ..film, set_aside, pictures: cuts[min(2, written)..written] })
+    }
+
+    expect read_shelf(text[..size]) is none and films_in(text[..size]) == want
   }
 }
 
