@@ -1,12 +1,9 @@
 // Tells a sound save from a damaged one, and gets what it can out of the latter.
-import json { Json, RawJson }
+import json
 import ./film { make_film }
 import ./progress { Progress, Shelf }
 import ./reels { Reel }
 import ./seams { Seams }
-
-// An entry's braces nest only two deep. Looking no deeper than this keeps a rescue quick.
-const deepest = 8
 
 // It's none if the save is damaged. That can leave it good JSON, with no list of films, a film out
 // of the list or two under one name, so the films are counted too.
@@ -23,17 +20,20 @@ pub fn rescue_shelf(text: Str, remembered: Shelf = Shelf {}) -> Shelf {
   Shelf { films: remembered.films.filter(it => not readable.has(it.reel)) + readable.values() }
 }
 
-// The text may not be JSON any more, so this tries whatever lies between a brace and its partner. A
-// sound entry's braces pair up, whatever surrounds it.
+// The text may not be JSON any more, and one stray quote or brace upsets all that follows it. So
+// this goes by the names of the fields, which the page has always written in the same order.
 fn readable_films(text: Str, remembered: Shelf) -> Map<Reel, Progress> {
-  var films = Map<Reel, Progress>(), openings = List<Size>()
-  for at, byte in text.bytes {
-    if byte == '{' { openings.push(at) }
-    if openings.size > deepest { _ = openings.remove(0) }
-    if byte != '}' { continue }
-    start = openings.pop() else continue
-    entry = text[start..at + 1]
-    found = json.try_decode<Progress>(entry) else salvage(entry, remembered) else continue
+  var films = Map<Reel, Progress>()
+  for piece in text.split_text(`"reel":`).list()[1..] {
+    entry = `{"reel":` + piece
+    var found = read_entry(entry) else continue
+
+    // The tab may remember a picture that can't be read.
+    if not entry.starts_with(json.encode(found))
+        and remembered.progress_in(found.reel) is some(known) {
+      found.set_aside = found.set_aside else known.set_aside
+      found.pictures = known.pictures + found.pictures
+    }
 
     // One of two namesakes has had its number damaged, and its seams won't finish this film.
     if films.has(found.reel) and found.print_of(make_film(found.reel)) is none { continue }
@@ -43,30 +43,21 @@ fn readable_films(text: Str, remembered: Shelf) -> Map<Reel, Progress> {
   films
 }
 
-// An entry whose pictures haven't been read yet.
-data Remains is Json {
-  reel: Reel,
-  pins: List<Bool>,
-  seams: Seams,
-  set_aside: RawJson? = none,
-  pictures: List<RawJson> = [],
+// An entry has to be sound up to the end of its seams. After that, each picture stands alone.
+fn read_entry(entry: Str) -> Progress? {
+  (start, some(from_seams)) = entry.cut_text(`"seams":`) else return none
+  (seams, some(rest)) = from_seams.cut('}') else return none
+  head = try json.try_decode<Progress>(start + `"seams":` + seams + "}}")
+
+  // Any more seams are the next film's, whose name is damaged.
+  (print, pictures) = rest.cut_text(`"seams":`).0.cut_text(`"pictures":`)
+  Progress { ..head, set_aside: cuts_in(print).first(), pictures: cuts_in(pictures else "") }
 }
 
-// A picture that can't be read doesn't cost the film its others, and the tab may remember that one.
-fn salvage(entry: Str, remembered: Shelf) -> Progress? {
-  remains = try json.try_decode<Remains>(entry)
-  known = remembered.progress_in(remains.reel)
-  Progress {
-    reel: remains.reel,
-    pins: remains.pins,
-    seams: remains.seams,
-    set_aside: if remains.set_aside is some(it) {
-      read_seams(it) else known?.set_aside
-    } else {
-      none
-    },
-    pictures: (known?.pictures else []) + remains.pictures.filter_map(it => read_seams(it)),
-  }
+// A cut has no braces but its own.
+fn cuts_in(text: Str) -> List<Seams> {
+  text.split('{').list()[1..].filter_map(piece => {
+    (fields, some(_)) = piece.cut('}') else return none
+    json.try_decode<Seams>(`{` + fields + `}`)
+  })
 }
-
-fn read_seams(saved: RawJson) -> Seams? { json.try_decode<Seams>(saved.text()) }
