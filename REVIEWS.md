@@ -1,5 +1,8 @@
 # Reviews
 
+Of the bugs below, the first review's three and the second's first have been fixed, and so has the
+stamp that lay over a relative. The second review's bugs 2, 3 and 4 are still open.
+
 ## 2027-01-09, at b3f03ef
 
 I built the page and played it in Chromium. I found three bugs, and no fault in the counting, the
