@@ -1,17 +1,16 @@
-import json
-import test_tabs { css, open_blank_tab, open_tab }
+import test_tabs { css, open_tab }
 import ../film { Film }
 import ../geometry { point }
-import ../progress { Shelf }
 import ../seams { Seams }
-import ./player { Player, album_of, own_cut, resume, start_cutting }
+import ./player { album_of, open_with, player_in, resume, start_cutting }
+import ./samples { own_cut, save_of }
 
 with test_tabs
 
 test "on a first visit the album is empty, and it opens at every stage" {
   set_time_limit(3m)
   tab = open_tab("/")
-  player = Player { tab, film: make_film(Reel { length: :short, number: 112 }) }
+  player = player_in(tab, Reel { length: :short, number: 112 })
   tab.set_frame_rate(5)
   expect album_of(tab).is_empty() and tab.is_visible("Nothing here yet.")
   tab.press("escape")
@@ -33,7 +32,7 @@ test "the album lists the films that were begun, latest first, and a name resume
   player.solve()
   tab.visit("/?film=medium-7")
   tab.click("Take the frames")
-  Player { tab, film: make_film(Reel { length: :medium, number: 7 }) }.pin(0)
+  player_in(tab, Reel { length: :medium, number: 7 }).pin(0)
   tab.visit("/?film=long-5")
   (medium, short) =
     ("Medium no. 7 Lining up Found 0 of 1 picture", "Short no. 112 Finished Found 1 of 1 picture")
@@ -52,7 +51,7 @@ test "the open film's own name brings it to the front, with its steps to undo" {
   player.pull(0, 4, 60)
   other = open_tab("/?film=medium-7")
   other.click("Take the frames")
-  Player { tab: other, film: make_film(Reel { length: :medium, number: 7 }) }.pin(0)
+  player_in(other, Reel { length: :medium, number: 7 }).pin(0)
   other.close()
   player.tab.click("Watch again")
   expect album_of(player.tab)[0].starts_with("Medium no. 7")
@@ -89,9 +88,7 @@ test "pictures that two tabs found all count, even if one was out of date" {
   first.tab.click("Close the album")
 
   // This is what a tab of another browser saves, and the first tab never hears of it.
-  second = Player { ..first, tab: open_blank_tab(browser: "other") }
-  second.tab.store(:local, "shelf", first.tab.stored(:local, "shelf") else "")
-  second.tab.visit("/")
+  second = player_in(open_with(first.tab.stored(:local, "shelf") else "", browser: "other"), reel)
   second.tab.click("Straighten")
   second.finish_with(Seams {
     list: [[192, 192, 97, 97, 97, 193, 193, 90, 90], [83, 83, 229, 229, 229, 80, 80, 80, 180]],
@@ -121,7 +118,7 @@ test "an older save's films all get their stage, though only those in sight are 
     Progress { reel: film.reel, pins: [true, true, true], seams }
   })
 
-  tab.store(:local, "shelf", json.encode(Shelf { films: saved }))
+  tab.store(:local, "shelf", save_of(saved))
   expect album_of(tab).size == 30 and tab.count(css(".entry .count")) < 20
   expect tab.texts(css(".entry .stage"))
     == List<Text>.filled_by(30, i => if i % 2 == 0 { "Cutting" } else { "Finished" })

@@ -4,13 +4,13 @@ import test_tabs { BrowserTab, css, open_blank_tab }
 import ../film { make_film }
 import ../progress { Progress }
 import ../reels { Length, Reel }
-import ./player {
-  all_pinned, cut_a, cut_b, cut_c, open_film, save_earlier, short_26, start_aligning,
-}
+import ./player { blank_tab_with, open_film, open_with, save_earlier, start_aligning }
+import ./samples { all_pinned, cut_a, cut_b, cut_c, short_26 }
 
 with test_tabs
 
 const notice = "Some saved work couldn't be read."
+const first_film = "/?film=short-112"
 
 // A finished film, as it's written in a save.
 fn finished(length: Length, number: Int) -> Text {
@@ -30,18 +30,10 @@ fn save_around(entry: Str) -> Text {
   `{"films":[` + [finished(:short, 112), entry, finished(:medium, 7)].join(",") + "]}"
 }
 
-fn open_with(save: Str) -> BrowserTab {
-  tab = open_blank_tab()
-  tab.store(:local, "shelf", save)
-  tab.visit("/?film=short-112")
-  tab.set_frame_rate(5)
-  tab
-}
-
 test "only the damaged film starts afresh, and the page says so on that visit alone" {
   set_time_limit(120s)
   save = save_around(short_5)
-  tab = open_with(save)
+  tab = open_with(save, address: first_film)
   expect tab.is_visible("Everyone, just once.") and tab.is_visible(notice)
   tab.reload()
   expect tab.is_visible("Everyone, just once.") and not tab.is_visible(notice)
@@ -54,7 +46,7 @@ test "only the damaged film starts afresh, and the page says so on that visit al
 
 test "the page says so when nothing can be rescued, too" {
   set_time_limit(120s)
-  tab = open_with("nonsense")
+  tab = open_with("nonsense", address: first_film)
   expect tab.is_visible("Take the frames") and tab.is_visible(notice)
   tab.reload()
   expect tab.is_visible("Take the frames") and not tab.is_visible(notice)
@@ -83,7 +75,7 @@ fn expect_both_prints(tab: BrowserTab, save: Str) {
 test "however one film's entry is damaged, the films on both sides of it keep their work" {
   set_time_limit(10m)
   save = save_around(damaged_entries[each(0..damaged_entries.size)])
-  expect_both_prints(open_with(save), save)
+  expect_both_prints(open_with(save, address: first_film), save)
 }
 
 test "damage that's done while the page is open costs no other film either, heard or not" {
@@ -100,10 +92,9 @@ test "damage that's done while the page is open costs no other film either, hear
 test "with no room to mend the save, its films can be played, and the old text isn't lost" {
   set_time_limit(3m)
   save = save_around(short_5)
-  tab = open_blank_tab()
-  tab.store(:local, "shelf", save)
+  tab = blank_tab_with(save)
   tab.set_storage_full(true)
-  tab.visit("/?film=short-112")
+  tab.visit(first_film)
   tab.click("Cut it again")
   tab.click("New film")
   tab.back()
@@ -113,7 +104,7 @@ test "with no room to mend the save, its films can be played, and the old text i
 
 test "a page that's open when the whole save is ruined puts back the films that it had" {
   set_time_limit(120s)
-  tab = open_with(save_around(finished(:short, 5)))
+  tab = open_with(save_around(finished(:short, 5)), address: first_film)
   expect not tab.is_visible(notice)
   tab.store(:local, "shelf", "nonsense")
   expect_both_prints(tab, "nonsense")
@@ -126,7 +117,7 @@ test "a damaged picture isn't counted, and the film keeps its other" {
   for (first, count) in [(knots, "Found 1 of 2 pictures"), (other, "Found 2 of 2 pictures")] {
     entry = finished(:short, 3)
     pictures = `,"pictures":[{"list":` + first + `},{"list":` + knots + "}]}"
-    tab = open_with(save_around(entry[..entry.size - 1] + pictures))
+    tab = open_with(save_around(entry[..entry.size - 1] + pictures), address: first_film)
     expect tab.is_visible(notice) == is_noticed
     tab.visit("/?film=short-3")
     expect tab.is_visible(count)

@@ -1,37 +1,27 @@
-import test_tabs { BrowserTab, TestColor, css, open_blank_tab, wait }
+import test_tabs { css, wait }
 import ../geometry { point }
-import ./finished { save }
 import ./likeness { difference, portrait_of }
-import ./player { Player, album_of, own_cut, resume }
-import ./search { first_of_20, make_second_of_20, short_20 }
+import ./player { album_of, resume, resume_from }
+import ./samples { first_of_20, old_short_3_cut_again, own_cut, short_20 }
 
 with test_tabs
-
-fn caption_in(tab: BrowserTab) -> Text { tab.texts(css(".enlargement p")).join("|") }
-
-// This is written out, so that it stays what the page saved before it had an album.
-const cut_again =
-  `{"films":[{"reel":{"length":"short","number":3},"pins":[true,true,true],"seams":{"list":[`
-    + `[140,140,140,140,140,140,140,140,140],[140,140,140,140,140,140,140,140,140]]},"set_aside":{"list":[`
-    + `[110,280,140,130,130,200,280,280,100],[20,170,160,160,160,110,110,110,110]]}}]}`
 
 test "an older save's print is in the album, to be shown large and saved, which changes nothing" {
   set_time_limit(5m)
   (reel, seams) = own_cut(:short)
   printed = resume(reel, seams)
-  want = save(printed)
+  want = printed.save_picture()
   printed.tab.close()
 
-  tab = open_blank_tab()
-  tab.store(:local, "shelf", cut_again)
-  tab.visit("/")
-  player = Player { ..printed, tab }
+  player = resume_from(old_short_3_cut_again, reel)
+  tab = player.tab
   before = tab.stored(:local, "shelf")
   expect album_of(tab) == ["Short no. 3 Cutting Found 1 of 2 pictures"]
   expect (tab.count(css(".mount canvas")), tab.count(css(".mount.is-empty"))) == (1, 1)
   tab.click("Picture 1 of Short no. 3")
-  expect caption_in(tab) == "From left: Grandma, Mom, Biscuit, Dad, Poppy and Grandpa"
-  file = save(player)
+  expect player.large_picture().caption()
+    == "From left: Grandma, Mom, Biscuit, Dad, Poppy and Grandpa"
+  file = player.save_picture()
   expect file.name == "picnic-short-3-1.png" and file.body == want.body
 
   tab.click("Back to the album")
@@ -47,19 +37,12 @@ test "an older save's print is in the album, to be shown large and saved, which 
   }
 }
 
-// The color of the large picture at a point of the panorama, which has a border of 24 cells.
-fn large_color(tab: BrowserTab, x: F64, y: F64) -> TestColor {
-  box = tab.bounding_box(css(".enlargement canvas"))
-  scale = box.width / 1168.0
-  tab.color_at(css(".enlargement canvas"), (x + 24.0) * scale, (y + 24.0) * scale)
-}
-
 test "two pictures with one caption are told apart, by the keyboard, from another film" {
   set_time_limit(5m)
   player = resume(short_20, first_of_20)
   tab = player.tab
   tab.click("Find another")
-  make_second_of_20(player)
+  player.make_second_of_20()
   second = player.saved_seams() else panic("the film is saved")
   tab.click("New film")
   (address, saved) = (tab.address(), tab.stored(:local, "shelf"))
@@ -69,7 +52,8 @@ test "two pictures with one caption are told apart, by the keyboard, from anothe
   for place, (seams, frame) in [(first_of_20, 2), (second, 1)] {
     tab.press("tab")
     tab.press("enter")
-    expect caption_in(tab) == "From left: Grandpa, Mom, Dad, Grandma, Poppy and Biscuit"
+    large = player.large_picture()
+    expect large.caption() == "From left: Grandpa, Mom, Dad, Grandma, Poppy and Biscuit"
     portrait = portrait_of(player.film, seams)
     for i, it in player.film.appearances {
       if it.who != :poppy { continue }
@@ -78,7 +62,7 @@ test "two pictures with one caption are told apart, by the keyboard, from anothe
       spot = spots.first_where(at => portrait.plain_color(at, 3.0) is not none)
         else panic("no plain spot")
       want = portrait.plain_color(spot, 3.0) else panic("it's plain")
-      expect difference(large_color(tab, spot.x, spot.y), want) <= 8
+      expect difference(large.color_at(spot), want) <= 8
     }
 
     tab.press("escape")

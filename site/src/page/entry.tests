@@ -1,7 +1,7 @@
 import test_tabs { BrowserTab, css }
 import ./likeness { difference, portrait_of }
 import ./player { album_of, resume }
-import ./search { first_of_20, make_second_of_20, short_20 }
+import ./samples { first_of_20, short_20 }
 
 with test_tabs
 
@@ -37,7 +37,7 @@ test "an entry has its pictures in the order found, and an empty mount for each 
   tab.click("Close the album")
 
   tab.click("Find another")
-  make_second_of_20(player)
+  player.make_second_of_20()
   second = player.saved_seams() else panic("the film is saved")
   expect album_of(tab) == ["Short no. 20 Finished Found 2 of 2 pictures"]
     and mounts_in(tab) == (2, 0)

@@ -1,9 +1,9 @@
-import json
-import test_tabs { css, open_blank_tab, open_tab, wait }
+import test_tabs { css, open_tab }
 import ../geometry { point }
-import ../progress { Progress, Shelf }
+import ../progress { Progress }
 import ../reels { Reel }
-import ./player { Player, own_cut, start_aligning, start_cutting }
+import ./player { Player, open_with, start_aligning, start_cutting }
+import ./samples { all_pinned, old_short_3, own_cut, save_of }
 
 with test_tabs
 
@@ -103,12 +103,11 @@ test "a tab that never heard of a finished picture doesn't overwrite it" {
   set_time_limit(120s)
   (reel, seams) = own_cut(:short)
   player = start_aligning(reel: reel)
-  finished = Shelf { films: [Progress { reel, pins: [true, true, true], seams }] }
-  player.tab.store(:local, "shelf", json.encode(finished), is_heard: false)
+  finished = all_pinned(reel, seams)
+  player.tab.store(:local, "shelf", save_of([finished]), is_heard: false)
   player.pin(0)
   expect player.heading() == "Everyone, just once."
-  counted = Shelf { films: [Progress { ..finished.films[0], pictures: [seams] }] }
-  expect player.tab.stored(:local, "shelf") == json.encode(counted)
+  expect player.tab.stored(:local, "shelf") == save_of([Progress { ..finished, pictures: [seams] }])
 }
 
 test "when the browser's storage is full, cuts last until the tab is closed" {
@@ -151,29 +150,17 @@ test "two tabs with different films don't lose each other's work" {
   expect other.progress() == "3 of 4 pinned" and player.knot(0, 4) == 60
 }
 
-// This is written out, so that it stays what earlier versions of the page have saved.
 test "a save from the first version still opens its finished picture" {
   set_time_limit(120s)
-  tab = open_blank_tab()
-  tab.store(
-    :local,
-    "shelf",
-    `{"films":[{"reel":{"length":"short","number":3},"pins":[true,true,true],"seams":{"list":[`
-      + `[110,280,140,130,130,200,280,280,100],[20,170,160,160,160,110,110,110,110]]}}]}`,
-  )
-  tab.visit("/")
+  tab = open_with(old_short_3)
   expect tab.address() == "/?film=short-3" and tab.is_visible("Everyone, just once.")
 }
 
 test "saved progress that has been damaged is ignored" {
   set_time_limit(120s)
-  tab = open_blank_tab()
-  tab.store(
-    :local,
-    "shelf",
-    `{"films":[{"reel":{"length":"short","number":5},"pins":[true,true,true],"seams":{"list":[[999]]}}]}`,
+  tab = open_with(
+    `{"films":[{"reel":{"length":"short","number":5},"pins":[true,true,true],"seams":{"list":[[999]]}}]}`
   )
-  tab.visit("/")
   expect tab.address() == "/?film=short-112" and tab.is_visible("Take the frames")
 }
 

@@ -1,4 +1,4 @@
-import test_tabs { BoundingBox, TestColor, TestFile, css, wait }
+import test_tabs { BoundingBox, TestColor, css, wait }
 import ../film { make_film }
 import ../geometry { point }
 import ../reels { Length, Reel }
@@ -6,20 +6,11 @@ import ../seams { Seams }
 import ./caption_reader { read_caption }
 import ./likeness { Collage, difference, people_in, portrait_of }
 import ./png_reader { read_png }
-import ./player { Player, own_cut, resume, start_aligning, start_cutting }
+import ./player { resume, start_aligning, start_cutting }
+import ./samples { own_cut }
 import ./stamp_reader { clear_shift, is_under_stamp }
 
 with test_tabs
-
-pub fn save(player: Player) -> TestFile {
-  earlier = player.tab.downloads().size  // A browser's tabs share their downloads.
-  player.tab.click("Save the picture")
-
-  // The browser encodes the picture in real time, which a single wait on the test's clock skips.
-  while player.tab.is_disabled("Save the picture") { wait(100ms) }
-  [file] = player.tab.downloads()[earlier..] else panic("there should be one new download")
-  file
-}
 
 test "a whole game makes a print, which names everyone and can be saved" {
   set_time_limit(120s)
@@ -35,7 +26,7 @@ test "a whole game makes a print, which names everyone and can be saved" {
   wait(2s)
   expect player.color_at(point(560.0, -12.0)).b == 247  // This is the print's border.
 
-  file = save(player)
+  file = player.save_picture()
   expect file.name == "picnic-short-112-1.png"
   expect (file.body.be32(16), file.body.be32(20)) == (some(2336), some(1048))
 
@@ -76,7 +67,7 @@ test "the saved PNG is the player's finished picture" {
   biscuit_in_the_corner = makers_cut(Reel { length: :short, number: 282 })
   (reel, seams) = each(own_cut(:short), own_cut(:medium), own_cut(:long), biscuit_in_the_corner)
   player = resume(reel, seams)
-  picture = read_png(save(player).body)
+  picture = read_png(player.save_picture().body)
   expect (picture.width, picture.height) == (2 * (seams.picture_width() + 48), 1048)
   for x in [20, picture.width - 20] {
     expect [20, 500, 1040].all(y => picture.color_at(x, y) == paper)
@@ -107,14 +98,14 @@ test "the caption that's painted on the saved PNG names everyone once, from the 
   set_time_limit(3m)
   player = start_cutting()
   player.solve()
-  expect read_caption(read_png(save(player).body), 1004)
+  expect read_caption(read_png(player.save_picture().body), 1004)
     == "From left: Poppy Mom Grandpa Biscuit Dad and Grandma"
 }
 
 // Which pixels are dark, under the right half of the picture.
 fn caption_ink(reel: Reel, seams: Seams) -> List<(Int, Int)> {
   player = resume(reel, seams)
-  picture = read_png(save(player).body)
+  picture = read_png(player.save_picture().body)
   player.tab.close()
   var ink = List<(Int, Int)>()
   for y in 940..picture.height {

@@ -3,7 +3,8 @@ import random
 import test_tabs { css }
 import ../reels { first_reel }
 import ../seams { Seams }
-import ./player { Player, album_of, all_pinned, cut_a, cut_b, open_film, save_earlier, short_26 }
+import ./player { Player, album_of, open_film, save_earlier }
+import ./samples { all_pinned, cut_a, cut_b, short_26 }
 
 with test_tabs
 

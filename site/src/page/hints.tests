@@ -1,15 +1,13 @@
 // What the page says has to be in sight, on a phone too.
 import test_tabs { BrowserTab, TestColor, css, wait }
 import ../geometry { Bounds, Point, point }
-import ../reels { Reel }
 import ../seams { Seams }
 import ../shapes { whole }
 import ./likeness { difference }
 import ./player { Player, resume, start_aligning }
+import ./samples { long_389 }
 
 with test_tabs
-
-const long_389 = Reel { length: :long, number: 389 }
 
 fn is_dash(tab: BrowserTab, at: Point) -> Bool {
   blue = TestColor { r: 31, g: 95, b: 224, a: 255 }

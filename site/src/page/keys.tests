@@ -1,7 +1,8 @@
 // The keyboard has to be able to do whatever the mouse can.
 import test_tabs { BrowserTab, TestColor, css, wait }
 import ../game { Stage }
-import ./player { own_cut, resume, start_aligning, start_cutting }
+import ./player { resume, start_aligning, start_cutting }
+import ./samples { own_cut }
 
 with test_tabs
 

@@ -4,11 +4,10 @@ import ../family { Relative }
 import ../geometry { Point, point }
 import ../reels { Reel }
 import ../seams { Seams }
-import ./player { Player, own_cut, resume }
+import ./player { Player, resume }
+import ./samples { long_389, own_cut }
 
 with test_tabs
-
-const long_389 = Reel { length: :long, number: 389 }
 
 // A label as the page shows it, in the window's pixels.
 data Seen { words: Text, box: BoundingBox, tip: Point }

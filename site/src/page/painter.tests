@@ -3,12 +3,13 @@ import ../census { tally }
 import ../film { make_film }
 import ../garden { garden_of }
 import ../geometry { Point }
-import ../reels { Length, Reel }
+import ../reels { Reel }
 import ../roll_call { caption_of }
 import ../seams { Seams }
 import ../shapes { bounds_of }
 import ./likeness { Collage, counted_frame, difference, moments_of, scattered }
-import ./player { Player, own_cut, resume, start_aligning, start_cutting }
+import ./player { Player, resume, start_aligning, start_cutting }
+import ./samples { own_cut }
 
 with test_tabs
 

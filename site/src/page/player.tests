@@ -1,22 +1,60 @@
 // Steps that a player takes, which the page tests share.
 import json
-import test_tabs { BrowserTab, TestColor, css, open_blank_tab, open_tab, role, wait }
+import test_tabs { BrowserTab, TestColor, TestFile, css, open_blank_tab, open_tab, wait }
 import ../film { Film, make_film }
 import ../geometry { Point, point }
 import ../progress { Progress, Shelf }
-import ../reels { Length, Reel, first_reel }
-import ../seams { Seam, Seams }
+import ../reels { Reel, first_reel }
+import ../seams { Seams }
 import ./aligning { tray_order }
+import ./samples { all_pinned, save_of }
 
 pub data Player { tab: BrowserTab, film: Film }
+
+pub fn player_in(tab: BrowserTab, reel: Reel) -> Player { Player { tab, film: make_film(reel) } }
+
+// Opens a film in a new tab, with whatever the browser has saved.
+pub fn open_film(reel: Reel, browser: Str = "tab") -> Player {
+  tab = open_tab("/?film={reel.code()}", browser: browser)
+  tab.set_frame_rate(5)
+  player_in(tab, reel)
+}
 
 pub fn start_aligning(reel: Reel = first_reel) -> Player {
   tab = open_tab("/?film={reel.code()}")
   tab.set_frame_rate(10)
   tab.click("Take the frames")
   wait(200ms)
-  Player { tab, film: make_film(reel) }
+  player_in(tab, reel)
 }
+
+// A tab that has this save in its storage, and hasn't loaded the page yet.
+pub fn blank_tab_with(save: Str, browser: Str = "tab") -> BrowserTab {
+  tab = open_blank_tab(browser: browser)
+  tab.store(:local, "shelf", save)
+  tab
+}
+
+// Saves these films, as if on an earlier visit.
+pub fn save_earlier(films: List<Progress>) { blank_tab_with(save_of(films)).close() }
+
+pub fn open_with(save: Str, address: Str = "/", browser: Str = "tab") -> BrowserTab {
+  tab = blank_tab_with(save, browser: browser)
+  tab.visit(address)
+  tab.set_frame_rate(5)
+  tab
+}
+
+// Opens a save whose latest film is this one.
+pub fn resume_from(save: Str, reel: Reel) -> Player { player_in(open_with(save), reel) }
+
+// Opens a film with its frames pinned, and these seams cut.
+pub fn resume(reel: Reel, seams: Seams) -> Player {
+  resume_from(save_of([all_pinned(reel, seams)]), reel)
+}
+
+// Opens the first film with its frames pinned already, as if on an earlier visit.
+pub fn start_cutting() -> Player { resume(first_reel, Seams.straight(2)) }
 
 pub fn Player.middle(self) -> Point { point(140.0 * F64(@film.cameras.size + 1), 220.0) }
 
@@ -63,74 +101,6 @@ pub fn Player.slide_into_place(self, frame: Int) {
 pub fn Player.pin(self, frame: Int) {
   @slide_into_place(frame)
   @tab.type("Turn", "{(@film.cameras[frame].angle * 57.3).to_fixed(0).replace("-0", "0")}")
-}
-
-// Opens the first film with its frames pinned already, as if on an earlier visit.
-pub fn start_cutting() -> Player { resume(first_reel, Seams.straight(2)) }
-
-// Opens a film with its frames pinned, and these seams cut.
-pub fn resume(reel: Reel, seams: Seams) -> Player {
-  tab = open_blank_tab()
-  tab.store(:local, "shelf", json.encode(Shelf { films: [all_pinned(reel, seams)] }))
-  tab.visit("/")
-  tab.set_frame_rate(5)
-  Player { tab, film: make_film(reel) }
-}
-
-pub const short_26 = Reel { length: :short, number: 26 }
-
-// These make its three pictures.
-pub const cut_a = Seams {
-  list: [[245, 245, 245, 62, 62, 62, 234, 234, 234], [196, 196, 58, 58, 188, 188, 91, 91, 91]],
-}
-
-pub const cut_b = Seams {
-  list: [[140, 140, 140, 66, 43, 50, 60, 61, 140], [140, 140, 140, 133, 79, 77, 219, 218, 132]],
-}
-
-pub const cut_c = Seams {
-  list: [[140, 140, 140, 118, 138, 133, 60, 61, 140], [140, 140, 26, 6, 7, 77, 219, 218, 132]],
-}
-
-// Opens a film in a new tab, with whatever the browser has saved.
-pub fn open_film(reel: Reel, browser: Str = "tab") -> Player {
-  tab = open_tab("/?film={reel.code()}", browser: browser)
-  tab.set_frame_rate(5)
-  Player { tab, film: make_film(reel) }
-}
-
-pub fn all_pinned(reel: Reel, seams: Seams) -> Progress {
-  Progress { reel, pins: List.filled(reel.length.frame_count, true), seams }
-}
-
-// Saves these films, as if on an earlier visit.
-pub fn save_earlier(films: List<Progress>) {
-  tab = open_blank_tab()
-  tab.store(:local, "shelf", json.encode(Shelf { films }))
-  tab.close()
-}
-
-// A finished picture of film no. 3 that isn't the maker's. It takes some people from other frames.
-pub fn own_cut(length: Length) -> (Reel, Seams) {
-  list: List<Seam> = match length {
-    :short => [
-      [110, 280, 140, 130, 130, 200, 280, 280, 100],
-      [20, 170, 160, 160, 160, 110, 110, 110, 110],
-    ]
-    :medium => [
-      [90, 270, 170, 270, 270, 270, 230, 230, 0],
-      [240, 100, 100, 100, 100, 200, 200, 200, 50],
-      [230, 110, 140, 140, 110, 120, 120, 120, 210],
-    ]
-    :long => [
-      [200, 50, 130, 130, 130, 130, 230, 230, 230],
-      [70, 70, 70, 200, 270, 270, 270, 20, 30],
-      [160, 190, 190, 220, 220, 230, 100, 210, 210],
-      [250, 210, 0, 170, 170, 170, 170, 170, 180],
-    ]
-  }
-
-  (Reel { length, number: 3 }, Seams { list })
 }
 
 pub fn Player.knot(self, seam: Int, knot: Int) -> Int {
@@ -191,6 +161,11 @@ pub fn Player.finish_with(self, seams: Seams) {
   }
 }
 
+// Pulls `first_of_20` into its film's other picture.
+pub fn Player.make_second_of_20(self) {
+  for (knot, offset) in [(3, 250), (4, 280), (5, 250), (6, 150)] { @pull(1, knot, offset) }
+}
+
 // A print has no knots to read, so this goes by what the page has saved.
 pub fn Player.saved_seams(self) -> Seams? {
   shelf = try json.try_decode<Shelf>(try @tab.stored(:local, "shelf"))
@@ -206,9 +181,43 @@ pub fn album_of(tab: BrowserTab) -> List<Text> {
   tab.texts(css(".entry hgroup"))
 }
 
-pub fn Player.stamp(self) -> Text? {
-  label = @tab.attribute(css("#picture"), "aria-label") else panic("it has no label")
+pub fn Player.caption(self) -> Text { @tab.texts(css(".bench .sr-only")).join("|") }
+
+// What a screen reader is told of a canvas's stamp.
+fn spoken_stamp(tab: BrowserTab, canvas: Str) -> Text? {
+  label = tab.attribute(css("{canvas}[role=img]"), "aria-label") else panic("it has no label")
   label.cut_text(", stamped ").1.map(it => "{it}")
 }
 
-pub fn Player.caption(self) -> Text { @tab.texts(css(".bench .sr-only")).join("|") }
+pub fn Player.stamp(self) -> Text? { spoken_stamp(@tab, "#picture") }
+
+pub fn Player.save_picture(self) -> TestFile {
+  earlier = @tab.downloads().size  // A browser's tabs share their downloads.
+  @tab.click("Save the picture")
+
+  // The browser encodes the picture in real time, which a single wait on the test's clock skips.
+  while @tab.is_disabled("Save the picture") { wait(100ms) }
+  [file] = @tab.downloads()[earlier..] else panic("there should be one new download")
+  file
+}
+
+// The album's large picture. `scale` is how many of the page's pixels a cell takes up.
+pub data LargePicture { tab: BrowserTab, scale: F64 }
+
+const large_canvas = ".enlargement canvas"
+
+// It has a border of this many cells.
+const border = 24.0
+
+pub fn Player.large_picture(self) -> LargePicture {
+  width = @tab.bounding_box(css(large_canvas)).width
+  LargePicture { tab: @tab, scale: width / (2.0 * (@middle().x + border)) }
+}
+
+pub fn LargePicture.color_at(self, spot: Point) -> TestColor {
+  @tab.color_at(css(large_canvas), (spot.x + border) * @scale, (spot.y + border) * @scale)
+}
+
+pub fn LargePicture.stamp(self) -> Text? { spoken_stamp(@tab, large_canvas) }
+
+pub fn LargePicture.caption(self) -> Text { @tab.texts(css(".enlargement p")).join("|") }

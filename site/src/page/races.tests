@@ -3,7 +3,8 @@
 import test_tabs { BrowserTab, css, open_blank_tab, wait }
 import ../reels { Reel, first_reel }
 import ../seams { Seams }
-import ./player { Player, album_of, all_pinned, cut_a, cut_b, open_film, save_earlier, short_26 }
+import ./player { Player, album_of, open_film, save_earlier }
+import ./samples { all_pinned, cut_a, cut_b, short_26 }
 
 with test_tabs
 

@@ -1,8 +1,8 @@
 // The roll call has to be in sight along with the seams, or the player cuts blind.
 import test_tabs { BoundingBox, BrowserTab, css, wait }
-import ../reels { Reel }
 import ../seams { Seams }
-import ./player { own_cut, resume }
+import ./player { resume }
+import ./samples { long_389, own_cut }
 
 with test_tabs
 
@@ -33,7 +33,7 @@ fn expect_verdicts_and_a_seam(tab: BrowserTab, width: Int, height: Int) {
 
 test "on a phone that's held sideways, all ten verdicts and a whole seam are in sight at once" {
   set_time_limit(120s)
-  tab = resume(Reel { length: :long, number: 389 }, Seams.straight(4)).tab
+  tab = resume(long_389, Seams.straight(4)).tab
   expect_verdicts_and_a_seam(tab, 844, 390)
 }
 
@@ -41,7 +41,7 @@ test "the same goes for any low window, with the longest verdicts or with a prin
   set_time_limit(5m)
   (reel, seams) = own_cut(:long)
   has_print = each(false, true)
-  tab = resume(if has_print { reel } else { Reel { ..reel, number: 389 } }, seams).tab
+  tab = resume(if has_print { reel } else { long_389 }, seams).tab
   if has_print { tab.click("Cut it again") }
   for (width, height) in [(568, 320), (667, 375), (844, 330), (932, 430), (960, 600), (1400, 480)] {
     expect_verdicts_and_a_seam(tab, width, height)

@@ -6,28 +6,16 @@ import ../pull { knot_point }
 import ../reels { Reel }
 import ../seams { Seams }
 import ./player { Player, resume, start_cutting }
+import ./samples { first_of_20, short_20, short_26 }
 
 with test_tabs
 
 const repeat = "You have this one already."
 
-pub const short_20 = Reel { length: :short, number: 20 }
-
-pub const first_of_20 = Seams {
-  list: [
-    [140, 140, 140, 170, 228, 170, 140, 140, 140],
-    [140, 140, 140, 140, 140, 110, 56, 140, 140],
-  ],
-}
-
 fn searching() -> Player {
   player = resume(short_20, first_of_20)
   player.tab.click("Find another")
   player
-}
-
-pub fn make_second_of_20(player: Player) {
-  for (knot, offset) in [(3, 250), (4, 280), (5, 250), (6, 150)] { player.pull(1, knot, offset) }
 }
 
 test "a film with one picture offers no other" {
@@ -84,9 +72,9 @@ test "straightening, undoing and watching again don't end a search" {
 
 test "a new picture ends the search while others are still left, and then counts as a repeat" {
   set_time_limit(3m)
-  reel = Reel { length: :short, number: 26 }
-  [first, second, _] = all_pictures(make_film(reel)).values() else panic("it has three pictures")
-  player = resume(reel, first)
+  [first, second, _] =
+    all_pictures(make_film(short_26)).values() else panic("it has three pictures")
+  player = resume(short_26, first)
   player.tab.click("Find another")
   player.tab.click("Straighten")
   player.finish_with(second)
@@ -100,7 +88,7 @@ test "a search ends when another tab finds the last picture" {
   player = searching()
   other = Player { ..player, tab: open_tab("/") }
   other.tab.click("Find another")
-  make_second_of_20(other)
+  other.make_second_of_20()
   expect [player, other].all(it => it.count() == "Found 2 of 2 pictures")
 }
 

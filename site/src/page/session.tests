@@ -1,9 +1,8 @@
 // A film remembers its print, which is the last picture of it that was finished.
-import json
-import test_tabs { open_blank_tab }
-import ../film { make_film }
+import test_tabs
 import ../geometry { point }
-import ./player { Player, own_cut, resume, start_cutting }
+import ./player { Player, resume, resume_from, start_cutting }
+import ./samples { old_short_3, own_cut, save_of }
 
 with test_tabs
 
@@ -24,23 +23,9 @@ fn finished_by_hand() -> Player {
   player
 }
 
-// This is written out, so that it stays what the page saved before it kept prints.
-fn finished_in_an_old_save() -> Player {
-  tab = open_blank_tab()
-  tab.store(
-    :local,
-    "shelf",
-    `{"films":[{"reel":{"length":"short","number":3},"pins":[true,true,true],"seams":{"list":[`
-      + `[110,280,140,130,130,200,280,280,100],[20,170,160,160,160,110,110,110,110]]}}]}`,
-  )
-  tab.visit("/")
-  tab.set_frame_rate(5)
-  Player { tab, film: make_film(short_3) }
-}
-
 test "the print outlasts Cut it again, a reload and another film, until it's finished again" {
   set_time_limit(5m)
-  player = if each(false, true) { finished_in_an_old_save() } else { finished_by_hand() }
+  player = if each(false, true) { resume_from(old_short_3, short_3) } else { finished_by_hand() }
   tab = player.tab
   tab.click("Cut it again")
   tab.reload()
@@ -91,7 +76,7 @@ test "finishing by Undo or Redo replaces the print, however briefly it shows" {
 // Saves short-3 as another tab would.
 fn save_elsewhere(player: Player, seams: Seams, set_aside: Seams?, is_heard: Bool) {
   theirs = Progress { reel: short_3, pins: [true, true, true], seams, set_aside }
-  player.tab.store(:local, "shelf", json.encode(Shelf { films: [theirs] }), is_heard: is_heard)
+  player.tab.store(:local, "shelf", save_of([theirs]), is_heard: is_heard)
 }
 
 test "a seam that only passes through the right place makes no print, and replaces none" {
@@ -142,7 +127,7 @@ test "the print says how many of the film's pictures have been found" {
   expect only.count() == "Found 1 of 1 picture"
   only.tab.close()
 
-  player = finished_in_an_old_save()
+  player = resume_from(old_short_3, short_3)
   expect player.count() == "Found 1 of 2 pictures"
   player.tab.click("Cut it again")
   player.finish_with(second_cut)

@@ -1,16 +1,15 @@
 // The stamp on the print, on the album's large picture and in the saved file.
-import json
-import test_tabs { BoundingBox, BrowserTab, css, open_blank_tab, open_tab, role, wait }
+import test_tabs { BoundingBox, css, wait }
 import ../film { make_film }
 import ../geometry { point }
 import ../pictures { all_pictures }
-import ../progress { Progress, Shelf }
+import ../progress { Progress }
 import ../reels { Reel }
 import ../seams { Seams }
 import ../shapes { whole }
-import ./finished { save }
-import ./player { Player, album_of, resume, short_26, start_cutting }
+import ./player { Player, album_of, resume, resume_from, start_cutting }
 import ./png_reader { read_png }
+import ./samples { all_pinned, long_389, old_long_389, save_of, short_26 }
 import ./stamp_reader { clear_shift, is_stamped, is_unstamped }
 
 with test_tabs
@@ -25,38 +24,28 @@ fn make_second_of_55(player: Player) {
   for (knot, offset) in [(3, 140), (4, 110), (6, 160), (7, 200)] { player.pull(0, knot, offset) }
 }
 
-// What a screen reader is told of a canvas's stamp.
-fn spoken_stamp(tab: BrowserTab, canvas: Str) -> Text? {
-  label = tab.attribute(css("{canvas}[role=img]"), "aria-label") else panic("it has no label")
-  label.cut_text(", stamped ").1.map(it => "{it}")
-}
-
 fn expect_print(player: Player, words: Str, shift: Int = 0) {
   wait(2s)
-  expect spoken_stamp(player.tab, "#picture") == words
+  expect player.stamp() == words
   expect is_stamped(player.film, words, shift, spot => player.color_at(spot))
 }
 
 fn expect_no_stamp(player: Player) {
   player.point_at(point(50.0, 50.0))  // On the roll call, it would dim the picture.
   wait(2s)
-  expect spoken_stamp(player.tab, "#picture") is none
+  expect player.stamp() is none
   expect is_unstamped(player.film, player.knots(), spot => player.color_at(spot))
 }
 
-// The large picture has a border of 24 cells.
 fn expect_large(player: Player, words: Str, shift: Int = 0) {
-  canvas = css(".enlargement canvas")
-  scale = player.tab.bounding_box(canvas).width / (2.0 * player.middle().x + 48.0)
-  expect spoken_stamp(player.tab, ".enlargement canvas") == words
-  expect is_stamped(player.film, words, shift, spot => {
-    player.tab.color_at(canvas, (spot.x + 24.0) * scale, (spot.y + 24.0) * scale)
-  })
+  large = player.large_picture()
+  expect large.stamp() == words
+  expect is_stamped(player.film, words, shift, spot => large.color_at(spot))
 }
 
-// So has the file, at two pixels to a cell.
+// The file has two pixels to a cell, and a border of 24 cells.
 fn expect_file(player: Player, name: Str, words: Str, shift: Int = 0) {
-  file = save(player)
+  file = player.save_picture()
   picture = read_png(file.body)
   expect file.name == name
   expect is_stamped(player.film, words, shift, spot => {
@@ -119,22 +108,9 @@ test "two pictures of a film are stamped with their places in the album, which t
   }
 }
 
-// This is written out, so that it stays what the page saved before it had an album.
-const old_long_389 = `{"films":[{"reel":{"length":"long","number":389},"pins":[true,true,true,true,true],"seams":{"list":[`
-  + `[140,140,170,190,180,140,180,140,140],[140,140,140,120,130,130,130,160,140],`
-  + `[140,140,120,120,130,170,180,170,140],[140,140,140,140,130,80,130,140,140]]}}]}`
-
-fn open_with(shelf: Str, reel: Reel) -> Player {
-  tab = open_blank_tab()
-  tab.store(:local, "shelf", shelf)
-  tab.visit("/")
-  tab.set_frame_rate(5)
-  Player { tab, film: make_film(reel) }
-}
-
 test "an older save's print is stamped, but only while it's up" {
   set_time_limit(3m)
-  player = open_with(old_long_389, Reel { length: :long, number: 389 })
+  player = resume_from(old_long_389, long_389)
   expect_print(player, "LONG 389-1")
   player.tab.click("Cut it again")
   expect_no_stamp(player)
@@ -144,9 +120,7 @@ test "an older save's print is stamped, but only while it's up" {
 
 // A save with these pictures of a film, the last of which is showing.
 fn shelf_with(reel: Reel, pictures: List<Seams>) -> Text {
-  pins = List.filled(reel.length.frame_count, true)
-  seams = pictures[pictures.size - 1]
-  json.encode(Shelf { films: [Progress { reel, pins, seams, pictures }] })
+  save_of([Progress { ..all_pinned(reel, pictures[pictures.size - 1]), pictures }])
 }
 
 test "a picture goes after one that another tab found first, though this tab hadn't heard" {
@@ -155,9 +129,9 @@ test "a picture goes after one that another tab found first, though this tab had
   var nearly = copy third
   nearly.list[0][6] = 280 - third.list[0][6]
   progress = Progress { reel: short_26, pins: [true, true, true], seams: nearly, pictures: [first] }
-  player = open_with(json.encode(Shelf { films: [progress] }), short_26)
-  unheard = Shelf { films: [Progress { ..progress, pictures: [first, second] }] }
-  player.tab.store(:local, "shelf", json.encode(unheard), is_heard: false)
+  player = resume_from(save_of([progress]), short_26)
+  unheard = save_of([Progress { ..progress, pictures: [first, second] }])
+  player.tab.store(:local, "shelf", unheard, is_heard: false)
   player.pull(0, 6, third.list[0][6])
   expect player.count() == "Found 3 of 3 pictures"
   expect_print(player, "SHORT 26-3")
@@ -166,7 +140,7 @@ test "a picture goes after one that another tab found first, though this tab had
 test "the stamps follow the album when damage takes an earlier picture out of it" {
   set_time_limit(3m)
   [first, second, _] = all_pictures(make_film(short_26)).values() else panic("it has three")
-  player = open_with(shelf_with(short_26, [first, second]), short_26)
+  player = resume_from(shelf_with(short_26, [first, second]), short_26)
   _ = album_of(player.tab)
   player.tab.click("Picture 2 of Short no. 26")
   expect_large(player, "SHORT 26-2")
@@ -200,7 +174,7 @@ test "a stamp can be read beside whoever is there, and is the same in all three 
 
   film = make_film(Reel.parse(code) else panic("not a film"))
   pictures = if code == "long-565" { all_pictures(film).values() } else { [film.solution] }
-  player = open_with(shelf_with(film.reel, pictures), film.reel)
+  player = resume_from(shelf_with(film.reel, pictures), film.reel)
   shift = clear_shift(film, pictures[pictures.size - 1], words)
   expect shift > 0 or code == "long-565"
   expect_print(player, words, shift: shift)
@@ -271,7 +245,7 @@ test "the stamp zooms with the print" {
 test "all of the stamp is in sight and clear of the zoom buttons, in a window of any shape" {
   set_time_limit(5m)
   player = if each(true, false) {
-    open_with(old_long_389, Reel { length: :long, number: 389 })
+    resume_from(old_long_389, long_389)
   } else {
     resume(short_55, first_of_55)
   }

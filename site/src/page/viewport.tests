@@ -1,7 +1,8 @@
 import test_tabs { BrowserTab, css, open_tab }
 import ../reels { Reel }
 import ../seams { Seams }
-import ./player { own_cut, resume, start_aligning, start_cutting }
+import ./player { resume, start_cutting }
+import ./samples { own_cut }
 
 with test_tabs
 
