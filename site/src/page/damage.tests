@@ -30,6 +30,12 @@ fn save_around(entry: Str) -> Text {
   `{"films":[` + [finished(:short, 112), entry, finished(:medium, 7)].join(",") + "]}"
 }
 
+test "saved progress that has been damaged is ignored" {
+  set_time_limit(120s)
+  tab = open_with(`{"films":[` + short_5 + "]}")
+  expect tab.address() == "/?film=short-112" and tab.is_visible("Take the frames")
+}
+
 test "only the damaged film starts afresh, and the page says so on that visit alone" {
   set_time_limit(120s)
   save = save_around(short_5)

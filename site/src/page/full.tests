@@ -3,7 +3,7 @@ import random
 import test_tabs { css }
 import ../reels { first_reel }
 import ../seams { Seams }
-import ./player { Player, album_of, open_film, save_earlier }
+import ./player { Player, album_of, open_film, save_earlier, start_cutting }
 import ./samples { all_pinned, cut_a, cut_b, short_26 }
 
 with test_tabs
@@ -60,4 +60,16 @@ test "however the room comes and goes, a move saves all that its tab has done, o
     expect player.knots().list[seam] == made[film].list[seam]
     expect player.knots().list[1 - seam] == saved[film].list[1 - seam]
   }
+}
+
+test "when the browser's storage is full, cuts last until the tab is closed" {
+  set_time_limit(120s)
+  player = start_cutting()
+  player.tab.set_storage_full(true)
+  player.pull(0, 4, 60)
+  player.pull(0, 5, 70)
+  expect player.tab.is_enabled("Undo")
+  player.tab.click("New film")
+  player.tab.back()
+  expect (player.knot(0, 4), player.knot(0, 5)) == (60, 70)
 }

@@ -1,6 +1,8 @@
 // A film remembers its print, which is the last picture of it that was finished.
 import test_tabs
 import ../geometry { point }
+import ../progress { Progress }
+import ../seams { Seams }
 import ./player { Player, resume, resume_from, start_cutting }
 import ./samples { old_short_3, own_cut, save_of }
 
