@@ -3,9 +3,12 @@ import json
 import test_tabs { BrowserTab, css, open_blank_tab }
 import ../film { make_film }
 import ../progress { Progress }
-import ../reels { Length, Reel }
-import ./player { blank_tab_with, open_film, open_with, save_earlier, start_aligning }
-import ./samples { all_pinned, cut_a, cut_b, cut_c, short_26 }
+import ../reels { Length, Reel, first_reel }
+import ../seams { Seams }
+import ./player {
+  album_of, blank_tab_with, open_film, open_with, resume, save_earlier, start_aligning,
+}
+import ./samples { all_pinned, caption_a, cut_a, cut_b, cut_c, short_26 }
 
 with test_tabs
 
@@ -169,4 +172,66 @@ test "a save that's cut short in its last picture still has it, if the film's se
   player = open_film(short_26)
   expect player.tab.is_visible(notice)
   expect player.count() == "Found 3 of 3 pictures" and player.stamp() == "SHORT 26-3"
+}
+
+test "the damaged text stays until the next move, and its copy stays after that" {
+  set_time_limit(3m)
+  spoil_three_pictures(false, save => save.replace("[[245", "[[x45"))
+  player = open_film(short_26)
+  tab = player.tab
+  damaged = tab.stored(:local, "shelf") else panic("there's a save")
+  expect damaged.contains("[[x45") and tab.stored(:local, "shelf.unread") == damaged
+  expect tab.stored_keys(:local).sorted() == ["shelf", "shelf.unread", "shelf/mended"]
+
+  tab.click("Cut it again")
+  expect tab.stored(:local, "shelf/mended") is none
+  expect tab.stored(:local, "shelf.unread") == damaged
+  tab.reload()
+  expect not tab.is_visible(notice)
+  tab.click("Back to the print")
+  expect player.count() == "Found 2 of 3 pictures" and player.stamp() == "SHORT 26-2"
+}
+
+test "a picture whose damage leaves the save readable comes back from its receipt, but goes last" {
+  set_time_limit(5m)
+  player = resume(short_26, Seams.straight(2))
+  tab = player.tab
+  player.finish_with(cut_a)
+  tab.click("Cut it again")
+  player.finish_with(cut_b)
+  sound = tab.stored(:local, "shelf") else panic("there's a save")
+  tab.store(:local, "shelf", sound.replace("245,62,62,", "245,62,262,"), is_heard: false)
+  tab.reload()
+  expect not tab.is_visible(notice)
+  expect player.count() == "Found 2 of 3 pictures" and player.stamp() == "SHORT 26-1"
+  _ = album_of(tab)
+  tab.click("Picture 2 of Short no. 26")
+  expect player.large_picture().caption() == caption_a
+}
+
+test "damaged notes cost no work, bring no notice, and go with the next move" {
+  set_time_limit(5m)
+  save_earlier([
+    all_pinned(first_reel, make_film(first_reel).solution),
+    all_pinned(short_26, Seams.straight(2)),
+  ])
+  player = open_film(short_26)
+  tab = player.tab
+  player.finish_with(cut_a)
+  tab.visit(first_film)
+  notes = tab.stored_keys(:local).filter(key => key.starts_with("shelf/"))
+  expect notes.size == 2  // One has the visit, and the other is A's receipt.
+  for key in notes { tab.store(:local, key, "nonsense") }
+
+  tab.visit("/")
+  expect tab.address() == "/?film=short-26" and player.count() == "Found 1 of 3 pictures"
+  expect not tab.is_visible(notice)
+  expect album_of(tab) == [
+    "Short no. 26 Finished Found 1 of 3 pictures",
+    "Short no. 112 Finished Found 1 of 1 picture",
+  ]
+
+  tab.click("Close the album")
+  tab.click("Cut it again")
+  expect tab.stored_keys(:local) == ["shelf"]
 }

@@ -7,7 +7,7 @@ import ./caption_reader { read_caption }
 import ./likeness { Collage, difference, people_in, portrait_of }
 import ./png_reader { read_png }
 import ./player { resume, start_aligning, start_cutting }
-import ./samples { own_cut }
+import ./samples { long_389, own_cut }
 import ./stamp_reader { clear_shift, is_under_stamp }
 
 with test_tabs
@@ -39,6 +39,18 @@ test "a whole game makes a print, which names everyone and can be saved" {
   expect (player.tab.copied() else "").ends_with("/?film=short-112")
   player.tab.click("A bigger family")
   expect player.tab.has_text(css(".label"), "8 relatives")
+}
+
+test "a long film's print offers no bigger family, and Another film gives a different long one" {
+  set_time_limit(5m)
+  player = resume(long_389, Seams.straight(4))
+  tab = player.tab
+  player.solve()
+  expect tab.texts(css(".bench .actions button"))
+    == ["Save the picture", "Find another", "Another film", "Copy link", "Cut it again"]
+  tab.click("Another film")
+  expect tab.address().starts_with("/?film=long-") and tab.address() != "/?film=long-389"
+  expect player.heading() == "Nobody would keep still."
 }
 
 fn caption_for(length: Length) -> Text {

@@ -3,8 +3,8 @@ import random
 import test_tabs { css }
 import ../reels { first_reel }
 import ../seams { Seams }
-import ./player { Player, album_of, open_film, save_earlier, start_cutting }
-import ./samples { all_pinned, cut_a, cut_b, short_26 }
+import ./player { Player, album_of, open_film, resume, save_earlier, start_cutting }
+import ./samples { all_pinned, caption_b, cut_a, cut_b, cut_c, short_26 }
 
 with test_tabs
 
@@ -72,4 +72,50 @@ test "when the browser's storage is full, cuts last until the tab is closed" {
   player.tab.click("New film")
   player.tab.back()
   expect (player.knot(0, 4), player.knot(0, 5)) == (60, 70)
+}
+
+test "OK takes the notice away, and it comes back just once for the moves that follow" {
+  set_time_limit(120s)
+  player = resume(short_26, Seams.straight(2))
+  tab = player.tab
+  tab.set_storage_full(true)
+  tab.press_in(css("#knot-0-4"), "left")
+  expect tab.is_visible(notice)
+  tab.click("OK")
+  expect not tab.is_visible(notice)
+  for _ in 0..2 { tab.press_in(css("#knot-0-4"), "left") }
+  expect tab.count(css(".toast", showing: notice)) == 1 and player.knot(0, 4) == 128
+}
+
+test "a picture that couldn't be saved goes after one that another tab saves later" {
+  set_time_limit(5m)
+  save_earlier([all_pinned(short_26, cut_a)])
+  (first, second) = (open_film(short_26), open_film(short_26))
+  first.tab.click("Cut it again")
+  first.tab.set_storage_full(true)
+  first.finish_with(cut_b)
+  expect first.stamp() == "SHORT 26-2" and first.tab.is_visible(notice)
+
+  first.tab.set_storage_full(false)
+  second.finish_with(cut_c)
+  expect second.count() == "Found 2 of 3 pictures" and second.stamp() == "SHORT 26-2"
+  expect first.count() == "Found 3 of 3 pictures" and first.stamp() == "SHORT 26-2"
+  expect first.caption() == second.caption() and first.caption() != caption_b
+  _ = album_of(first.tab)
+  first.tab.click("Picture 3 of Short no. 26")
+  expect first.large_picture().caption() == caption_b
+}
+
+test "opening a film saves the moves that are waiting, if there's room by then" {
+  set_time_limit(3m)
+  save_earlier([all_pinned(short_26, cut_a), all_pinned(first_reel, Seams.straight(2))])
+  player = open_film(first_reel)
+  player.tab.set_storage_full(true)
+  player.pull(0, 4, 60)
+  player.tab.set_storage_full(false)
+  chosen = each(first_reel, short_26)
+  player.tab.click("Album")
+  player.tab.click(chosen.title())
+  expect player.saved_seams()?.list[0][4] == 60 and not player.tab.is_visible(notice)
+  expect album_of(player.tab)[0].starts_with(chosen.title())
 }

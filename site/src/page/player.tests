@@ -146,15 +146,19 @@ pub fn Player.solve(self) {
   }
 }
 
-// Pulls every knot of straight seams onto a finished picture's. One that the picture can't do
-// without goes last, so that it isn't finished any sooner.
+// Pulls every knot of straight seams onto a finished picture's. One is held back until last, so
+// that the picture isn't finished any sooner.
 pub fn Player.finish_with(self, seams: Seams) {
   knots = List.filled_by(seams.count() * 9, i => (i / 9, i % 9))
-  last = knots.last_where(((seam, knot)) => {
-    var others = copy seams
-    others.list[seam][knot] = 140
-    not @film.is_finished_by(others)
-  }) else panic("the picture needs none of its knots")
+  last = knots.last_where(held => {
+    var pulled = Seams.straight(seams.count())
+    for (seam, knot) in knots.filter(it => it != held) {
+      pulled.list[seam][knot] = seams.list[seam][knot]
+      if @film.is_finished_by(pulled) { return false }
+    }
+
+    true
+  }) else panic("whichever knot is held back, the picture is finished without it")
 
   for (seam, knot) in knots.filter(it => it != last) + [last] {
     @pull(seam, knot, seams.list[seam][knot])

@@ -29,6 +29,9 @@ pub const cut_c = Seams {
   list: [[140, 140, 140, 118, 138, 133, 60, 61, 140], [140, 140, 26, 6, 7, 77, 219, 218, 132]],
 }
 
+pub const caption_a = "From left: Mom, Poppy, Dad, Grandma, Biscuit and Grandpa"
+pub const caption_b = "From left: Mom, Dad, Biscuit, Grandma, Poppy and Grandpa"
+
 // A finished picture of film no. 3 that isn't the maker's. It takes some people from other frames.
 pub fn own_cut(length: Length) -> (Reel, Seams) {
   list: List<Seam> = match length {
