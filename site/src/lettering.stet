@@ -15,12 +15,12 @@ const advance = 22
 // No paint is farther than this from the middle of a line.
 pub const glow = 9
 
-// The stamp takes up a strip of these rows, glow included, from one to just before the other.
+// The stamp takes up a box of these rows, glow included, from one to just before the other.
 // They're near the bottom, where there are fewest people.
-const strip_bottom = picture_height - 2
-const strip_top = strip_bottom - 8 * step - 2 * glow
+const box_bottom = picture_height - 2
+const box_top = box_bottom - 8 * step - 2 * glow
 
-// The strip never comes nearer than this to the photograph's right edge.
+// The box never comes nearer than this to the photograph's right edge.
 const right_margin = 19
 
 // Each pair of digits is a corner, in steps across and then down, and a comma lifts the pen. The
@@ -66,21 +66,21 @@ fn letter_lines(letter: Char, origin: Point) -> List<List<Point>> {
     )
 }
 
-fn strip_width_of(words: Str) -> Int { advance * (words.size - 1) + 4 * step + 2 * glow }
+fn box_width_of(words: Str) -> Int { advance * (words.size - 1) + 4 * step + 2 * glow }
 
-// Whether a strip in these columns would touch a cell of anyone who's in the picture.
+// Whether a box in these columns would touch a cell of anyone who's in the picture.
 spec fn touches_someone(left: Int, right: Int, figures: [Figure], seams: Seams) -> Bool {
   any figure in figures {
     is_any_visible(figure, seams)
       and (any span in figure.silhouette {
-        strip_top <= span.row < strip_bottom and span.from < right and left < span.to
+        box_top <= span.row < box_bottom and span.from < right and left < span.to
       })
   }
 }
 
-// The first column of a strip this wide. It has the first place that's clear, going left from the
+// The first column of a box this wide. It has the first place that's clear, going left from the
 // corner, and it's none only if the photograph has no such place.
-fn place_strip(width: Size, figures: [Figure], seams: Seams) -> Int? {
+fn place_box(width: Size, figures: [Figure], seams: Seams) -> Int? {
   spec corner = seams.picture_width() - right_margin - width
   claim if result is some(left) { not touches_someone(left, left + width, figures, seams) }
   claim if result is some(left) { 0 <= left <= corner }
@@ -88,7 +88,7 @@ fn place_strip(width: Size, figures: [Figure], seams: Seams) -> Int? {
     touches_someone(passed, passed + width, figures, seams)
   }
 
-  legs = spans_in_strip_rows(figures, seams)
+  legs = spans_in_box_rows(figures, seams)
   for left in reverse 0..=seams.picture_width() - right_margin - width {
     if not legs.any(span => span.from < left + width and left < span.to) { return left }
   }
@@ -96,26 +96,26 @@ fn place_strip(width: Size, figures: [Figure], seams: Seams) -> Int? {
   none
 }
 
-fn spans_in_strip_rows(figures: [Figure], seams: Seams) -> List<Span> {
+fn spans_in_box_rows(figures: [Figure], seams: Seams) -> List<Span> {
   claim every span: Span {
     result.has(span)
-      == (strip_top <= span.row < strip_bottom
+      == (box_top <= span.row < box_bottom
         and (any it in figures { is_any_visible(it, seams) and it.silhouette.has(span) }))
   }
 
   people = figures.filter(it => it.showing(seams) != :hidden)
-  people.flat_map(it => it.silhouette).filter(span => strip_top <= span.row < strip_bottom)
+  people.flat_map(it => it.silhouette).filter(span => box_top <= span.row < box_bottom)
 }
 
 // The lines of the whole stamp on a finished game's picture, in the picture's units.
 pub fn stamp_lines(stamp: Stamp, game: Game) -> List<List<Point>> {
   words = stamp.words()
-  left = place_strip(strip_width_of(words), game.film.figures, game.seams)
+  left = place_box(box_width_of(words), game.film.figures, game.seams)
     else panic("every picture has room for its stamp")
 
   var lines = List<List<Point>>()
   for i, letter in words.bytes {
-    origin = point(F64(left + glow + advance * i), F64(strip_top + glow))
+    origin = point(F64(left + glow + advance * i), F64(box_top + glow))
     lines.append(letter_lines(Char(letter), origin))
   }
 

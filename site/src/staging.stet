@@ -57,31 +57,32 @@ pub fn Appearance.shapes(self) -> List<Shape> { @mark.shapes(@who, @pose.posture
 // A relative who has been given a spot, and the room that they take up there.
 data Standing { appearance: Appearance, room: Bounds }
 
-data Stage { seams: Seams, standing: List<Standing> = [] }
+// The proposed seams, and whoever has been stood among them so far.
+data Lawn { seams: Seams, standing: List<Standing> = [] }
 
 // Each frame gets one keeper in each of its strips, whom the seams leave visible. Then it gets
 // extras, whom they hide. It's none if a keeper found no room.
 pub fn propose(edit rng: Rng, reel: Reel) -> Proposal? {
   var seams = List<Seam>()
   for _ in 0..reel.seam_count() { seams.push(winding_seam(edit rng)) }
-  var stage = Stage { seams: Seams { list: seams } }
+  var lawn = Lawn { seams: Seams { list: seams } }
 
   var family = reel.family()
   rng.shuffle(edit family)
   for i, who in family {
     frame = i / 2
-    if not stage.stand(edit rng, who, frame, frame + i % 2, is_kept: true) { return none }
+    if not lawn.stand(edit rng, who, frame, frame + i % 2, is_kept: true) { return none }
   }
 
   for _ in 0..extras_in_a_strip {
     for seam in 0..seams.size {
-      stage.add_extra(edit rng, family, seam, seam + 1)
-      stage.add_extra(edit rng, family, seam + 1, seam + 1)
+      lawn.add_extra(edit rng, family, seam, seam + 1)
+      lawn.add_extra(edit rng, family, seam + 1, seam + 1)
     }
   }
 
-  appearances = stage.standing.map(it => it.appearance).sorted_by(it => whole(it.mark.spot.y))
-  Proposal { appearances, seams: stage.seams }
+  appearances = lawn.standing.map(it => it.appearance).sorted_by(it => whole(it.mark.spot.y))
+  Proposal { appearances, seams: lawn.seams }
 }
 
 // A seam that swings from one side of its strip to the other, every two or three knots.
@@ -100,7 +101,7 @@ fn winding_seam(edit rng: Rng) -> Seam {
 
 // The extra is whoever has appeared least, of those who aren't in this frame yet. Someone is
 // always left out, since no frame may be a group portrait already.
-fn Stage.add_extra(edit self, edit rng: Rng, family: [Relative], frame: Int, strip: Int) {
+fn Lawn.add_extra(edit self, edit rng: Rng, family: [Relative], frame: Int, strip: Int) {
   var absent = family.filter(
     who => not @standing.any(it => it.appearance.who == who and it.appearance.frame == frame)
   )
@@ -112,7 +113,7 @@ fn Stage.add_extra(edit self, edit rng: Rng, family: [Relative], frame: Int, str
 }
 
 // Looks for a free spot in a strip, and returns false if it found none.
-fn Stage.stand(
+fn Lawn.stand(
   edit self,
   edit rng: Rng,
   who: Relative,
@@ -148,11 +149,11 @@ fn Appearance.room(self) -> Bounds {
   Bounds.around(corners.map(corner => @mark.place(corner))).grown(elbow_room)
 }
 
-fn Stage.is_free(self, frame: Int, room: Bounds) -> Bool {
+fn Lawn.is_free(self, frame: Int, room: Bounds) -> Bool {
   not @standing.any(it => it.appearance.frame == frame and it.room.overlaps(room))
 }
 
-fn Stage.is_new_ground(self, who: Relative, spot: Point) -> Bool {
+fn Lawn.is_new_ground(self, who: Relative, spot: Point) -> Bool {
   @standing.all(
     it => it.appearance.who != who or it.appearance.mark.spot.distance_to(spot) >= least_wander
   )

@@ -81,10 +81,10 @@ view TurnSlider() {
 }
 
 fn paint_thumbnail(canvas: HTMLCanvasElement, frame: Int) {
-  prints = darkroom.prints else return
+  layers = darkroom.layers else return
   pen = pen_of(canvas)
   pen.image_smoothing_quality = :high
-  pen.draw_image(prints.stills[frame].canvas, 0, 0, canvas.width, canvas.height)
+  pen.draw_image(layers.stills[frame].canvas, 0, 0, canvas.width, canvas.height)
 }
 
 view Thumbnail(frame: Int, letter: Str, is_pinned: Bool) {

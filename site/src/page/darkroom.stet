@@ -1,27 +1,27 @@
-// Keeps the prints of the film that's being played, and makes them again if they're wiped.
+// Keeps the layers of the film that's being played, and makes them again if they're wiped.
 import browser
-import ../paint/prints { Prints, print_film }
+import ../paint/layers { Layers, paint_layers }
 import ./session
 
-var latest: Prints? = none
+var latest: Layers? = none
 
-// This is none for the moment between choosing a film and printing it.
-pub live prints = if @latest?.reel == session.reel { @latest } else { none }
+// This is none for the moment between choosing a film and painting them.
+pub live layers = if @latest?.reel == session.reel { @latest } else { none }
 
-// This goes up with each new set of prints. A reset of the browser's graphics wipes every canvas,
+// This goes up with each new set of layers. A reset of the browser's graphics wipes every canvas,
 // so one that's only painted as it appears needs this in its key.
 pub var edition = 0
 
 var resets = 0
 
-task develop {
+task paint_film {
   restart on session.reel, @resets
 
-  fresh = print_film(session.game.film)
+  fresh = paint_layers(session.game.film)
   @latest = copy fresh
   @edition += 1
 
-  // A print isn't in the document, so it's heard apart from the canvases that are.
+  // A layer isn't in the document, so it's heard apart from the canvases that are.
   document.on_contextrestored(_ => count_reset(), capture: true)
   await fresh.garden.canvas.next_contextrestored()
   count_reset()

@@ -5,9 +5,9 @@ import extra/zoomable { Zoomable }
 import widgets/dialog
 import ../film { make_film }
 import ../game { Game }
+import ../paint/layers { Layers, paint_layers }
 import ../paint/pen { fitted_pen, full_sharpness }
 import ../paint/portrait { mount_bounds, paint_portrait }
-import ../paint/prints { Prints, print_film }
 import ../pictures { Pictures }
 import ../progress { Progress }
 import ../reels { Reel }
@@ -26,11 +26,11 @@ fn game_of(reel: Reel, seams: Seams) -> Game {
 // `saved` is what the album has of the film, which may change while this is open.
 pub view Enlargement(reel: Reel, seams: Seams, saved: Progress?, on.close) {
   var game = game_of(reel, seams)
-  var prints: Prints? = none
+  var layers: Layers? = none
   live stamp = stamp_of(@game, saved?.found_in(@game.film) else Pictures())
 
   fn paint(canvas: HTMLCanvasElement) {
-    fresh = print_film(@game.film)
+    fresh = paint_layers(@game.film)
     paint_portrait(
       fitted_pen(canvas, mount_bounds(reel), full_sharpness),
       @game,
@@ -38,7 +38,7 @@ pub view Enlargement(reel: Reel, seams: Seams, saved: Progress?, on.close) {
       @stamp,
       1.0,
     )
-    @prints = fresh
+    @layers = fresh
   }
 
   <dialog.Dialog class="enlargement" aria-label="A picture of {reel.title()}" on.close={on.close()}>
@@ -58,7 +58,7 @@ pub view Enlargement(reel: Reel, seams: Seams, saved: Progress?, on.close) {
     </Zoomable>
     <div class="caption">
       <p>{from_left_to_right(@game)}</p>
-      <SaveButton game={@game} prints={@prints} stamp={@stamp}/>
+      <SaveButton game={@game} layers={@layers} stamp={@stamp}/>
     </div>
   </dialog.Dialog>
 }

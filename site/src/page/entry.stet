@@ -5,9 +5,9 @@ import ../album { Leaf, leaf_of }
 import ../film { Film, make_film }
 import ../game { Stage }
 import ../garden { picture_bounds }
+import ../paint/layers { Layers, paint_layers }
 import ../paint/panorama { paint_panorama }
 import ../paint/pen { fitted_pen }
-import ../paint/prints { Prints, print_film }
 import ../progress { Progress }
 import ../reels { Reel }
 import ../seams { Seams }
@@ -22,14 +22,14 @@ table stage_name(stage: Stage?) -> Str {
   else            => "…"
 }
 
-fn develop(progress: Progress) -> (Film, Leaf) {
+fn film_and_leaf(progress: Progress) -> (Film, Leaf) {
   film = make_film(progress.reel)
   leaf = leaf_of(progress, film)
   (film, leaf)
 }
 
 // What it takes to paint a film's pictures.
-data Negatives { film: Frozen<Film>, prints: Prints, edition: Int }
+data Negatives { film: Frozen<Film>, layers: Layers, edition: Int }
 
 // A film is only made once its entry is nearly in sight, and on another core. Its canvases go again
 // when it's scrolled away, since a full album's would take gigabytes.
@@ -51,11 +51,11 @@ pub view Entry(progress: Progress, stage: Stage?, on.play, on.enlarge: Seams) {
     restart on progress, darkroom.edition
 
     saved = copy progress
-    (film, developed) = await worker.run(() => develop(saved)) else develop(saved)
-    @leaf = developed
+    (film, filled) = await worker.run(() => film_and_leaf(saved)) else film_and_leaf(saved)
+    @leaf = filled
     if @leaf?.collection.found.is_empty() == true { return }
     @negatives = Negatives {
-      prints: print_film(film, sharpness: small_sharpness),
+      layers: paint_layers(film, sharpness: small_sharpness),
       film: Frozen.of(film),
       edition: darkroom.edition,
     }
@@ -112,5 +112,5 @@ view Opening(reel: Reel, children: view()) {
 
 fn paint_small(canvas: HTMLCanvasElement, negatives: Negatives, seams: Seams) {
   pen = fitted_pen(canvas, picture_bounds(negatives.film.reel), small_sharpness)
-  paint_panorama(pen, negatives.film, negatives.prints, seams, cast: 0.0)
+  paint_panorama(pen, negatives.film, negatives.layers, seams, cast: 0.0)
 }

@@ -3,9 +3,9 @@ import browser
 import icons { Icon }
 import widgets/toasts
 import ../game { Game }
+import ../paint/layers { Layers }
 import ../paint/pen { full_sharpness, new_layer }
 import ../paint/portrait { mount_bounds, paint_portrait }
-import ../paint/prints { Prints }
 import ../reels { Length }
 import ../roll_call { from_left_to_right }
 import ../stamp { Stamp }
@@ -13,30 +13,30 @@ import ./darkroom
 import ./films
 import ./session
 
-action save_picture(game: Game, prints: Prints, stamp: Stamp) {
+action save_picture(game: Game, layers: Layers, stamp: Stamp) {
   skip if running
 
   reel = game.film.reel
   portrait = new_layer(
     mount_bounds(reel),
     full_sharpness,
-    pen => paint_portrait(pen, game, prints, stamp, 1.0),
+    pen => paint_portrait(pen, game, layers, stamp, 1.0),
   )
   png = await portrait.canvas.blob("image/png")
 
   // Each of these is painted only once, so paint that's there now was there for the file.
-  if png is some(blob) and not portrait.is_wiped() and not prints.stills.any(it => it.is_wiped()) {
+  if png is some(blob) and not portrait.is_wiped() and not layers.stills.any(it => it.is_wiped()) {
     Files.download(File([blob], stamp.file_name(), type: "image/png"))
   } else {
     toasts.show("This browser couldn't make the picture into a file.", kind: :error)
   }
 }
 
-pub view SaveButton(game: Game, prints: Prints?, stamp: Stamp) {
+pub view SaveButton(game: Game, layers: Layers?, stamp: Stamp) {
   <button
     class="primary"
     disabled={save_picture.running}
-    on.click={if prints is some(it) { save_picture(game, it, stamp) }}
+    on.click={if layers is some(it) { save_picture(game, it, stamp) }}
   >
     <Icon name={icons.download}/>"Save the picture"
   </button>
@@ -52,7 +52,7 @@ pub view Finished() {
     </hgroup>
     <div class="actions">
       if session.stamp is some(stamp) {
-        <SaveButton game={session.game} prints={darkroom.prints} stamp={stamp}/>
+        <SaveButton game={session.game} layers={darkroom.layers} stamp={stamp}/>
       }
       if not session.collection.missing.is_empty() {
         <button on.click={session.find_another()}><Icon name={icons.search}/>"Find another"</button>

@@ -3,11 +3,11 @@ import browser
 import ../geometry { point }
 import ../paint/cloth { paint_cloth }
 import ../paint/frames { paint_flash, paint_loose, paint_pinned, paint_pins }
+import ../paint/layers { Layers }
 import ../paint/notes { paint_ghosts, paint_spotlight, sightings_of }
 import ../paint/panorama { paint_offcuts, paint_panorama, paint_seam, trace_seam }
 import ../paint/pen { apart, pen_of, stroke_as_hint, trace_outline }
 import ../paint/portrait { paint_portrait }
-import ../paint/prints { Prints }
 import ../paint/projection { paint_projection }
 import ../shapes { whole }
 import ./darkroom
@@ -28,21 +28,21 @@ live active_seam = if hands.within_reach is some(:pulling(pull)) {
 
 // This has all that the painting depends on, so that a task can follow it.
 pub live scene = (
-  (darkroom.prints, viewport.screen, viewport.zoom),
+  (darkroom.layers, viewport.screen, viewport.zoom),
   (session.stage, session.game.layout, projector.time, effects.flash_strength, effects.developed),
   (session.game.seams, @active_seam, spotlight.who, hints.is_place_shown),
   (hints.drawn, hints.seams_shown, session.stamp),
 )
 
 pub fn paint_sheet(canvas: HTMLCanvasElement) {
-  prints = darkroom.prints else return
+  layers = darkroom.layers else return
   pen = cleared_pen(canvas)
   paint_cloth(pen, viewport.cloth, is_lit: session.stage != :watching)
   match session.stage {
-    :watching => paint_projection(pen, session.game.film, prints, projector.time)
-    :aligning => paint_layout(pen, prints)
-    :cutting => paint_cutting(pen, prints)
-    :finished => paint_finished(pen, prints)
+    :watching => paint_projection(pen, session.game.film, layers, projector.time)
+    :aligning => paint_layout(pen, layers)
+    :cutting => paint_cutting(pen, layers)
+    :finished => paint_finished(pen, layers)
   }
 
   if effects.flash_strength > 0.0
@@ -65,10 +65,10 @@ fn cleared_pen(canvas: HTMLCanvasElement) -> CanvasRenderingContext2D {
   pen
 }
 
-fn paint_layout(pen: CanvasRenderingContext2D, prints: Prints) {
+fn paint_layout(pen: CanvasRenderingContext2D, layers: Layers) {
   game = session.game
   for frame, camera in game.film.cameras {
-    if game.layout.pins[frame] { paint_pinned(pen, prints.stills[frame], frame, camera) }
+    if game.layout.pins[frame] { paint_pinned(pen, layers.stills[frame], frame, camera) }
   }
 
   for frame, camera in game.film.cameras {
@@ -84,7 +84,7 @@ fn paint_layout(pen: CanvasRenderingContext2D, prints: Prints) {
   is_lined_up = game.loose_fit() == :lined_up
   paint_loose(
     pen,
-    prints.stills[loose.frame],
+    layers.stills[loose.frame],
     loose.frame,
     loose.placement,
     is_lined_up,
@@ -92,11 +92,11 @@ fn paint_layout(pen: CanvasRenderingContext2D, prints: Prints) {
   )
 }
 
-fn paint_cutting(pen: CanvasRenderingContext2D, prints: Prints) {
+fn paint_cutting(pen: CanvasRenderingContext2D, layers: Layers) {
   game = session.game
-  paint_offcuts(pen, game.film, prints)
-  paint_panorama(pen, game.film, prints, game.seams)
-  sightings = sightings_of(game, prints)
+  paint_offcuts(pen, game.film, layers)
+  paint_panorama(pen, game.film, layers, game.seams)
+  sightings = sightings_of(game, layers)
   if @active_seam is some(seam) { paint_ghosts(pen, sightings, seam) }
   if spotlight.who is some(who) { paint_spotlight(pen, game, sightings, who, viewport.pixel) }
   for seam in 0..game.seams.count() {
@@ -110,16 +110,16 @@ fn paint_cutting(pen: CanvasRenderingContext2D, prints: Prints) {
 }
 
 // The offcuts and the seams fade away as the print develops.
-fn paint_finished(pen: CanvasRenderingContext2D, prints: Prints) {
+fn paint_finished(pen: CanvasRenderingContext2D, layers: Layers) {
   game = session.game
   stamp = session.stamp else panic("a print always has a stamp")
   remaining = 1.0 - effects.developed
   apart(pen, () => {
     pen.global_alpha = remaining
-    paint_offcuts(pen, game.film, prints)
+    paint_offcuts(pen, game.film, layers)
   })
 
-  paint_portrait(pen, game, prints, stamp, effects.developed)
+  paint_portrait(pen, game, layers, stamp, effects.developed)
   apart(pen, () => {
     pen.global_alpha = remaining
     for seam in 0..game.seams.count() { paint_seam(pen, game.seams, seam, false, viewport.pixel) }

@@ -4,7 +4,7 @@ import extra/gestures { Motion }
 import ../game { Stage }
 import ../garden { picture_bounds }
 import ../geometry { Bounds, Point, point }
-import ../paint/prints { frame_bounds }
+import ../paint/layers { frame_bounds }
 import ../zoom { Screen, Zoom, most_scale }
 import ./session
 

@@ -6,7 +6,7 @@ import ../stamp { Stamp }
 import ./pen { apart, stroke }
 
 // The glow is made of wider and fainter lines, since a canvas's blur wouldn't zoom with the
-// picture. The scorched edge keeps the orange readable on a yellow dress, or on the dog.
+// picture. The scorched edge keeps the orange readable on the lawn, or on a blanket.
 const coats: List<(Literal, F64)> = [
   ("#ff4a0012", thickness + 14.0),
   ("#ff4a0018", thickness + 12.0),

@@ -3,8 +3,8 @@ import browser
 import math { pi }
 import ../camera { Placement }
 import ../geometry { Point, point }
+import ./layers { frame_bounds }
 import ./pen { Layer, apart, fill_bounds, fill_disc, stroke, trace_line, trace_outline }
-import ./prints { frame_bounds }
 
 // The exposure drifts from frame to frame, which also shows where one ends and the next begins.
 const casts: List<Literal> = ["#ff9a3c", "#2f66d8", "#fff3b0", "#b03a8c", "#19b0a0"]

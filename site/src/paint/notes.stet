@@ -6,17 +6,17 @@ import ../family { Relative }
 import ../game { Game }
 import ../garden { picture_bounds }
 import ../staging { Appearance }
+import ./layers { Layers }
 import ./panorama { strip_bounds }
 import ./pen { Layer, apart, fill_bounds, stroke }
-import ./prints { Prints }
 
 // One of a relative's appearances, and how much of it the seams leave visible.
 pub data Sighting { appearance: Appearance, cutout: Layer, showing: Showing }
 
-pub fn sightings_of(game: Game, prints: Prints) -> List<Sighting> {
+pub fn sightings_of(game: Game, layers: Layers) -> List<Sighting> {
   List.filled_by(game.film.figures.size, i => Sighting {
     appearance: game.film.appearances[i],
-    cutout: prints.cutouts[i],
+    cutout: layers.cutouts[i],
     showing: game.film.figures[i].showing(game.seams),
   })
 }

@@ -6,15 +6,15 @@ import ../geometry { Bounds, Point, point }
 import ../pull { knot_points }
 import ../seams { Seams, picture_height, strip_start, strip_width }
 import ./frames { paint_still }
+import ./layers { Layers }
 import ./pen { apart, clip_to, stroke, trace_line, trace_outline }
-import ./prints { Prints }
 
 // Each frame is painted from the left edge of its band, and the next one then covers the rest of
 // it. Clipping both edges would leave a hairline between them.
 pub fn paint_panorama(
   pen: CanvasRenderingContext2D,
   film: Film,
-  prints: Prints,
+  layers: Layers,
   seams: Seams,
   cast: F64 = 1.0,
 ) {
@@ -23,7 +23,7 @@ pub fn paint_panorama(
       clip_to(pen, picture_bounds(film.reel))
       trace_outline(pen, from_band_onward(seams, frame))
       pen.clip()
-      paint_still(pen, prints.stills[frame], frame, camera, cast: cast)
+      paint_still(pen, layers.stills[frame], frame, camera, cast: cast)
     })
   }
 }
@@ -41,10 +41,10 @@ fn from_band_onward(seams: Seams, frame: Int) -> List<Point> {
 }
 
 // The parts of the frames that stick out of the picture are only faint.
-pub fn paint_offcuts(pen: CanvasRenderingContext2D, film: Film, prints: Prints) {
+pub fn paint_offcuts(pen: CanvasRenderingContext2D, film: Film, layers: Layers) {
   apart(pen, () => {
     pen.global_alpha *= 0.2
-    for frame, camera in film.cameras { paint_still(pen, prints.stills[frame], frame, camera) }
+    for frame, camera in film.cameras { paint_still(pen, layers.stills[frame], frame, camera) }
   })
 }
 

@@ -7,9 +7,9 @@ import ../reels { Reel }
 import ../roll_call { from_left_to_right }
 import ../stamp { Stamp }
 import ./burn { paint_stamp }
+import ./layers { Layers }
 import ./panorama { paint_panorama }
 import ./pen { apart, fill_bounds }
-import ./prints { Prints }
 
 const serif = "'Iowan Old Style', 'Palatino Linotype', Palatino, Georgia, serif"
 
@@ -23,7 +23,7 @@ pub fn mount_bounds(reel: Reel) -> Bounds {
 pub fn paint_portrait(
   pen: CanvasRenderingContext2D,
   game: Game,
-  prints: Prints,
+  layers: Layers,
   stamp: Stamp,
   developed: F64,
 ) {
@@ -33,7 +33,7 @@ pub fn paint_portrait(
     paint_caption(pen, game)
   })
 
-  paint_panorama(pen, game.film, prints, game.seams, cast: 1.0 - developed)
+  paint_panorama(pen, game.film, layers, game.seams, cast: 1.0 - developed)
   paint_stamp(pen, stamp, game, developed)
 }
 

@@ -6,16 +6,16 @@ import ../film { Film }
 import ../geometry { ease, point }
 import ../movie { actors_at, camera_at, end_of, lead_time }
 import ../shapes { whole }
+import ./layers { Layers, frame_bounds, look_through, paint_shadow }
 import ./pen { apart, fill_bounds, fill_disc, fill_shapes, stroke, trace_line }
-import ./prints { Prints, frame_bounds, look_through, paint_shadow }
 
-pub fn paint_projection(pen: CanvasRenderingContext2D, film: Film, prints: Prints, time: F64) {
+pub fn paint_projection(pen: CanvasRenderingContext2D, film: Film, layers: Layers, time: F64) {
   apart(pen, () => {
     pen.begin_path()
     pen.round_rect(frame_bounds.left, frame_bounds.top, frame_width, frame_height, 26)
     paint_glow(pen)
     pen.clip()
-    apart(pen, () => paint_scene(pen, film, prints, time))
+    apart(pen, () => paint_scene(pen, film, layers, time))
     paint_vignette(pen)
     paint_dust(pen, time)
 
@@ -35,9 +35,9 @@ fn paint_glow(pen: CanvasRenderingContext2D) {
   })
 }
 
-fn paint_scene(pen: CanvasRenderingContext2D, film: Film, prints: Prints, time: F64) {
+fn paint_scene(pen: CanvasRenderingContext2D, film: Film, layers: Layers, time: F64) {
   look_through(pen, camera_at(film, time))
-  prints.garden.paint(pen)
+  layers.garden.paint(pen)
   for actor in actors_at(film, time) {
     paint_shadow(pen, actor.mark)
     fill_shapes(pen, actor.mark.shapes(actor.who, actor.posture))

@@ -18,13 +18,13 @@ pub const frame_bounds = Bounds {
 
 // There's a cutout for each of the film's appearances, and a still for each of its frames. A still
 // is drawn about its own center, as the camera saw it.
-pub data Prints { reel: Reel, garden: Layer, cutouts: List<Layer>, stills: List<Layer> }
+pub data Layers { reel: Reel, garden: Layer, cutouts: List<Layer>, stills: List<Layer> }
 
-pub fn print_film(film: Film, sharpness: F64 = full_sharpness) -> Prints {
+pub fn paint_layers(film: Film, sharpness: F64 = full_sharpness) -> Layers {
   garden = garden_layer(film.reel, sharpness)
   stills = List.filled_by(film.cameras.size, frame => still(film, garden, frame, sharpness))
   cutouts = film.appearances.map(it => cutout(it, sharpness))
-  Prints { reel: film.reel, garden, cutouts, stills }
+  Layers { reel: film.reel, garden, cutouts, stills }
 }
 
 fn garden_layer(reel: Reel, sharpness: F64) -> Layer {
