@@ -8,7 +8,7 @@ import ../layout { Fit, most_turn }
 import ../paint/pen { pen_of }
 import ../reels { Reel }
 import ../shapes { whole }
-import ./darkroom
+import ./darkroom { Canvas }
 import ./hands
 import ./hints { HintButton }
 import ./session
@@ -99,12 +99,7 @@ view Thumbnail(frame: Int, letter: Str, is_pinned: Bool) {
     on.pointercancel={hands.cancel()}
     on.click={session.lay_out(frame, viewport.zoom.center)}
   >
-    <canvas
-      width="256"
-      height="208"
-      key={darkroom.edition}
-      on.mount={paint_thumbnail(element, frame)}
-    ></canvas>
+    <Canvas width="256" height="208" on.paint={paint_thumbnail(value, frame)}/>
     if is_pinned { <Icon name={icons.pin}/> }
   </button>
 }

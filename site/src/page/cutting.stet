@@ -6,7 +6,7 @@ import ../family { Relative }
 import ../heads { head_of }
 import ../paint/pen { fill_shapes, pen_of }
 import ../roll_call { caption_of, complaint_about, verdict_of }
-import ./darkroom
+import ./darkroom { Canvas }
 import ./hints { HintButton }
 import ./session
 import ./spotlight
@@ -92,12 +92,7 @@ view NameTag(who: Relative, tally: Tally) {
     on.pointerleave={spotlight.point_at(none)}
     on.click={spotlight.toggle(who)}
   >
-    <canvas
-      width="112"
-      height="112"
-      key={darkroom.edition}
-      on.mount={paint_face(element, who)}
-    ></canvas>
+    <Canvas width="112" height="112" on.paint={paint_face(value, who)}/>
     <b>{who.title}</b>
     " "
     <small>{caption_of(tally)}</small>

@@ -1,16 +1,19 @@
-// Keeps the layers of the film that's being played, and makes them again if they're wiped.
+// Keeps paint on the canvases, which a reset of the browser's graphics wipes.
+//
+// The sheet is painted from `layers`, and follows them. Any other canvas on the page is a `Canvas`,
+// and one that keeps the layers of another film gets them from `layers_of`.
 import browser
+import ../film { Film }
 import ../paint/layers { Layers, paint_layers }
 import ./session
 
 var latest: Layers? = none
 
-// This is none for the moment between choosing a film and painting them.
+// Those of the film that's being played. It's none for the moment after a film has been chosen.
 pub live layers = if @latest?.reel == session.reel { @latest } else { none }
 
-// This goes up with each new set of layers. A reset of the browser's graphics wipes every canvas,
-// so one that's only painted as it appears needs this in its key.
-pub var edition = 0
+// This goes up whenever those have been painted, for a new film or after a reset.
+var edition = 0
 
 var resets = 0
 
@@ -33,4 +36,21 @@ action count_reset() {
 
   await sleep(50ms)
   @resets += 1
+}
+
+// Asks to be painted as it appears, and again with each edition of the layers. Give it a `key` if
+// what it shows can change otherwise.
+pub view Canvas(on.paint: HTMLCanvasElement, ...canvas) {
+  <canvas key={@edition} on.mount={on.paint(element)} ...></canvas>
+}
+
+// A view's tasks run before it's drawn, so these are fresh by the time that its canvases ask.
+pub helper layers_of(film: Frozen<Film>?, sharpness: F64) {
+  pub var layers: Layers? = none
+
+  task paint {
+    restart on film, @edition
+
+    @layers = film.map(it => paint_layers(it, sharpness: sharpness))
+  }
 }

@@ -14,7 +14,7 @@ import ../reels { Reel }
 import ../roll_call { from_left_to_right }
 import ../seams { Seams }
 import ../stamp { stamp_of }
-import ./darkroom
+import ./darkroom { Canvas }
 import ./finished { SaveButton }
 
 fn game_of(reel: Reel, seams: Seams) -> Game {
@@ -49,12 +49,12 @@ pub view Enlargement(reel: Reel, seams: Seams, saved: Progress?, on.close) {
       </button>
     </header>
     <Zoomable label="The picture" most={4.0} fills={true}>
-      <canvas
-        key={"{@stamp.number} {darkroom.edition}"}
+      <Canvas
+        key={@stamp.number}
         role="img"
         aria-label="The finished portrait, with everyone in it once, stamped {@stamp.words()}"
-        on.mount={paint(element)}
-      ></canvas>
+        on.paint={paint(value)}
+      />
     </Zoomable>
     <div class="caption">
       <p>{from_left_to_right(@game)}</p>

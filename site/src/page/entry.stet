@@ -5,13 +5,13 @@ import ../album { Leaf, leaf_of }
 import ../film { Film, make_film }
 import ../game { Stage }
 import ../garden { picture_bounds }
-import ../paint/layers { Layers, paint_layers }
+import ../paint/layers { Layers }
 import ../paint/panorama { paint_panorama }
 import ../paint/pen { fitted_pen }
 import ../progress { Progress }
 import ../reels { Reel }
 import ../seams { Seams }
-import ./darkroom
+import ./darkroom { Canvas }
 
 const small_sharpness = 0.5
 
@@ -28,15 +28,15 @@ fn film_and_leaf(progress: Progress) -> (Film, Leaf) {
   (film, leaf)
 }
 
-// What it takes to paint a film's pictures.
-data Negatives { film: Frozen<Film>, layers: Layers, edition: Int }
-
 // A film is only made once its entry is nearly in sight, and on another core. Its canvases go again
 // when it's scrolled away, since a full album's would take gigabytes.
 pub view Entry(progress: Progress, stage: Stage?, on.play, on.enlarge: Seams) {
   var is_near = false
   var leaf: Leaf? = none
-  var negatives: Negatives? = none
+
+  // The film, while it has pictures to paint.
+  var pictured: Frozen<Film>? = none
+  live small = darkroom.layers_of(@pictured, small_sharpness)
 
   fn watch(element: HTMLElement) {
     IntersectionObserver(
@@ -48,23 +48,18 @@ pub view Entry(progress: Progress, stage: Stage?, on.play, on.enlarge: Seams) {
 
   task fill_in {
     run while @is_near
-    restart on progress, darkroom.edition
+    restart on progress
 
     saved = copy progress
     (film, filled) = await worker.run(() => film_and_leaf(saved)) else film_and_leaf(saved)
     @leaf = filled
-    if @leaf?.collection.found.is_empty() == true { return }
-    @negatives = Negatives {
-      layers: paint_layers(film, sharpness: small_sharpness),
-      film: Frozen.of(film),
-      edition: darkroom.edition,
-    }
+    if @leaf?.collection.found.is_empty() == false { @pictured = Frozen.of(film) }
   }
 
   task put_away {
     run while not @is_near
 
-    @negatives = none
+    @pictured = none
   }
 
   <li class="entry" on.mount={watch(element)}>
@@ -82,11 +77,8 @@ pub view Entry(progress: Progress, stage: Stage?, on.play, on.enlarge: Seams) {
             on.click={on.enlarge(seams)}
           >
             <Opening reel={progress.reel}>
-              if @negatives is some(negatives) {
-                <canvas
-                  key={"{seams.list} {negatives.edition}"}
-                  on.mount={paint_small(element, negatives, seams)}
-                ></canvas>
+              if @pictured is some(film) and @small.layers is some(layers) {
+                <Canvas key={"{seams.list}"} on.paint={paint_small(value, film, layers, seams)}/>
               }
             </Opening>
           </button>
@@ -110,7 +102,7 @@ view Opening(reel: Reel, children: view()) {
   <span style.aspect-ratio="{bounds.width()} / {bounds.height()}">children()</span>
 }
 
-fn paint_small(canvas: HTMLCanvasElement, negatives: Negatives, seams: Seams) {
-  pen = fitted_pen(canvas, picture_bounds(negatives.film.reel), small_sharpness)
-  paint_panorama(pen, negatives.film, negatives.layers, seams, cast: 0.0)
+fn paint_small(canvas: HTMLCanvasElement, film: Film, layers: Layers, seams: Seams) {
+  pen = fitted_pen(canvas, picture_bounds(film.reel), small_sharpness)
+  paint_panorama(pen, film, layers, seams, cast: 0.0)
 }
