@@ -50,8 +50,11 @@ pub fn Progress.found_in(self, film: Film) -> Pictures {
   claim every picture: Picture { result.has(picture) == @has_found(picture, film) }
   claim if @print_of(film) is some(print) { result.get(picture_of(print, film)) == print }
 
-  pictures_among(@pictures + listed(@print_of(film)), film)
+  pictures_among(@cuts(film), film)
 }
+
+// Every saved cut that may make a picture. The print is last, so its picture goes by its seams.
+fn Progress.cuts(self, film: Film) -> List<Seams> { @pictures + listed(@print_of(film)) }
 
 fn listed(print: Seams?) -> List<Seams> {
   if print is some(seams) { [seams] } else { [] }
@@ -85,14 +88,14 @@ spec fn has_pins_of_both(kept: Progress, saved: Progress, progress: Progress) ->
     })
 }
 
-// The knots that a move bent are where it left them, and every other is where it was saved.
-spec fn has_bends_of_both(kept: Seams, saved: Seams, before: Seams, after: Seams) -> Bool {
-  if saved.count() != after.count() { return kept == after }
+// The knots that were bent from `before` are as `after` has them, and the rest as `other` has.
+spec fn has_bends_of_both(kept: Seams, other: Seams, before: Seams, after: Seams) -> Bool {
+  if other.count() != after.count() { return kept == after }
   kept.count() == after.count()
     and (every seam in 0..after.count() {
       every knot, offset in after.list[seam] {
         (offset != before.list[seam][knot] and kept.list[seam][knot] == offset)
-          or (offset == before.list[seam][knot] and kept.list[seam][knot] == saved.list[seam][knot])
+          or (offset == before.list[seam][knot] and kept.list[seam][knot] == other.list[seam][knot])
       }
     })
 }
@@ -126,7 +129,8 @@ pub fn Shelf.keep(edit self, progress: Progress, before: Seams, film: Film) {
   claim @films.last() is some(kept)
     and has_bends_of_both(kept.seams, saved.seams, before, progress.seams)
 
-  // The print changes only when a picture is finished, on the shelf or by this move alone.
+  // The print changes only when a picture is finished, on the shelf or by this move alone. So a
+  // film that was once finished is never left without one.
   claim @films.last() is some(kept)
     and kept.print_of(film)
       == if finishes(kept.seams, film) {
@@ -136,9 +140,6 @@ pub fn Shelf.keep(edit self, progress: Progress, before: Seams, film: Film) {
       } else {
         saved.print_of(film)
       }
-
-  // No move, from any tab, leaves a film that was once finished without a print.
-  claim if saved.print_of(film) is not none { @films.last()?.print_of(film) is not none }
 
   // No picture is ever lost, and none is gained but by finishing it, in just those two ways.
   claim @films.last() is some(kept)
@@ -166,11 +167,12 @@ pub fn Shelf.put_last(edit self, take latest: Progress) {
   @films.push(latest)
 }
 
-fn with_bends(saved: Seams, before: Seams, after: Seams) -> Seams {
+// Makes the bends that led from `before` to `after` in other seams too.
+fn with_bends(other: Seams, before: Seams, after: Seams) -> Seams {
   require before.count() == after.count()
-  claim has_bends_of_both(result, saved, before, after)
+  claim has_bends_of_both(result, other, before, after)
 
-  seams = if saved.count() == before.count() { saved } else { after }
+  seams = if other.count() == before.count() { other } else { after }
   list: List<Seam> = List.filled_by(before.count(), seam => List.filled_by(knot_count, knot => {
     offset = after.list[seam][knot]
     if offset == before.list[seam][knot] { seams.list[seam][knot] } else { offset }
@@ -179,8 +181,42 @@ fn with_bends(saved: Seams, before: Seams, after: Seams) -> Seams {
   Seams { list }
 }
 
-fn Progress.with_pins(self, pins: [Bool]) -> List<Bool> {
-  List.filled_by(pins.size, frame => pins[frame] or @pins.get(frame) == true)
+// What's to be added to a film's save, by a move, by moves that couldn't be saved or by a receipt.
+pub data Work {
+  reel: Reel,
+
+  // These frames are pinned, as well as those that were.
+  pins: List<Bool>,
+
+  // These replace the saved seams. `print` is set aside beside them, unless they finish the film.
+  seams: Seams,
+  print: Seams?,
+
+  // The cuts that finished the film on the way. Any new picture goes after the saved ones.
+  cuts: List<Seams>,
+
+  // Whether to check the saved pictures again even if nothing has been finished, which is slow.
+  always_checks: Bool = true,
+}
+
+pub fn Progress.with_work(self, work: Work, film: Film) -> Progress {
+  Work { reel, pins, seams, .. } = work
+  showing = as_print(seams, film)
+  later = work.cuts + listed(showing)
+  proof later_cuts_move_no_picture(@cuts(film), later, film)
+  pictures = if later.is_empty() and not work.always_checks {
+    @pictures
+  } else {
+    one_cut_of_each(@cuts(film) + later, film)
+  }
+
+  Progress {
+    reel,
+    pins: List.filled_by(pins.size, frame => pins[frame] or @pins.get(frame) == true),
+    seams,
+    set_aside: if showing is none { work.print } else { none },
+    pictures,
+  }
 }
 
 fn Progress.after_move(self, moved: Progress, before: Seams, film: Film) -> Progress {
@@ -188,29 +224,23 @@ fn Progress.after_move(self, moved: Progress, before: Seams, film: Film) -> Prog
   claim has_pictures_of_both(result, self, before, moved.seams, film)
   claim keeps_places(@order_found(film), result.order_found(film))
 
-  kept = with_bends(@seams, before, moved.seams)
-
   // Another tab's bends may spoil the picture that this move finished, but it's still the print.
   made = if moved.seams == before { none } else { as_print(moved.seams, film) }
-  showing = as_print(kept, film)
-  set_aside = if showing is none { made else @print_of(film) } else { none }
-
-  // Most moves finish nothing, and needn't wait for each picture to be checked.
-  finished = listed(made) + listed(showing)
-  proof later_cuts_move_no_picture(@pictures + listed(@print_of(film)), finished, film)
-  pictures = if finished.is_empty() {
-    @pictures
-  } else {
-    one_cut_of_each(@pictures + listed(@print_of(film)) + finished, film)
+  work = Work {
+    reel: moved.reel,
+    pins: moved.pins,
+    seams: with_bends(@seams, before, moved.seams),
+    print: made else @print_of(film),
+    cuts: listed(made),
+    always_checks: false,  // Most moves finish nothing, and needn't wait.
   }
 
-  Progress { reel: moved.reel, pins: @with_pins(moved.pins), seams: kept, set_aside, pictures }
+  @with_work(work, film)
 }
 
-fn Progress.cuts(self, film: Film) -> List<Seams> { @pictures + listed(@print_of(film)) }
-
 // This is what another tab has saved, and `unsaved` is what this one couldn't. Both went on from
-// `base`. The other's moves came later, so it has the last word on a knot that both have bent.
+// `base`. The other's moves came later, so it has the last word on a knot that both have bent, on
+// the print and on the seams of a picture that both have made.
 pub fn Progress.joined_with(self, unsaved: Progress, base: Progress, film: Film) -> Progress {
   claim result.reel == unsaved.reel and has_pins_of_both(result, self, unsaved)
   claim if base.seams.count() == @seams.count() {
@@ -232,14 +262,16 @@ pub fn Progress.joined_with(self, unsaved: Progress, base: Progress, film: Film)
     unsaved.seams
   }
 
-  showing = as_print(seams, film)
-  last = if @print_of(film) == base.print_of(film) { unsaved } else { self }
-  set_aside = if showing is none { last.print_of(film) } else { none }
-  made_since = @pictures.filter(it => not base.pictures.has(it))
-  later = unsaved.cuts(film) + made_since + listed(showing)
-  proof later_cuts_move_no_picture(@cuts(film), later, film)
-  pictures = one_cut_of_each(@cuts(film) + later, film)
-  Progress { reel: unsaved.reel, pins: @with_pins(unsaved.pins), seams, set_aside, pictures }
+  their_print = @print_of(film)
+  work = Work {
+    reel: unsaved.reel,
+    pins: unsaved.pins,
+    seams,
+    print: if their_print == base.print_of(film) { unsaved.print_of(film) } else { their_print },
+    cuts: unsaved.cuts(film) + @pictures.filter(it => not base.pictures.has(it)),
+  }
+
+  @with_work(work, film)
 }
 
 // Saved progress is played back through the game's own moves, so it can't break any of its rules.

@@ -3,7 +3,7 @@
 import json { Json }
 import ./film { Film, make_film }
 import ./pictures { Picture, as_print, keeps_places, makes, picture_of }
-import ./progress { Progress, Shelf }
+import ./progress { Progress, Shelf, Work }
 import ./reels { Reel }
 import ./seams { Seams }
 
@@ -37,8 +37,8 @@ pub fn restore_pictures(edit shelf: Shelf, receipts: [Receipt]) {
   }
 }
 
-// What a film's save should be, or none if it hasn't lost this picture. The print comes back too,
-// unless the seams have been bent some other way since.
+// What a film's save should be, or none if it hasn't lost this picture. The seams go back to the
+// cut, unless they've been bent some other way since. Then it's the print, if they finish nothing.
 fn Receipt.restore(self, saved: Progress, film: Film) -> Progress? {
   spec after = result else saved
   claim every picture: Picture {
@@ -51,13 +51,15 @@ fn Receipt.restore(self, saved: Progress, film: Film) -> Progress? {
     return none
   }
 
-  made = Progress {
+  // Damage can leave a save with the wrong number of seams, and it's for a move to replace those.
+  is_unbent = saved.seams == @before and saved.seams.count() == @cut.count()
+  work = Work {
     reel: @reel,
-    pins: List.filled(film.cameras.size, true),
-    seams: if saved.seams == @before { @cut } else { saved.seams },
-    set_aside: @cut,
-    pictures: [@cut],
+    pins: List.filled(film.cameras.size, true),  // No picture is finished before they all are.
+    seams: if is_unbent { @cut } else { saved.seams },
+    print: @cut,
+    cuts: [@cut],
   }
 
-  saved.joined_with(made, saved, film)
+  saved.with_work(work, film)
 }
