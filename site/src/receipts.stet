@@ -7,6 +7,9 @@ import ./progress { Progress, Shelf, Work }
 import ./reels { Reel }
 import ./seams { Seams }
 
+// No tab is busy for this long, so by then every tab has seen the picture.
+const life = 1h
+
 // `before` has the seams that were saved until then.
 pub data Receipt { reel: Reel, before: Seams, cut: Seams, at: Moment }
 
@@ -17,6 +20,8 @@ pub fn receipts_for(latest: Progress, saved: Progress, at: Moment) -> List<Recei
   cuts = latest.pictures.filter(cut => not saved.pictures.has(cut))
   cuts.map(cut => Receipt { reel: latest.reel, before: saved.seams, cut, at })
 }
+
+pub fn Receipt.is_fresh(self, now: Moment) -> Bool { now - @at < life }
 
 pub fn Receipt.name(self, film: Film) -> Text {
   "{@reel.code()}/{picture_of(@cut, film).map(is_shown => if is_shown { "1" } else { "0" }).join("")}"

@@ -1,4 +1,5 @@
 import ./pictures { all_pictures }
+import ./reading { Reading, Stored }
 import ./reels { Length }
 
 fn finished(length: Length, number: Int) -> Progress {
@@ -11,8 +12,8 @@ fn cut_again(progress: Progress) -> Progress {
   Progress { ..progress, seams, set_aside: progress.seams, pictures: [progress.seams] }
 }
 
-// What the page goes by.
-fn films_in(text: Str) -> List<Progress> { (read_shelf(text) else rescue_shelf(text)).films }
+// The page's own reading of this text, in a new tab that finds no notes beside it.
+fn films_in(text: Str) -> List<Progress> { Reading(Stored { text }).shelf.films }
 
 // The numbers are one slip apart, so some of the damage gives one film another's name.
 fn three_films() -> List<Progress> {

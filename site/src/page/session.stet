@@ -76,7 +76,7 @@ task keep_in_step {
 }
 
 fn get_in_step() {
-  saves.catch_up()
+  saves.reread_and_mend()
   had = if @is_searching { @found.size } else { 0 }
 
   // What came from another tab isn't saved again, since that could overwrite its next move.
