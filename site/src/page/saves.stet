@@ -59,10 +59,15 @@ fn warn_and_mend() {
   if @seen.drop_mended_and_copy_text() { _ = write_mended(@reading.shelf) }
 }
 
-pub fn has_unsaved() -> Bool { not @unsaved.is_empty() }
-
-// Makes a film the latest.
-pub fn save_visit(reel: Reel) { notices.report_save(write_visit(reel)) }
+// Makes a film the latest. A note can't do that while there are unsaved moves, since their films go
+// after all that's stored. So then it's a move that bends nothing, which tries to save those too.
+pub fn save_visit(progress: Progress, film: Frozen<Film>) {
+  if @unsaved.is_empty() {
+    notices.report_save(write_visit(progress.reel))
+  } else {
+    save_move(progress, progress.seams, film)
+  }
+}
 
 fn write_visit(reel: Reel) -> Bool {
   claim before Storage.set(_, key, _) { key != shelf_key }

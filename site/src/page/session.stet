@@ -64,10 +64,13 @@ pub live collection = Collection(@pictures, @found)
 // There's a stamp just while the print is up.
 pub live stamp = if @stage == :finished { some(stamp_of(@game, @found)) } else { none }
 
-// This tab's progress when it was last in step with the shelf, or none if its film has just opened.
-var shelved: Progress? = none
+// What this tab has yet to save. That's its visit to a film that has just been chosen, and then any
+// move since it was last in step with the shelf.
+type Owed = visit | moves_since(Progress)
 
-// Saves this tab's moves, and takes in any other tab's. Both wait until a pull has been let go.
+var owed = Owed.visit
+
+// Saving this tab's moves and taking in another's both wait until a pull has been let go.
 task keep_in_step {
   run while @before_pull is none
   restart on @progress, @saved
@@ -77,31 +80,39 @@ task keep_in_step {
 
 fn get_in_step() {
   saves.reread_and_mend()
-  had = if @is_searching { @found.size } else { 0 }
 
-  // What came from another tab isn't saved again, since that could overwrite its next move.
-  if @shelved is none and not saves.has_unsaved() {
-    saves.save_visit(@reel)
-  } else if @shelved != @progress {
-    saves.save_move(@progress, (@shelved else @progress).seams, @film)
+  // Counting checks every picture, which only a search needs to wait for.
+  found_before = if @is_searching { some(@found.size) } else { none }
+  save_what_is_owed()
+  take_in_saved_moves()
+  if found_before is some(count) { end_search_if_done(count) }
+}
+
+fn save_what_is_owed() {
+  match copy @owed {
+    :visit => saves.save_visit(@progress, @film)
+    :moves_since(last) => if last != @progress { saves.save_move(@progress, last.seams, @film) }
   }
+}
 
+fn take_in_saved_moves() {
   if @saved is some(saved) and (saved.pins, saved.seams) != (@progress.pins, @progress.seams) {
     saved.play_back(edit @game)
     @history.clear()  // Undo would take back the other tab's cuts too.
   }
 
-  @shelved = @progress
+  // What came from another tab isn't saved again, since that could overwrite its next move.
+  @owed = :moves_since(@progress)
+}
 
-  // It may be another tab that has found the last picture.
-  if @is_searching and (@found.size > had or @collection.missing.is_empty()) {
-    @is_searching = false
-  }
+// Any new picture that this tab has just saved ends a search, but of another tab's only the last.
+fn end_search_if_done(found_before: Int) {
+  if @found.size > found_before or @collection.missing.is_empty() { @is_searching = false }
 }
 
 pub fn open(chosen: Reel) {
   @game = saves.latest_shelf().resume(chosen)
-  @shelved = none
+  @owed = :visit
   @last_fit = none
   @is_searching = false
   @history.clear()
@@ -109,7 +120,7 @@ pub fn open(chosen: Reel) {
 
 // Choosing the film that's open already makes it the latest, and costs no step to undo.
 pub fn reopen() {
-  @shelved = none
+  @owed = :visit
   get_in_step()
   if @game.is_begun() { set_watching(false) }
 }
