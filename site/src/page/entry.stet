@@ -2,6 +2,7 @@
 import browser
 import worker
 import ../album { Leaf, leaf_of }
+import ../collection { Collection }
 import ../film { Film, make_film }
 import ../game { Stage }
 import ../garden { picture_bounds }
@@ -36,7 +37,6 @@ pub view Entry(progress: Progress, stage: Stage?, on.play, on.enlarge: Seams) {
 
   // The film, while it has pictures to paint.
   var pictured: Frozen<Film>? = none
-  live small = darkroom.layers_of(@pictured, small_sharpness)
 
   fn watch(element: HTMLElement) {
     IntersectionObserver(
@@ -70,29 +70,40 @@ pub view Entry(progress: Progress, stage: Stage?, on.play, on.enlarge: Seams) {
     </hgroup>
     <div class="mounts">
       if @leaf?.collection is some(collection) {
-        for i, seams in collection.found.values() key i {
-          <button
-            class="plain mount"
-            aria-label="Picture {i + 1} of {progress.reel.title()}"
-            on.click={on.enlarge(seams)}
-          >
-            <Opening reel={progress.reel}>
-              if @pictured is some(film) and @small.layers is some(layers) {
-                <Canvas key={"{seams.list}"} on.paint={paint_small(value, film, layers, seams)}/>
-              }
-            </Opening>
-          </button>
-        }
-        for _ in 0..collection.missing.size {
-          <div class="mount is-empty" role="img" aria-label="Empty mount">
-            <Opening reel={progress.reel}></Opening>
-          </div>
-        }
+        <Mounts
+          reel={progress.reel}
+          collection={collection}
+          pictured={@pictured}
+          on.enlarge={on.enlarge(value)}
+        />
       } else {
         <div class="mount is-unread"><Opening reel={progress.reel}></Opening></div>
       }
     </div>
   </li>
+}
+
+view Mounts(reel: Reel, collection: Collection, pictured: Frozen<Film>?, on.enlarge: Seams) {
+  live small = darkroom.layers_of(pictured, small_sharpness)
+
+  for i, seams in collection.found.values() key i {
+    <button
+      class="plain mount"
+      aria-label="Picture {i + 1} of {reel.title()}"
+      on.click={on.enlarge(seams)}
+    >
+      <Opening reel={reel}>
+        if pictured is some(film) and @small.layers is some(layers) {
+          <Canvas key={"{seams.list}"} on.paint={paint_small(value, film, layers, seams)}/>
+        }
+      </Opening>
+    </button>
+  }
+  for _ in 0..collection.missing.size {
+    <div class="mount is-empty" role="img" aria-label="Empty mount">
+      <Opening reel={reel}></Opening>
+    </div>
+  }
 }
 
 // The part of a mount that has the shape of the film's pictures.
