@@ -42,14 +42,14 @@ pub type Reading {
 
 // `remembered` is what the tab had before, which fills in for what damage has taken.
 pub fn Reading.new(stored: Stored, remembered: Shelf = Shelf {}) -> Reading {
-  var (shelf, condition) = films_in(stored, remembered)
+  var (shelf, condition) = shelf_and_condition(stored, remembered)
   visits = visits_since(shelf, stored.visits)
   if condition.uses_receipts { restore_pictures(edit shelf, stored.receipts) }
   for reel in visits.reels { bring_forward(edit shelf, reel) }
   Reading { condition, visits, shelf }
 }
 
-fn films_in(stored: Stored, remembered: Shelf) -> (Shelf, Condition) {
+fn shelf_and_condition(stored: Stored, remembered: Shelf) -> (Shelf, Condition) {
   text = stored.text else return (Shelf {}, :sound)
   if read_shelf(text) is some(sound) { return (sound, :sound) }
   if read_shelf(stored.mended else "") is some(mended) { return (mended, :mended) }
