@@ -54,7 +54,11 @@ pub fn Progress.found_in(self, film: Film) -> Pictures {
 }
 
 // Every saved cut that may make a picture. The print is last, so its picture goes by its seams.
-fn Progress.cuts(self, film: Film) -> List<Seams> { @pictures + listed(@print_of(film)) }
+fn Progress.cuts(self, film: Film) -> List<Seams> {
+  claim every picture: Picture { is_among(picture, result, film) == @has_found(picture, film) }
+
+  @pictures + listed(@print_of(film))
+}
 
 fn listed(print: Seams?) -> List<Seams> {
   if print is some(seams) { [seams] } else { [] }
